@@ -1,0 +1,95 @@
+// The description of a hierarchy, as its user writes it, and the ways in which it can be wrong.
+
+part of subtypes
+
+pub data Kind {
+  name: Text,
+  // Only the root has none.
+  parent: Parent? = none,
+  // The fields that this kind adds to those that it inherits.
+  fields: List<Field> = [],
+  // An abstract kind has no records of its own, though its descendants may.
+  is_abstract: Bool = false,
+}
+
+// The name of a kind's parent, and how the kind is stored.
+pub type Parent =
+  | shared(Text)    // Its fields go in its parent's table.
+  | joined(Text)    // Its fields go in a new table, whose rows extend its parent's.
+  | separate(Text)  // It stands alone, in a new table that has its inherited fields too.
+
+pub data Field { name: Text, holds: ValueType, is_optional: Bool = false }
+
+pub type ValueType = bool | int | float | text | bytes
+
+pub Kind is Json
+
+pub fn Parent.kind(self) -> Str {
+  match self {
+    :shared(name) | :joined(name) | :separate(name) => name
+  }
+}
+
+// Why a description was refused.
+pub type SchemaError =
+  | no_root
+  | two_roots(first: Text, second: Text)
+  | bad_name(name: Text)
+  | repeated_kind(kind: Text)
+  | unknown_parent(kind: Text, parent: Text)
+  | cycle(kind: Text)
+
+SchemaError is Shown {
+  fn text(self) -> Text {
+    match self {
+      :no_root => "a hierarchy needs one kind that has no parent"
+      :two_roots(first, second) => "{first} and {second} both have no parent"
+      :bad_name(name) =>
+        "\"{name}\" must be 1 to {max_name_size} bytes of letters, digits, spaces, _ and -"
+      :repeated_kind(kind) => "two kinds are named {kind}"
+      :unknown_parent(kind, parent) => "the parent of {kind} is {parent}, which isn't a kind"
+      :cycle(kind) => "{kind} is its own ancestor"
+    }
+  }
+}
+
+// Postgres silently cuts a longer name, which could make two names the same.
+const max_name_size = 63
+
+// Other punctuation is refused because drivers take characters such as % and ? for placeholders.
+fn check_name(name: Str) fails SchemaError {
+  is_plain = name.bytes.all(c => c.is_letter() or c.is_digit() or c is '_' | '-' | ' ' or c >= 128)
+  if not (is_plain and 1 <= name.size <= max_name_size) { fail :bad_name(name) }
+}
+
+// Checks the names and the root, and returns the kinds by name.
+fn index_kinds(kinds: [Kind]) -> Map<Text, Kind> fails SchemaError {
+  var by_name = Map<Text, Kind>()
+  for kind in kinds {
+    check_name(kind.name)
+    for field in kind.fields { check_name(field.name) }
+    if by_name.has(kind.name) { fail :repeated_kind(kind.name) }
+    by_name[kind.name] = kind
+  }
+
+  match kinds.filter(kind => kind.parent is none) {
+    [] => fail :no_root
+    [_] => by_name
+    [first, second, ..] => fail :two_roots(first.name, second.name)
+  }
+}
+
+// Returns a kind's ancestors, from the root down, and then the kind itself.
+fn lineage_of(kind: Kind, by_name: Map<Text, Kind>) -> List<Kind> fails SchemaError {
+  var upward: List<Kind> = [kind]
+  loop {
+    decreases by_name.size + 1 - upward.size
+
+    child = upward[upward.size - 1]
+    link = child.parent else return upward.reversed()
+
+    // A walk that's longer than the list of kinds is going round a cycle by now.
+    if upward.size > by_name.size { fail :cycle(child.name) }
+    upward.push(by_name.get(link.kind()) else fail :unknown_parent(child.name, link.kind()))
+  }
+}
