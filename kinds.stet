@@ -10,6 +10,8 @@ pub data Kind {
   fields: List<Field> = [],
   // An abstract kind has no records of its own, though its descendants may.
   is_abstract: Bool = false,
+  // The name of its table, if that isn't the kind's own name. A shared kind has no table to name.
+  table: Text? = none,
 }
 
 // The name of a kind's parent, and how the kind is stored.
@@ -23,6 +25,8 @@ pub data Field { name: Text, holds: ValueType, is_optional: Bool = false }
 pub type ValueType = bool | int | float | text | bytes
 
 pub Kind is Json
+
+fn Kind.table_name(self) -> Text { @table else @name }
 
 pub fn Parent.kind(self) -> Str {
   match self {
@@ -38,6 +42,11 @@ pub type SchemaError =
   | repeated_kind(kind: Text)
   | unknown_parent(kind: Text, parent: Text)
   | cycle(kind: Text)
+  | reserved_field(kind: Text, field: Text)
+  | repeated_field(kind: Text, field: Text)
+  | shared_kind_names_table(kind: Text)
+  | repeated_table(table: Text)
+  | column_clash(table: Text, column: Text)
 
 SchemaError is Shown {
   fn text(self) -> Text {
@@ -49,6 +58,13 @@ SchemaError is Shown {
       :repeated_kind(kind) => "two kinds are named {kind}"
       :unknown_parent(kind, parent) => "the parent of {kind} is {parent}, which isn't a kind"
       :cycle(kind) => "{kind} is its own ancestor"
+      :reserved_field(kind, field) =>
+        "{kind} can't have a field {field}, since every table has that column"
+      :repeated_field(kind, field) => "{kind} already has a field {field}"
+      :shared_kind_names_table(kind) => "{kind} shares its parent's table, so it can't name one"
+      :repeated_table(table) => "two tables are named {table}"
+      :column_clash(table, column) =>
+        "fields that differ in type or case both need {table}.{column}"
     }
   }
 }
@@ -67,7 +83,13 @@ fn index_kinds(kinds: [Kind]) -> Map<Text, Kind> fails SchemaError {
   var by_name = Map<Text, Kind>()
   for kind in kinds {
     check_name(kind.name)
-    for field in kind.fields { check_name(field.name) }
+    for field in kind.fields {
+      check_name(field.name)
+      if [id_column, kind_column].any(name => field.name.equals_no_case_ascii(name)) {
+        fail :reserved_field(kind.name, field.name)
+      }
+    }
+
     if by_name.has(kind.name) { fail :repeated_kind(kind.name) }
     by_name[kind.name] = kind
   }

@@ -3,28 +3,39 @@
 
 pub module
 
-part kinds
+part kinds, layouts, tables
 
 import json { Json }
 
-// A hierarchy of kinds that has been checked.
-pub type Schema { layouts: Map<Text, Layout> }
+// A hierarchy of kinds that has been checked, and the tables that hold it.
+pub type Schema {
+  layouts: Map<Text, Layout>,
+  // The tables by name. Each comes after the one that it extends.
+  pub readonly tables: Map<Text, Table>,
+}
 
-// The names of a kind's ancestors, from the root down, and then its own.
-type Layout { lineage: List<Text> }
-
-// Checks the description of a hierarchy. The kinds may be in any order.
+// Checks the description of a hierarchy, and derives its tables. The kinds may be in any order.
 pub fn Schema.new(kinds: [Kind]) -> Schema fails SchemaError {
   by_name = index_kinds(kinds)
+  check_table_names(kinds)
   var layouts = Map<Text, Layout>()
-  for kind in kinds {
-    layouts[kind.name] = Layout { lineage: lineage_of(kind, by_name).map(each => each.name) }
-  }
-
-  Schema { layouts }
+  for name, kind in by_name { layouts[name] = layout_of(lineage_of(kind, by_name)) }
+  tables = derive_tables(layouts)
+  Schema { layouts, tables }
 }
 
 // Whether `kind` is `ancestor` or one of its descendants. It's false if either is unknown.
 pub fn Schema.is_a(self, kind: Str, ancestor: Str) -> Bool {
   @layouts.get(kind) is some(layout) and layout.lineage.has(ancestor)
+}
+
+// Whether there can be records of exactly this kind, which is so unless it's abstract or unknown.
+pub fn Schema.is_concrete(self, kind: Str) -> Bool {
+  @layouts.get(kind) is some(layout) and not layout.is_abstract
+}
+
+// The tables in which a record of this kind has a row, parents first. There are none unless the
+// kind is concrete.
+pub fn Schema.tables_of(self, kind: Str) -> List<Text> {
+  if @is_concrete(kind) { @layouts[kind].tables.keys() } else { [] }
 }

@@ -1,0 +1,78 @@
+// Derives the tables that a hierarchy needs.
+
+part of subtypes
+
+// Every table begins with these two columns: the record's id, and the name of its exact kind.
+pub const id_column = "id"
+pub const kind_column = "kind"
+
+pub type Table {
+  pub readonly name: Text,
+  // The table that this one extends.
+  pub readonly parent: Text?,
+  // The kinds whose records have a row here. None of them is abstract.
+  pub readonly kinds: List<Text> = [],
+  // The columns after the id and the kind, by name.
+  pub readonly columns: Map<Text, Column> = Map(),
+}
+
+pub data Column {
+  holds: ValueType,
+  // The kinds that may have a value here, and those of them that must.
+  used_by: List<Text> = [],
+  required_by: List<Text> = [],
+}
+
+// Only concrete kinds count, so there's no table or column that no record could use.
+fn derive_tables(layouts: Map<Text, Layout>) -> Map<Text, Table> fails SchemaError {
+  var tables = Map<Text, Table>()
+  for kind, layout in layouts {
+    if layout.is_abstract { continue }
+
+    var parent: Text? = none
+    for name in layout.tables {
+      tables.get_or_insert(name, Table { name, parent }).kinds.push(kind)
+      parent = name
+    }
+
+    for name, field in layout.fields { tables[field.table].add_field(kind, name, field) }
+  }
+
+  for _, table in tables {
+    if repeated_name(table.columns.keys()) is some(name) { fail :column_clash(table.name, name) }
+  }
+
+  tables
+}
+
+// Kinds in one table share a column if their fields have the same name and type.
+fn Table.add_field(edit self, kind: Str, name: Str, field: StoredField) fails SchemaError {
+  edit column = @columns.get_or_insert(name, Column { holds: field.holds })
+  if column.holds != field.holds { fail :column_clash(field.table, name) }
+  column.used_by.push(kind)
+  if not field.is_optional { column.required_by.push(kind) }
+}
+
+fn check_table_names(kinds: [Kind]) fails SchemaError {
+  var names = List<Text>()
+  for kind in kinds {
+    if kind.parent is some(:shared(_)) {
+      if kind.table is not none { fail :shared_kind_names_table(kind.name) }
+    } else {
+      check_name(kind.table_name())
+      names.push(kind.table_name())
+    }
+  }
+
+  if repeated_name(names) is some(name) { fail :repeated_table(name) }
+}
+
+// This ignores ASCII case, as SQLite does even in a quoted name.
+fn repeated_name(names: [Text]) -> Text? {
+  var seen = Set<Text>()
+  for name in names {
+    if not seen.add(name.lower_ascii()) { return name }
+  }
+
+  none
+}
