@@ -3,7 +3,7 @@
 
 pub module
 
-part kinds, layouts, tables
+part kinds, layouts, records, rows, tables
 
 import json { Json }
 

@@ -1,5 +1,5 @@
 // A hierarchy that mixes all three ways of storing a kind, for the other tests to use.
-import subtypes { Field, Kind, Schema }
+import subtypes { Field, Kind, Record, Schema }
 
 pub fn fleet_kinds() -> List<Kind> {
   make = Field { name: "make", holds: :text }
@@ -35,3 +35,14 @@ pub fn fleet_kinds() -> List<Kind> {
 }
 
 pub fn fleet_schema() -> Schema { Schema.new(fleet_kinds()) }
+
+pub const car = Record(1, "car", [("make", :text("Fiat")), ("doors", :int(3))])
+pub const truck = Record(2, "truck", [("make", :text("DAF")), ("tons", :float(7.5))])
+
+pub const tanker =
+  Record(3, "tanker", [("make", :text("MAN")), ("tons", :float(18.0)), ("liters", :int(9000))])
+
+pub const bus =
+  Record(4, "bus", [("make", :text("Setra")), ("doors", :int(2)), ("photo", :bytes([0, 255]))])
+
+pub const boat = Record(5, "boat", [("make", :text("O'Day")), ("sails", :bool(true))])

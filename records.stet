@@ -1,0 +1,79 @@
+// Records, their values, and what makes one valid.
+
+part of subtypes
+
+// The id has to be unique in the whole hierarchy. `values` has the record's fields by name,
+// including inherited ones. An optional field that has no value is left out.
+pub data Record { id: Int, kind: Text, values: Map<Text, Value> = Map() }
+
+pub type Value = bool(Bool) | int(Int) | float(F64) | text(Text) | bytes(List<u8>)
+
+pub fn Record.new(id: Int, kind: Str, take values: List<(Text, Value)>) -> Record {
+  Record { id, kind, values: Map.of_pairs(values) }
+}
+
+pub fn Value.value_type(self) -> ValueType {
+  match self {
+    :bool(_) => :bool
+    :int(_) => :int
+    :float(_) => :float
+    :text(_) => :text
+    :bytes(_) => :bytes
+  }
+}
+
+// Why a record, or the rows of one, were rejected.
+pub type Problem =
+  | unknown_kind(kind: Text)
+  | abstract_kind(kind: Text)
+  | unknown_field(field: Text)
+  | missing_value(field: Text)
+  | wrong_type(field: Text, expected: ValueType)
+  | not_a_number(field: Text)
+  | no_rows
+  | two_ids(first: Int, second: Int)
+  | two_kinds(first: Text, second: Text)
+  | wrong_table(kind: Text, table: Text)
+  | repeated_row(table: Text)
+  | missing_row(table: Text)
+  | stray_value(table: Text, column: Text)
+
+Problem is Shown {
+  fn text(self) -> Text {
+    match self {
+      :unknown_kind(kind) => "there's no kind named {kind}"
+      :abstract_kind(kind) => "{kind} is abstract, so it has no records of its own"
+      :unknown_field(field) => "this kind has no field {field}"
+      :missing_value(field) => "{field} needs a value"
+      :wrong_type(field, expected) => "{field} must be of type {expected.name}"
+      :not_a_number(field) => "{field} can't be NaN"
+      :no_rows => "there are no rows"
+      :two_ids(first, second) => "the rows are of two records, {first} and {second}"
+      :two_kinds(first, second) => "the rows claim two kinds, {first} and {second}"
+      :wrong_table(kind, table) => "a record of kind {kind} can't have a row in {table}"
+      :repeated_row(table) => "there's more than one row in {table}"
+      :missing_row(table) => "the row in {table} is missing"
+      :stray_value(table, column) => "this kind can't have a value in {table}.{column}"
+    }
+  }
+}
+
+fn Schema.concrete_layout(self, kind: Str) -> read Layout fails Problem {
+  layout = @layouts.get(kind) else fail :unknown_kind(kind)
+  if layout.is_abstract { fail :abstract_kind(kind) }
+  layout
+}
+
+fn Layout.check_values(self, values: Map<Text, Value>) fails Problem {
+  for name, value in values {
+    field = @fields.get(name) else fail :unknown_field(name)
+    if value.value_type() != field.holds { fail :wrong_type(name, field.holds) }
+
+    // SQLite stores a NaN as a null, so it wouldn't come back.
+    if value is :float(number) and number.is_nan() { fail :not_a_number(name) }
+  }
+
+  for name, field in @fields {
+    if not field.is_optional and not values.has(name) { fail :missing_value(name) }
+  }
+}
