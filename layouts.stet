@@ -11,6 +11,7 @@ type Layout {
   // The kind's fields by name, including those that it inherits.
   fields: Map<Text, StoredField>,
 }
+  claim not @tables.is_empty()
   claim every _, field in @fields { @tables.has(field.table) }
 
 type StoredField { table: Text, holds: ValueType, is_optional: Bool }

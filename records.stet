@@ -65,6 +65,8 @@ fn Schema.concrete_layout(self, kind: Str) -> read Layout fails Problem {
 }
 
 fn Layout.check_values(self, values: Map<Text, Value>) fails Problem {
+  claim succeeds == @accepts(values)
+
   for name, value in values {
     field = @fields.get(name) else fail :unknown_field(name)
     if value.value_type() != field.holds { fail :wrong_type(name, field.holds) }
@@ -75,5 +77,29 @@ fn Layout.check_values(self, values: Map<Text, Value>) fails Problem {
 
   for name, field in @fields {
     if not field.is_optional and not values.has(name) { fail :missing_value(name) }
+  }
+}
+
+// The record's kind is concrete, and accepts its values.
+pub spec fn Schema.is_valid(self, record: Record) -> Bool {
+  @layouts.get(record.kind) is some(layout)
+    and not layout.is_abstract
+    and layout.accepts(record.values)
+}
+
+// Each value suits one of the kind's fields, and each required field has a value.
+spec fn Layout.accepts(self, values: Map<Text, Value>) -> Bool {
+  (every name, value in values {
+    @fields.get(name) is some(field) and suits(value, field.holds)
+  }) and every name, field in @fields { field.is_optional or values.has(name) }
+}
+
+spec fn suits(value: Value, holds: ValueType) -> Bool {
+  match holds {
+    :bool => value is :bool(_)
+    :int => value is :int(_)
+    :float => value is :float(number) and not number.is_nan()
+    :text => value is :text(_)
+    :bytes => value is :bytes(_)
   }
 }

@@ -14,6 +14,9 @@ BadRecord is Shown {
 
 // Returns a record's rows in the order to insert them, which is parents first.
 pub fn Schema.to_rows(self, record: Record) -> List<Row> fails Problem {
+  claim succeeds == @is_valid(record)
+  claim if succeeds { @stores(record, result) }
+
   layout = @concrete_layout(record.kind)
   layout.check_values(record.values)
   layout.tables.keys().map(table => layout.row_in(table, record))
@@ -21,6 +24,11 @@ pub fn Schema.to_rows(self, record: Record) -> List<Row> fails Problem {
 
 // Identifies the record that has exactly these rows, which may be in any order.
 pub fn Schema.to_record(self, rows: [Row]) -> Record fails Problem {
+  claim if succeeds { @stores(result, rows) }
+  claim every record: Record {
+    if @stores(record, rows) { succeeds and result == record }
+  }
+
   first = rows.first() else fail :no_rows
   for row in rows {
     if row.id != first.id { fail :two_ids(first.id, row.id) }
@@ -31,7 +39,15 @@ pub fn Schema.to_record(self, rows: [Row]) -> Record fails Problem {
   layout.check_tables(rows)
   values = layout.gather_values(rows)
   layout.check_values(values)
-  Record { id: first.id, kind: first.kind, values }
+  found = Record { id: first.id, kind: first.kind, values }
+  prove @stores(found, rows)
+  prove every record: Record {
+    if @stores(record, rows) { found == record }
+  } by {
+    rows_have_one_meaning(self, rows, found, record)
+  }
+
+  found
 }
 
 // Reads the rows of any number of records, which are returned in the order of their first rows.
@@ -46,6 +62,8 @@ pub fn Schema.to_records(self, rows: [Row]) -> List<Record> fails BadRecord {
 }
 
 fn Layout.row_in(self, table: Str, record: Record) -> Row {
+  claim result.table == table and @is_part_of(result, record)
+
   values = record.values.filter((name, _) => @keeps_in(table, name))
   Row { table, id: record.id, kind: record.kind, values }
 }
@@ -56,8 +74,18 @@ fn Layout.keeps_in(self, table: Str, field: Str) -> Bool {
 
 // Checks that there's one row for each of the kind's tables, and no other.
 fn Layout.check_tables(self, rows: [Row]) fails Problem {
+  claim succeeds == @has_one_row_per_table(rows)
+
   var seen = Set<Text>()
-  for row in rows {
+  for at, row in rows {
+    invariant every table: Text {
+      seen.has(table) == any i in 0..at { rows[i].table == table }
+    }
+
+    invariant every i in 0..at {
+      @tables.has(rows[i].table) and every j in 0..i { rows[i].table != rows[j].table }
+    }
+
     if not @tables.has(row.table) { fail :wrong_table(row.kind, row.table) }
     if not seen.add(row.table) { fail :repeated_row(row.table) }
   }
@@ -68,6 +96,22 @@ fn Layout.check_tables(self, rows: [Row]) fails Problem {
 }
 
 fn Layout.gather_values(self, rows: [Row]) -> Map<Text, Value> fails Problem {
+  claim succeeds == every row in rows {
+    every name, _ in row.values { @keeps_in(row.table, name) }
+  }
+
+  claim if succeeds {
+    every row in rows {
+      every name, _ in row.values { result.has(name) }
+    }
+  }
+
+  claim if succeeds {
+    every name, value in result {
+      any row in rows { identical(row.values.get(name), some(value)) }
+    }
+  }
+
   var values = Map<Text, Value>()
   for row in rows {
     for name, value in row.values {
@@ -77,4 +121,44 @@ fn Layout.gather_values(self, rows: [Row]) -> Map<Text, Value> fails Problem {
   }
 
   values
+}
+
+// The record is valid, and these are exactly its rows, in some order.
+pub spec fn Schema.stores(self, record: Record, rows: [Row]) -> Bool {
+  layout = @layouts.get(record.kind) else return false
+  @is_valid(record)
+    and layout.has_one_row_per_table(rows)
+    and every row in rows { layout.is_part_of(row, record) }
+}
+
+spec fn Layout.has_one_row_per_table(self, rows: [Row]) -> Bool {
+  (every row in rows { @tables.has(row.table) })
+    and (every table in @tables {
+      any row in rows { row.table == table }
+    })
+    and every i in 0..rows.size {
+      every j in 0..i { rows[i].table != rows[j].table }
+    }
+}
+
+// The row has the record's id and kind, and just those of its values that belong in that table.
+spec fn Layout.is_part_of(self, row: Row, record: Record) -> Bool {
+  row.id == record.id and row.kind == record.kind and every name: Text {
+    if @fields.get(name) is some(field) and field.table == row.table {
+      identical(row.values.get(name), record.values.get(name))
+    } else {
+      not row.values.has(name)
+    }
+  }
+}
+
+proof fn rows_have_one_meaning(schema: Schema, rows: [Row], a: Record, b: Record) {
+  claim if schema.stores(a, rows) and schema.stores(b, rows) { a == b }
+
+  if schema.stores(a, rows) and schema.stores(b, rows) {
+    prove rows.size > 0
+    prove a.kind == rows[0].kind and b.kind == rows[0].kind
+    prove every name: Text { identical(a.values.get(name), b.values.get(name)) }
+    prove every _, value in a.values { value == value }
+  }
 }
