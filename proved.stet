@@ -1,5 +1,5 @@
 // The package's rules, as laws about its public calls. This file is only here for its proofs.
-import ./subtypes { Record, Row, Schema }
+import ./subtypes { Record, Row, Scan, Schema }
 
 // A valid record returns from its rows, in whatever order they come back.
 pub fn record_returns(schema: Schema, record: Record, shuffled: [Row]) -> ProofOnly<Bool> {
@@ -31,4 +31,30 @@ pub fn read_without_a_row(schema: Schema, rows: [Row], table: Text) -> Record {
   claim fails
 
   schema.to_record(rows)
+}
+
+// A search finds a stored record exactly when it's of the wanted kind or a descendant, and then by
+// just one scan and one row.
+pub fn search_finds_once(schema: Schema, wanted: Str, record: Record, rows: [Row]) -> List<Scan> {
+  proved require schema.has_kind(wanted) and schema.stores(record, rows)
+  claim succeeds
+  claim if succeeds {
+    schema.is_a(record.kind, wanted) == any scan in result {
+      any row in rows { scan.matches(row) }
+    }
+  }
+
+  claim if succeeds {
+    every i, scan in result {
+      every j, row in rows {
+        every k, other_scan in result {
+          every l, other_row in rows {
+            if scan.matches(row) and other_scan.matches(other_row) { i == k and j == l }
+          }
+        }
+      }
+    }
+  }
+
+  schema.plan(wanted)
 }

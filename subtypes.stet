@@ -3,7 +3,7 @@
 
 pub module
 
-part kinds, layouts, records, rows, tables
+part kinds, layouts, records, rows, search, tables
 
 import json { Json }
 
@@ -23,6 +23,8 @@ pub fn Schema.new(kinds: [Kind]) -> Schema fails SchemaError {
   tables = derive_tables(layouts)
   Schema { layouts, tables }
 }
+
+pub fn Schema.has_kind(self, kind: Str) -> Bool { @layouts.has(kind) }
 
 // Whether `kind` is `ancestor` or one of its descendants. It's false if either is unknown.
 pub fn Schema.is_a(self, kind: Str, ancestor: Str) -> Bool {
