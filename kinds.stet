@@ -80,6 +80,16 @@ fn check_name(name: Str) fails SchemaError {
 
 // Checks the names and the root, and returns the kinds by name.
 fn index_kinds(kinds: [Kind]) -> Map<Text, Kind> fails SchemaError {
+  claim if succeeds {
+    every kind in kinds { result.get(kind.name) == kind }
+  }
+
+  claim if succeeds {
+    every name, _ in result {
+      any kind in kinds { kind.name == name }
+    }
+  }
+
   var by_name = Map<Text, Kind>()
   for kind in kinds {
     check_name(kind.name)
@@ -101,17 +111,45 @@ fn index_kinds(kinds: [Kind]) -> Map<Text, Kind> fails SchemaError {
   }
 }
 
-// Returns a kind's ancestors, from the root down, and then the kind itself.
-fn lineage_of(kind: Kind, by_name: Map<Text, Kind>) -> List<Kind> fails SchemaError {
-  var upward: List<Kind> = [kind]
+// Returns the names of a kind's ancestors, from the root down, and then its own.
+fn lineage_of(name: Text, by_name: Map<Text, Kind>) -> List<Text> fails SchemaError {
+  require by_name.has(name)
+  claim if succeeds { is_lineage(by_name, name, result) }
+
+  var upward: List<Text> = [name]
   loop {
+    invariant upward.size > 0 and upward[0] == name and every each in upward { by_name.has(each) }
+    invariant every i in 1..upward.size { is_parent(by_name, upward[i], upward[i - 1]) }
     decreases by_name.size + 1 - upward.size
 
     child = upward[upward.size - 1]
-    link = child.parent else return upward.reversed()
+    link = by_name[child].parent else return upward.reversed()
+    if not by_name.has(link.kind()) { fail :unknown_parent(child, link.kind()) }
 
     // A walk that's longer than the list of kinds is going round a cycle by now.
-    if upward.size > by_name.size { fail :cycle(child.name) }
-    upward.push(by_name.get(link.kind()) else fail :unknown_parent(child.name, link.kind()))
+    if upward.size > by_name.size { fail :cycle(child) }
+    upward.push(link.kind())
+  }
+}
+
+spec fn is_parent(by_name: Map<Text, Kind>, parent: Text, child: Text) -> Bool {
+  by_name.get(child) is some(kind) and kind.parent is some(link) and link.kind() == parent
+}
+
+// The names lead from the root to `name`, and each is the parent of the next.
+spec fn is_lineage(by_name: Map<Text, Kind>, name: Str, names: [Text]) -> Bool {
+  names.size > 0
+    and names[names.size - 1] == name
+    and (every each in names { by_name.has(each) })
+    and by_name[names[0]].parent is none
+    and every i in 1..names.size { is_parent(by_name, names[i - 1], names[i]) }
+}
+
+proof fn lineage_is_unique(by_name: Map<Text, Kind>, name: Str, a: [Text], b: [Text]) {
+  require is_lineage(by_name, name, a), is_lineage(by_name, name, b)
+  claim a == b
+
+  if a.size > 1 and b.size > 1 {
+    lineage_is_unique(by_name, a[a.size - 2], a[..a.size - 1], b[..b.size - 1])
   }
 }

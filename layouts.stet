@@ -16,12 +16,62 @@ type Layout {
 
 type StoredField { table: Text, holds: ValueType, is_optional: Bool }
 
+fn lay_out_kinds(by_name: Map<Text, Kind>) -> Map<Text, Layout> fails SchemaError {
+  claim if succeeds {
+    every name: Text { result.has(name) == by_name.has(name) }
+  }
+
+  claim if succeeds {
+    every name, kind in by_name {
+      result[name].is_abstract == kind.is_abstract
+        and result[name].lineage == ancestors(kind, result) + [name]
+    }
+  }
+
+  var layouts = Map<Text, Layout>()
+  for name, _ in by_name {
+    invariant every done: Text {
+      layouts.has(done) == (by_name.has(done) and not _rest.has(done))
+    }
+
+    invariant every done, layout in layouts {
+      is_lineage(by_name, done, layout.lineage) and layout.is_abstract == by_name[done].is_abstract
+    }
+
+    layouts[name] = layout_of(lineage_of(name, by_name), by_name)
+  }
+
+  prove every name, kind in by_name {
+    layouts[name].lineage == ancestors(kind, layouts) + [name]
+  } by {
+    lineage = layouts[name].lineage
+    if kind.parent is some(link) {
+      lineage_is_unique(by_name, link.kind(), lineage[..lineage.size - 1], ancestors(kind, layouts))
+    }
+  }
+
+  layouts
+}
+
+spec fn ancestors(kind: Kind, layouts: Map<Text, Layout>) -> [Text] {
+  if kind.parent is some(link) and layouts.get(link.kind()) is some(parent) {
+    parent.lineage
+  } else {
+    []
+  }
+}
+
 // Lays out the last kind of a lineage, by following each choice of storage from the root down.
-fn layout_of(lineage: [Kind]) -> Layout fails SchemaError {
-  require not lineage.is_empty() and lineage[0].parent is none
+fn layout_of(take lineage: List<Text>, by_name: Map<Text, Kind>) -> Layout fails SchemaError {
+  require not lineage.is_empty()
+  claim if succeeds {
+    result.lineage == old lineage
+      and result.is_abstract == by_name[result.lineage[result.lineage.size - 1]].is_abstract
+  }
 
   var tables = Set<Text>(), fields = Map<Text, StoredField>(), table = ""
-  for kind in lineage {
+  for name in lineage {
+    kind = by_name[name]
     match kind.parent {
       some(:shared(_)) => {}
       some(:joined(_)) => table = kind.table_name()
@@ -39,6 +89,6 @@ fn layout_of(lineage: [Kind]) -> Layout fails SchemaError {
     }
   }
 
-  is_abstract = lineage[lineage.size - 1].is_abstract
-  Layout { lineage: lineage.map(kind => kind.name), is_abstract, tables, fields }
+  is_abstract = by_name[lineage[lineage.size - 1]].is_abstract
+  Layout { lineage, is_abstract, tables, fields }
 }

@@ -16,10 +16,30 @@ pub type Schema {
 
 // Checks the description of a hierarchy, and derives its tables. The kinds may be in any order.
 pub fn Schema.new(kinds: [Kind]) -> Schema fails SchemaError {
+  // The schema has just these kinds, and each is itself and whatever its parent is.
+  claim if succeeds {
+    every name: Text {
+      result.has_kind(name) == any kind in kinds { kind.name == name }
+    }
+  }
+
+  claim if succeeds {
+    every kind in kinds { result.is_concrete(kind.name) == not kind.is_abstract }
+  }
+
+  claim if succeeds {
+    every kind in kinds {
+      every ancestor: Text {
+        result.is_a(kind.name, ancestor)
+          == (ancestor == kind.name
+            or (kind.parent is some(link) and result.is_a(link.kind(), ancestor)))
+      }
+    }
+  }
+
   by_name = index_kinds(kinds)
   check_table_names(kinds)
-  var layouts = Map<Text, Layout>()
-  for name, kind in by_name { layouts[name] = layout_of(lineage_of(kind, by_name)) }
+  layouts = lay_out_kinds(by_name)
   tables = derive_tables(layouts)
   Schema { layouts, tables }
 }
