@@ -3,7 +3,7 @@
 
 pub module
 
-part kinds, layouts, records, rows, search, tables
+part checks, kinds, layouts, records, rows, search, tables
 
 import json { Json }
 

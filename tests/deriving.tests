@@ -73,3 +73,21 @@ test "each table has a name of its own" {
   shared_van = Kind { ..van, parent: :shared("car") }
   expect Schema.new(fleet_kinds() + [shared_van]) fails :shared_kind_names_table("van")
 }
+
+test "a shared column is checked by kind, and a joined row needs its parent" {
+  expect fleet_schema().tables["truck"].checks() == [
+    :unique_id,
+    :unique_kind_and_id,
+    :parent_row("vehicle"),
+    :kind_in(["truck", "tanker"]),
+    :not_null("tons"),
+    :required_for("liters", ["tanker"]),
+    :only_for("liters", ["tanker"]),
+  ]
+}
+
+test "a column that siblings share may be required by only one of them" {
+  schema = Schema.new(family(:shared("vehicle"), Field { ..seats, is_optional: true }))
+  expect schema.tables["vehicle"].checks()[2..]
+    == [:kind_in(["bus", "car"]), :not_null("make"), :required_for("seats", ["bus"])]
+}
