@@ -3,7 +3,7 @@
 
 pub module
 
-part checks, kinds, layouts, records, rows, search, tables
+part checks, kinds, layouts, records, rows, search, statements, tables
 
 import json { Json }
 

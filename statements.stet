@@ -1,0 +1,95 @@
+// Writes the SQL that creates a hierarchy's tables and inserts its records. Running it is left to
+// the caller.
+
+part of subtypes
+
+pub type Dialect = postgres | sqlite
+
+// The values are sent as parameters, one for each placeholder in the text.
+pub data Insert { text: Text, values: List<Value> }
+
+// Returns a statement for each table, in the order to run them. SQLite only checks parent rows on a
+// connection that has run `pragma foreign_keys = on`.
+pub fn Schema.create_sql(self, dialect: Dialect) -> List<Text> {
+  @tables.map((_, table) => table.create_sql(dialect))
+}
+
+// Returns the statements that store a record. Run them in order, in one transaction.
+pub fn Schema.insert_sql(self, record: Record, dialect: Dialect) -> List<Insert> fails Problem {
+  @to_rows(record).map(row => row.insert_sql(dialect))
+}
+
+fn Table.create_sql(self, dialect: Dialect) -> Text {
+  var lines: List<Text> = [
+    "{column_sql(id_column, :int, dialect)} not null",
+    "{column_sql(kind_column, :text, dialect)} not null",
+  ]
+
+  for name, column in @columns { lines.push(column_sql(name, column.holds, dialect)) }
+  for check in @checks() { lines.push(check.sql()) }
+
+  // Unless a table is strict, SQLite lets any column hold any type.
+  options = if dialect is :sqlite { " strict" } else { "" }
+  "create table {quoted(@name)} (\n  {lines.join(",\n  ")}\n){options}"
+}
+
+fn column_sql(name: Str, holds: ValueType, dialect: Dialect) -> Text {
+  column = "{quoted(name)} {type_sql(holds, dialect)}"
+  if holds is :bool and dialect is :sqlite {
+    "{column} check ({quoted(name)} in (0, 1))"
+  } else {
+    column
+  }
+}
+
+table type_sql(holds: ValueType, dialect: Dialect) -> Str {
+  :bool         | :postgres => "boolean"
+  :int          | :postgres => "bigint"
+  :float        | :postgres => "double precision"
+  :bytes        | :postgres => "bytea"
+  :bool or :int | :sqlite   => "integer"
+  :float        | :sqlite   => "real"
+  :bytes        | :sqlite   => "blob"
+  :text         | _         => "text"
+}
+
+fn Check.sql(self) -> Text {
+  key = "{quoted(kind_column)}, {quoted(id_column)}"
+  match self {
+    :unique_id => "primary key ({quoted(id_column)})"
+    :unique_kind_and_id => "unique ({key})"
+    :parent_row(table) => "foreign key ({key}) references {quoted(table)} ({key}) on delete cascade"
+    :kind_in(kinds) => "check ({kind_in_sql(kinds)})"
+    :not_null(column) => "check ({quoted(column)} is not null)"
+    :required_for(column, kinds) =>
+      "check ({quoted(column)} is not null or not ({kind_in_sql(kinds)}))"
+    :only_for(column, kinds) => "check ({quoted(column)} is null or {kind_in_sql(kinds)})"
+  }
+}
+
+fn Row.insert_sql(self, dialect: Dialect) -> Insert {
+  var columns: List<Text> = [quoted(id_column), quoted(kind_column)]
+  var values: List<Value> = [:int(@id), :text(@kind)]
+  for name, value in @values {
+    columns.push(quoted(name))
+    values.push(value)
+  }
+
+  placeholders = List.filled_by(values.size, at => placeholder(at + 1, dialect)).join(", ")
+  text = "insert into {quoted(@table)} ({columns.join(", ")}) values ({placeholders})"
+  Insert { text, values }
+}
+
+fn placeholder(number: Int, dialect: Dialect) -> Text {
+  match dialect {
+    :postgres => "${number}"
+    :sqlite => "?"
+  }
+}
+
+// Every name in a Schema has passed check_name, so these two have nothing to escape.
+fn quoted(name: Str) -> Text { "\"{name}\"" }
+
+fn kind_in_sql(kinds: [Text]) -> Text {
+  "{quoted(kind_column)} in ({kinds.map(kind => "'{kind}'").join(", ")})"
+}

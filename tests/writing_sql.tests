@@ -1,0 +1,56 @@
+import subtypes { Insert, Record }
+import ./fleet { boat, fleet_schema, truck }
+
+test "a joined table for Postgres" {
+  expect fleet_schema().create_sql(:postgres)[1] == """
+    create table "truck" (
+      "id" bigint not null,
+      "kind" text not null,
+      "tons" double precision,
+      "liters" bigint,
+      primary key ("id"),
+      unique ("kind", "id"),
+      foreign key ("kind", "id") references "vehicle" ("kind", "id") on delete cascade,
+      check ("kind" in ('truck', 'tanker')),
+      check ("tons" is not null),
+      check ("liters" is not null or not ("kind" in ('tanker'))),
+      check ("liters" is null or "kind" in ('tanker'))
+    )
+    """
+}
+
+test "a separate table for SQLite" {
+  expect fleet_schema().create_sql(:sqlite)[3] == """
+    create table "boat" (
+      "id" integer not null,
+      "kind" text not null,
+      "make" text,
+      "photo" blob,
+      "sails" integer check ("sails" in (0, 1)),
+      primary key ("id"),
+      unique ("kind", "id"),
+      check ("kind" in ('boat')),
+      check ("make" is not null),
+      check ("sails" is not null)
+    ) strict
+    """
+}
+
+test "an insert sends its values as parameters" {
+  expect fleet_schema().insert_sql(boat, :sqlite) == [
+    Insert {
+      text: `insert into "boat" ("id", "kind", "make", "sails") values (?, ?, ?, ?)`,
+      values: [:int(5), :text("boat"), :text("O'Day"), :bool(true)],
+    },
+  ]
+
+  expect fleet_schema().insert_sql(truck, :postgres).map(insert => insert.text) == [
+    `insert into "vehicle" ("id", "kind", "make") values ($1, $2, $3)`,
+    `insert into "truck" ("id", "kind", "tons") values ($1, $2, $3)`,
+  ]
+}
+
+test "a record can't put a name of its own in a statement" {
+  record = Record(1, "car", [(`x"); drop table "boat`, :int(1))])
+  expect fleet_schema().insert_sql(record, :sqlite) fails :unknown_field(_)
+}
