@@ -3,7 +3,7 @@
 
 pub module
 
-part checks, kinds, layouts, records, rows, search, statements, tables
+part checks, kinds, layouts, records, rows, search, selects, statements, tables
 
 import json { Json }
 

@@ -1,0 +1,58 @@
+import subtypes { Select, Value }
+import ./fleet { boat, fleet_schema, truck }
+
+fn select_for(kind: Str) -> Select { fleet_schema().select_sql(kind)[0] }
+
+const vehicle_cells: List<Value?> = [:int(2), :text("truck"), :text("DAF"), none, none]
+const truck_cells: List<Value?> = [:int(2), :text("truck"), :float(7.5), none]
+
+test "a query joins a scan's tables, and tests the kind" {
+  expect select_for("bus").text
+    == [
+      `select "vehicle"."id", "vehicle"."kind", "vehicle"."make", "vehicle"."photo",`,
+      `"vehicle"."doors", "bus"."id", "bus"."kind", "bus"."doors"`,
+      `from "vehicle" left join "bus" on "bus"."id" = "vehicle"."id"`,
+      `where "vehicle"."kind" in ('bus')`,
+    ].join(" ")
+}
+
+test "each query knows where the searched kind's fields are" {
+  selects = fleet_schema().select_sql("vehicle")
+  expect selects[1].column("make") == `"vehicle"."make"`
+  expect selects[3].column("make") == `"boat"."make"`
+  expect selects[1].column("tons") is none
+  expect select_for("bus").column("doors") == `"bus"."doors"`
+}
+
+test "a further condition can't widen the search by its `or`" {
+  expect select_for("car").text_where("a or b").ends_with(`"kind" in ('car') and (a or b)`)
+}
+
+test "a result is split into the rows that were stored" {
+  expect select_for("truck").rows(vehicle_cells + truck_cells) == fleet_schema().to_rows(truck)
+}
+
+test "a record whose join found nothing is rejected" {
+  rows = select_for("truck").rows(vehicle_cells + [none, none, none, none])
+  expect fleet_schema().to_record(rows) fails :missing_row("truck")
+}
+
+fn boat_cells(sails: Value) -> List<Value?> {
+  [:int(5), :text("boat"), :text("O'Day"), none, sails]
+}
+
+test "a Bool may come back as 0 or 1, but as no other number" {
+  select = select_for("boat")
+  expect fleet_schema().to_record(select.rows(boat_cells(each(:bool(true), :int(1))))) == boat
+  expect select.rows(boat_cells(:int(0)))[0].values["sails"] == :bool(false)
+  expect fleet_schema().to_record(select.rows(boat_cells(:int(2)))) fails :wrong_type(
+    "sails",
+    :bool,
+  )
+}
+
+test "cells that aren't this query's are refused" {
+  select = select_for("truck")
+  expect select.rows(vehicle_cells) fails :wrong_width(9, 5)
+  expect select.rows(truck_cells + vehicle_cells) fails :bad_id_or_kind("truck")
+}
