@@ -8,8 +8,14 @@ pub data Record { id: Int, kind: Text, values: Map<Text, Value> = Map() }
 
 pub type Value = bool(Bool) | int(Int) | float(F64) | text(Text) | bytes(List<u8>)
 
-pub fn Record.new(id: Int, kind: Str, take values: List<(Text, Value)>) -> Record {
-  Record { id, kind, values: Map.of_pairs(values) }
+pub fn Record.new(id: Int, kind: Str, take values: List<(Text, Value)>) -> Record fails Problem {
+  var record = Record { id, kind }
+  for (name, value) in take values {
+    if record.values.has(name) { fail :repeated_value(name) }
+    record.values[name] = value
+  }
+
+  record
 }
 
 pub fn Value.value_type(self) -> ValueType {
@@ -28,6 +34,7 @@ pub type Problem =
   | abstract_kind(kind: Text)
   | unknown_field(field: Text)
   | missing_value(field: Text)
+  | repeated_value(field: Text)
   | wrong_type(field: Text, expected: ValueType)
   | not_a_number(field: Text)
   | no_rows
@@ -45,6 +52,7 @@ Problem is Shown {
       :abstract_kind(kind) => "{kind} is abstract, so it has no records of its own"
       :unknown_field(field) => "this kind has no field {field}"
       :missing_value(field) => "{field} needs a value"
+      :repeated_value(field) => "{field} is given twice"
       :wrong_type(field, expected) => "{field} must be of type {expected.name}"
       :not_a_number(field) => "{field} can't be NaN"
       :no_rows => "there are no rows"

@@ -39,6 +39,10 @@ test "a record has to fit its kind" {
   expect rows_of(with_value(truck, "tons", :float(0.0 / 0.0))) fails :not_a_number("tons")
 }
 
+test "a field can't be given twice, since one value would be lost" {
+  expect Record(1, "car", [("doors", :int(2)), ("doors", :int(4))]) fails :repeated_value("doors")
+}
+
 test "rows that claim two sibling kinds are rejected, however those are stored" {
   sibling = Record { ..each(car, bus, boat), id: truck.id }
   expect fleet_schema().to_record(rows_of(truck) + rows_of(sibling)) fails :two_kinds("truck", _)
