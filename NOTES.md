@@ -12,3 +12,16 @@
 4. A search for a kind finds each record of that kind or a descendant exactly once, and nothing else.
 5. No value is dropped or made up: a record or a row that doesn't fit its kind is rejected.
 6. The tables and their checks accept every valid record, and refuse any row that no valid record has.
+
+## Other rules
+- A schema has exactly one root. Its kinds may be listed in any order.
+- An abstract kind has no records of its own. A table or column that no record could use isn't made.
+- A name has 1 to 63 bytes, which is all that Postgres keeps. It may have letters, digits, spaces, `_`, `-` and non-ASCII characters.
+- No field is named `id` or `kind`, in any case, or has the name of a field that it inherits.
+- Two tables, or two columns of a table, can't differ only in ASCII case.
+- Kinds in one table share a column if their fields have the same name and type. If the types differ, the description is refused.
+- A value has exactly its field's type, so an int isn't taken for a float. But a query's result may give a bool as 0 or 1, as SQLite does.
+- NaN is refused, since SQLite would store a null. -0.0 is accepted, though SQLite returns 0.0, since the two are equal.
+- A repeated row is rejected, even if the two are the same. One bad record fails all of `to_records`, which names its id.
+- Deleting a row in the database deletes the joined rows that extend it.
+- A database's other limits, such as SQLite's 64 tables in a join, are left for it to report.

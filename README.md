@@ -1,2 +1,91 @@
 # subtypes
-Maps a hierarchy of record kinds onto shared, joined or separate tables, and identifies each record's kind again from the rows that come back.
+Maps a hierarchy of record kinds onto shared, joined or separate tables, and identifies each record's kind again from the rows that come back. It gives you tables, checks, rows and search plans as data, or as SQL for SQLite and Postgres, and never connects to a database itself.
+
+Add it to a program with `stet add DIR acme/subtypes`, where DIR is this folder.
+
+```stet
+import acme/subtypes { Field, Kind, Record, Schema }
+
+fn main() {
+  make = Field { name: "make", holds: :text }
+  doors = Field { name: "doors", holds: :int, is_optional: true }
+  tons = Field { name: "tons", holds: :float }
+  schema = Schema.new([
+    Kind { name: "vehicle", is_abstract: true, fields: [make] },
+    Kind { name: "car", parent: :shared("vehicle"), fields: [doors] },
+    Kind { name: "truck", parent: :joined("vehicle"), fields: [tons] },
+    Kind { name: "boat", parent: :separate("vehicle"), table: "boats" },
+  ])
+
+  truck = Record(1, "truck", [("make", :text("DAF")), ("tons", :float(7.5))])
+  rows = schema.to_rows(truck)  // One row is for vehicle, and one is for truck.
+  Console.print(schema.to_record(rows).kind)
+
+  for scan in schema.plan("vehicle") {
+    Console.print("{scan.tables.join(" + ")} where kind is {scan.kinds.join(" or ")}")
+  }
+}
+```
+
+That prints:
+
+    truck
+    vehicle where kind is car
+    vehicle + truck where kind is truck
+    boats where kind is boat
+
+demo/main.stet is a longer example.
+
+## Describing kinds
+| A kind's `parent` | Where its records go |
+|-|-|
+| `:shared("vehicle")` | In the parent's table, which gets columns for its fields. |
+| `:joined("vehicle")` | In the parent's tables, plus a row in a new table for its own fields. |
+| `:separate("vehicle")` | Only in a new table, which has the inherited fields too. |
+
+You can mix these at any depth. A field holds a `:bool`, `:int`, `:float`, `:text` or `:bytes`, and a record leaves out an optional field that has no value. Every table also has an `id` and a `kind`. You choose the ids, which have to be unique in the whole hierarchy. A `Kind` can also be read from JSON.
+
+## Calls on a Schema
+| Call | What it gives |
+|-|-|
+| `tables`, and each one's `checks()` | The tables, with their columns and constraints. |
+| `to_rows(record)` | The record's rows, parents first. |
+| `to_record(rows)`, `to_records(rows)` | The record, or the records, that some rows hold. They fail, and say why, if the rows don't fit. |
+| `plan(kind)` | The tables and conditions for a search of that kind and its descendants. |
+| `create_sql(dialect)` | The `create table` statements, for `:sqlite` or `:postgres`. |
+| `insert_sql(record, dialect)` | The inserts and their parameters. Run them in one transaction. |
+| `select_sql(kind)` | The plan as queries. Each has its `text`, and `rows(cells)` to read a result. |
+| `is_a(kind, ancestor)`, `has_kind(kind)`, `is_concrete(kind)`, `tables_of(kind)` | Facts about a kind. |
+
+To search a database, run each query and read all of their rows together. Here `query` is your driver's call, which takes SQL and parameters, and returns each result's cells in order.
+
+```stet
+import acme/subtypes { Record, Row, Schema, Value }
+
+fn find_fiats(schema: Schema, query: fn(Str, [Value]) -> List<List<Value?>>) -> List<Record> {
+  var rows = List<Row>()
+  for select in schema.select_sql("vehicle") {
+    make = select.column("make") else panic("every vehicle has a make")
+    for cells in query(select.text_where("{make} = ?"), [:text("Fiat")]) {
+      rows.append(select.rows(cells))
+    }
+  }
+
+  schema.to_records(rows)
+}
+```
+
+SQLite has to be 3.37 or later, with `pragma foreign_keys = on`. No constraint stops a joined row from being deleted alone, or one id from being used in two separate tables. The first is rejected when the record is read, and the second when both rows are read together.
+
+## What's proved
+These hold for every schema, and for every call that doesn't panic. The main ones are in proved.stet.
+- Every valid record converts to rows, and returns from them, in any order, with an equal id, kind and values. No other record converts.
+- `to_record` only accepts exactly the rows of one valid record. So it rejects rows that name two kinds, that are in a table which their kind doesn't use, or that lack a row in one which it does.
+- A plan matches a stored record exactly when it's of the wanted kind or a descendant, and then by just one scan and one row. That scan names exactly the record's tables. "Descendant" follows the parents in your description.
+
+## What's only tested
+- Which tables and fields each kind gets, which the proofs take as given. That, the tables' checks and `to_records` are compared with a plain model on generated hierarchies.
+- Which descriptions are accepted or refused.
+- The SQL, and reading its results. These run on a real SQLite. The SQL for Postgres is only compared with expected text, and hasn't been run on a server.
+
+Indexes and lookups that the compiler can't prove safe are checked at run time.
