@@ -33,12 +33,13 @@ fn Table.create_sql(self, dialect: Dialect) -> Text {
   "create table {quoted(@name)} (\n  {lines.join(",\n  ")}\n){options}"
 }
 
+// Where the database's type has more values than the field's, a check rules the others out.
 fn column_sql(name: Str, holds: ValueType, dialect: Dialect) -> Text {
   column = "{quoted(name)} {type_sql(holds, dialect)}"
-  if holds is :bool and dialect is :sqlite {
-    "{column} check ({quoted(name)} in (0, 1))"
-  } else {
-    column
+  match (holds, dialect) {
+    (:bool, :sqlite) => "{column} check ({quoted(name)} in (0, 1))"
+    (:float, :postgres) => "{column} check ({quoted(name)} <> 'NaN')"
+    else => column
   }
 }
 

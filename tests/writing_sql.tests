@@ -6,7 +6,7 @@ test "a joined table for Postgres" {
     create table "truck" (
       "id" bigint not null,
       "kind" text not null,
-      "tons" double precision,
+      "tons" double precision check ("tons" <> 'NaN'),
       "liters" bigint,
       primary key ("id"),
       unique ("kind", "id"),
