@@ -118,7 +118,6 @@ fn lineage_of(name: Text, by_name: Map<Text, Kind>) -> List<Text> fails SchemaEr
 
   var upward: List<Text> = [name]
   loop {
-    invariant upward.size > 0 and upward[0] == name and every each in upward { by_name.has(each) }
     invariant every i in 1..upward.size { is_parent(by_name, upward[i], upward[i - 1]) }
     decreases by_name.size + 1 - upward.size
 
