@@ -148,6 +148,26 @@ test "a search finds each descendant once, and nothing else" (tree: Tree, presen
   }
 }
 
+test "a query names the right column for every kind that it finds" (tree: Tree) {
+  schema = tree.schema()
+  for wanted in 0..tree.nodes.size {
+    selects = schema.select_sql("k{wanted}")
+    for at, scan in schema.plan("k{wanted}") {
+      for node in tree.concrete().filter(each => scan.kinds.has("k{each}")) {
+        for owner in 0..tree.nodes.size {
+          column: Text? = if tree.is_a(wanted, owner) {
+            "\"{tree.field_table(node, owner)}\".\"f{owner}\""
+          } else {
+            none
+          }
+
+          expect selects[at].column("f{owner}") == column
+        }
+      }
+    }
+  }
+}
+
 // Says whether one row passes a check. The keys are about several rows, so they pass here.
 fn passes(row: Row, check: Check) -> Bool {
   match check {
