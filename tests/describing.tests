@@ -47,3 +47,30 @@ test "a name needn't be an SQL identifier" {
   name = each("order", "Fire Truck", "4x4", "véhicule", "a".repeat(63))
   expect Schema.new([Kind { name }]).is_a(name, name)
 }
+
+// A description that has the name as a kind's, as a field's or as a table's.
+fn uses_of(name: Text) -> List<List<Kind>> {
+  [
+    [root, Kind { name, parent: :shared("root") }],
+    [Kind { ..root, fields: [Field { name, holds: :int }] }],
+    [Kind { ..root, table: name }],
+  ]
+}
+
+test "the limit on a name counts bytes, as Postgres does" {
+  for kinds in uses_of("é".repeat(31) + "a") { expect Schema.new(kinds) succeeds }
+  for kinds in uses_of("é".repeat(32)) { expect Schema.new(kinds) fails :bad_name(_) }
+}
+
+test "of the ASCII characters, a name may have just letters, digits, spaces, _ and -" {
+  allowed = "ABCDEFGHIJKLMNOPQRSTUVWXYZabcdefghijklmnopqrstuvwxyz0123456789 _-"
+  for code in 0..128 {
+    for kinds in uses_of("a{Char(u8(code))}b") {
+      if allowed.bytes.has(u8(code)) {
+        expect Schema.new(kinds) succeeds
+      } else {
+        expect Schema.new(kinds) fails :bad_name(_)
+      }
+    }
+  }
+}
