@@ -1,103 +1,6 @@
 // Compares the package with a plain model, on generated hierarchies.
-import sim
-import subtypes { Check, Field, Kind, Parent, Record, Row, Schema, Table, Value }
-
-type Storage = shares | extends | stands_alone
-
-// A kind with one field. Node 0 is the root, and each other's parent comes before it.
-data Node { parent_pick: u8, storage: Storage, is_abstract: Bool, is_optional: Bool, value: Value }
-
-data Tree { nodes: List<Node> } where 1 <= nodes.size <= 7
-
-fn Tree.parent(self, node: Int) -> Int? {
-  // Small picks are the likeliest, and these make the tree deep.
-  if node == 0 { none } else { node - 1 - Int(@nodes[node].parent_pick) % node }
-}
-
-fn Tree.is_a(self, node: Int, ancestor: Int) -> Bool {
-  node == ancestor or (@parent(node) is some(parent) and @is_a(parent, ancestor))
-}
-
-fn Tree.tables(self, node: Int) -> List<Text> {
-  parent = @parent(node) else return ["k{node}"]
-  match @nodes[node].storage {
-    :shares => @tables(parent)
-    :extends => @tables(parent) + ["k{node}"]
-    :stands_alone => ["k{node}"]
-  }
-}
-
-// A field stays in its own kind's table, unless the record has left that table behind.
-fn Tree.field_table(self, node: Int, owner: Int) -> Text {
-  home = @tables(owner).reversed()[0]
-  if @tables(node).has(home) { home } else { @tables(node)[0] }
-}
-
-fn Tree.concrete(self) -> List<Int> {
-  List.filled_by(@nodes.size, node => node).filter(node => not @nodes[node].is_abstract)
-}
-
-fn Tree.value(self, owner: Int) -> Value {
-  value = @nodes[owner].value
-
-  // A NaN is refused, as converting.tests shows.
-  if value is :float(number) and number.is_nan() { :float(F64.infinity()) } else { value }
-}
-
-// A record whose id is its node. Each bit of `present` says whether a field that's optional is set.
-fn Tree.record(self, node: Int, present: Int) -> Record {
-  var record = Record { id: node, kind: "k{node}" }
-  for owner, each in @nodes {
-    if @is_a(node, owner) and (not each.is_optional or has_bit(present, owner)) {
-      record.values["f{owner}"] = @value(owner)
-    }
-  }
-
-  record
-}
-
-fn has_bit(bits: Int, position: Int) -> Bool { ((bits >> position) & 1) == 1 }
-
-fn Tree.row(self, node: Int, table: Str, has_field: fn(Int) -> Bool) -> Row {
-  var row = Row { table, id: node, kind: "k{node}" }
-  for owner in 0..@nodes.size {
-    if has_field(owner) { row.values["f{owner}"] = @value(owner) }
-  }
-
-  row
-}
-
-fn Tree.rows(self, node: Int, present: Int) -> List<Row> {
-  values = @record(node, present).values
-  @tables(node).map(
-    table => @row(
-      node,
-      table,
-      owner => values.has("f{owner}") and @field_table(node, owner) == table,
-    )
-  )
-}
-
-fn Tree.kind(self, node: Int) -> Kind {
-  Node { storage, is_abstract, is_optional, value, .. } = @nodes[node]
-  parent = @parent(node).map(above => match storage {
-    :shares => Parent.shared("k{above}")
-    :extends => Parent.joined("k{above}")
-    :stands_alone => Parent.separate("k{above}")
-  })
-
-  field = Field { name: "f{node}", holds: value.value_type(), is_optional }
-  Kind { name: "k{node}", parent, is_abstract, fields: [field] }
-}
-
-fn Tree.schema(self) -> Schema {
-  Schema.new(shuffled(List.filled_by(@nodes.size, node => @kind(node))))
-}
-
-fn shuffled<T: Owned>(take items: List<T>) -> List<T> {
-  for at in 1..items.size { items.swap(at, Sim.below(at + 1)) }
-  items
-}
+import subtypes { Check, Record, Row, Table }
+import ./trees { Tree, has_bit, shuffled }
 
 test "every record has the model's rows, and returns from them" (tree: Tree, present: u8) {
   schema = tree.schema()
