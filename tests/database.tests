@@ -1,0 +1,92 @@
+// A real database, and the steps that a program would take on it, for the other tests to use.
+import subtypes { Dialect, Record, Row, Schema, Value }
+
+// A float travels as its bits, so that JSON changes nothing.
+pub type Cell = null | bool(Bool) | int(Int) | float_bits(u64) | text(Text) | bytes(List<u8>)
+
+// The kind of constraint that a statement broke.
+pub type Refusal = unique | foreign_key | check | not_null | wrong_type
+
+pub type Outcome = results(List<List<Cell>>) | refused(Refusal) | failed(Text)
+
+pub port Database {
+  dialect() -> Dialect
+
+  // Drops every table.
+  clear() within forever -> cleared
+  run(text: Str, cells: [Cell]) within forever -> ran(Outcome)
+}
+
+fn cell_of(value: Value) -> Cell {
+  match value {
+    :bool(flag) => :bool(flag)
+    :int(number) => :int(number)
+    :float(number) => :float_bits(number.bits())
+    :text(text) => :text(text)
+    :bytes(bytes) => :bytes(bytes)
+  }
+}
+
+fn value_of(cell: Cell) -> Value? {
+  match cell {
+    :null => none
+    :bool(flag) => :bool(flag)
+    :int(number) => :int(number)
+    :float_bits(bits) => :float(F64.from_bits(bits))
+    :text(text) => :text(text)
+    :bytes(bytes) => :bytes(bytes)
+  }
+}
+
+pub fn attempt(text: Str, values: [Value] = []) -> Outcome {
+  :ran(outcome) = Database.run(text, values.map(cell_of)) else panic("no answer to: {text}")
+  outcome
+}
+
+// Runs a statement that has to work, and returns its results.
+pub fn run(text: Str, values: [Value] = []) -> List<List<Value?>> {
+  outcome = attempt(text, values)
+  :results(results) = outcome else panic("{outcome}: {text}")
+  results.map(cells => cells.map(value_of))
+}
+
+// Returns none if the statement worked.
+pub fn refusal(text: Str, values: [Value] = []) -> Refusal? {
+  match attempt(text, values) {
+    :results(_) => none
+    :refused(why) => why
+    :failed(why) => panic("{why}: {text}")
+  }
+}
+
+// Leaves the database with just the schema's tables, and these records in them.
+pub fn set_up(schema: Schema, records: [Record] = []) {
+  :cleared = Database.clear() else panic("the database wasn't cleared")
+  for text in schema.create_sql(Database.dialect()) { _ = run(text) }
+  for record in records {
+    for insert in schema.insert_sql(record, Database.dialect()) {
+      _ = run(insert.text, insert.values)
+    }
+  }
+}
+
+pub fn placeholder(number: Int) -> Text {
+  if Database.dialect() is :sqlite { "?" } else { "${number}" }
+}
+
+// Searches as README.md does, and returns the records in order of id.
+pub fn search(schema: Schema, kind: Str, having: (Text, Value)? = none) -> List<Record> {
+  var rows = List<Row>()
+  for select in schema.select_sql(kind) {
+    results = if having is some((field, value)) {
+      column = select.column(field) else panic("{kind} has no field {field}")
+      run(select.text_where("{column} = {placeholder(1)}"), [value])
+    } else {
+      run(select.text)
+    }
+
+    for cells in results { rows.append(select.rows(cells)) }
+  }
+
+  schema.to_records(rows).sorted_by(record => record.id)
+}

@@ -1,0 +1,100 @@
+// What any database has to do with one hierarchy. sqlite.tests runs these.
+import subtypes { BadRecord, Field, Kind, Record, Schema }
+import ./database { refusal, run, search, set_up }
+
+fn fleet() -> Schema {
+  Schema.new([
+    Kind { name: "vehicle", fields: [Field { name: "order", holds: :text, is_optional: true }] },
+    Kind {
+      name: "car",
+      parent: :shared("vehicle"),
+      fields: [Field { name: "seats", holds: :int }],
+    },
+    Kind {
+      name: "bus",
+      parent: :joined("vehicle"),
+      fields: [Field { name: "seats", holds: :int }],
+    },
+    Kind {
+      name: "truck",
+      parent: :joined("vehicle"),
+      fields: [Field { name: "tons", holds: :float }],
+    },
+    Kind { name: "Fire Truck", parent: :joined("truck") },
+    Kind {
+      name: "boat",
+      parent: :separate("vehicle"),
+      fields: [Field { name: "sails", holds: :bool }],
+    },
+    Kind {
+      name: "canoë",
+      parent: :joined("boat"),
+      fields: [Field { name: "photo", holds: :bytes }],
+    },
+  ])
+}
+
+// These are in order of id.
+const records: List<Record> = [
+  Record(Int.min_value(), "vehicle", []),
+  Record(0, "vehicle", [("order", :text(""))]),
+  Record(1, "car", [("order", :text("007")), ("seats", :int(Int.max_value()))]),
+  Record(2, "bus", [("order", :text("'); drop table bus; -- \"é\"")), ("seats", :int(1))]),
+  Record(3, "truck", [("tons", :float(3.0))]),
+  Record(4, "Fire Truck", [("tons", :float(0.1 + 0.2))]),
+  Record(5, "Fire Truck", [("tons", :float(F64.infinity()))]),
+  Record(6, "boat", [("order", :text("007")), ("sails", :bool(true))]),
+  Record(7, "canoë", [("sails", :bool(false)), ("photo", :bytes([]))]),
+  Record(Int.max_value(), "canoë", [("sails", :bool(true)), ("photo", :bytes([0, 255]))]),
+]
+
+// Returns the schema of a database that now holds the records above.
+pub fn stored_fleet() -> Schema {
+  schema = fleet()
+  set_up(schema, records)
+  schema
+}
+
+fn records_at(positions: [Int]) -> List<Record> { positions.map(at => records[at]) }
+
+pub fn check_searches() {
+  schema = stored_fleet()
+  expect search(schema, "vehicle") == records
+  expect search(schema, "car") == records_at([2])
+  expect search(schema, "bus") == records_at([3])
+  expect search(schema, "truck") == records_at([4, 5, 6])
+  expect search(schema, "Fire Truck") == records_at([5, 6])
+  expect search(schema, "boat") == records_at([7, 8, 9])
+  expect search(schema, "canoë") == records_at([8, 9])
+  expect search(schema, "vehicle", having: ("order", :text("007"))) == records_at([2, 7])
+
+  // Deleting a record's first row deletes its others.
+  _ = run("delete from vehicle where id = 4")
+  expect run(`select id from "Fire Truck"`) == [[some(:int(5))]]
+}
+
+pub fn check_constraints() {
+  _ = stored_fleet()
+  expect refusal("insert into bus values (99, 'bus', 1)") == :foreign_key  // It has no parent row.
+  expect refusal("insert into bus values (3, 'bus', 1)") == :foreign_key   // Its parent is a truck.
+  expect refusal("insert into bus values (3, 'truck', 1)") == :check
+  expect refusal("insert into vehicle (id, kind) values (3, 'bus')") == :unique
+  expect refusal("update vehicle set kind = 'bus' where id = 3") == :foreign_key
+  expect refusal("insert into vehicle (id, kind) values (99, 'boat')") == :check
+  expect refusal("insert into vehicle (id) values (99)") == :not_null
+  expect refusal("update vehicle set seats = null where id = 1") == :check
+  expect refusal("update vehicle set seats = 4 where id = 2") == :check
+  expect refusal("update truck set tons = null") == :check
+  expect refusal("update bus set seats = 'many'") == :wrong_type
+}
+
+// No constraint can stop these, so the search has to.
+pub fn check_damage() {
+  schema = stored_fleet()
+  _ = run("delete from truck where id = 3")
+  expect search(schema, "vehicle") fails BadRecord { id: 3, problem: :missing_row("truck") }
+
+  _ = stored_fleet()
+  _ = run("insert into boat values (1, 'boat', null, false)")
+  expect search(schema, "vehicle") fails BadRecord { id: 1, problem: :two_kinds("car", "boat") }
+}
