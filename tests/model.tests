@@ -1,8 +1,8 @@
 // Compares the package with a plain model, on generated hierarchies.
 import subtypes { Check, Record, Row, Table }
-import ./trees { Tree, has_bit, shuffled }
+import ./trees { SmallTree, has_bit, shuffled }
 
-test "every record has the model's rows, and returns from them" (tree: Tree, present: u8) {
+test "every record has the model's rows, and returns from them" (tree: SmallTree, present: u8) {
   schema = tree.schema()
   records = tree.concrete().map(node => tree.record(node, present))
   for record in records {
@@ -13,7 +13,7 @@ test "every record has the model's rows, and returns from them" (tree: Tree, pre
   expect schema.to_records(rows).sorted_by(record => record.id) == records
 }
 
-test "a lost row, or one of another kind, is rejected" (tree: Tree, present: u8) {
+test "a lost row, or one of another kind, is rejected" (tree: SmallTree, present: u8) {
   schema = tree.schema()
   for node in tree.concrete() {
     rows = tree.rows(node, present)
@@ -33,7 +33,7 @@ test "a lost row, or one of another kind, is rejected" (tree: Tree, present: u8)
   }
 }
 
-test "a search finds each descendant once, and nothing else" (tree: Tree, present: u8) {
+test "a search finds each descendant once, and nothing else" (tree: SmallTree, present: u8) {
   schema = tree.schema()
   stored = tree.concrete().flat_map(node => tree.rows(node, present))
   for wanted in 0..tree.nodes.size {
@@ -51,7 +51,7 @@ test "a search finds each descendant once, and nothing else" (tree: Tree, presen
   }
 }
 
-test "a query names the right column for every kind that it finds" (tree: Tree) {
+test "a query names the right column for every kind that it finds" (tree: SmallTree) {
   schema = tree.schema()
   for wanted in 0..tree.nodes.size {
     selects = schema.select_sql("k{wanted}")
@@ -87,7 +87,7 @@ fn admits(table: Table, row: Row) -> Bool {
     and table.checks().all(check => passes(row, check))
 }
 
-test "a table admits a row exactly when a valid record has it" (tree: Tree, present: u8) {
+test "a table admits a row exactly when a valid record has it" (tree: SmallTree, present: u8) {
   for name, table in tree.schema().tables {
     for node in 0..tree.nodes.size {
       row = tree.row(node, name, owner => has_bit(present, owner) and table.columns.has("f{owner}"))
@@ -98,7 +98,7 @@ test "a table admits a row exactly when a valid record has it" (tree: Tree, pres
   }
 }
 
-test "each table is used, and comes after the one that it extends" (tree: Tree) {
+test "each table is used, and comes after the one that it extends" (tree: SmallTree) {
   tables = tree.schema().tables
   expect Set.of(tables.keys()) == Set.of(tree.concrete().flat_map(node => tree.tables(node)))
   for chain in tree.concrete().map(node => tree.tables(node)) {

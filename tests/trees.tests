@@ -13,7 +13,10 @@ pub data Node {
   value: Value,
 }
 
-pub data Tree { nodes: List<Node> } where 1 <= nodes.size <= 7
+pub data Tree { nodes: List<Node> } where not nodes.is_empty()
+
+// A generated u8 has a bit for each of its fields.
+pub type SmallTree = Tree where it.nodes.size <= 7
 
 pub fn Tree.parent(self, node: Int) -> Int? {
   // Small picks are the likeliest, and these make the tree deep.

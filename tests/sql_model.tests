@@ -1,0 +1,105 @@
+// What any database has to do with a generated hierarchy. sqlite.tests runs these.
+import subtypes { BadRecord, Record, Row, Schema, Value }
+import ./database { Refusal, placeholder, refusal, run, search, set_up }
+import ./trees { Node, Tree, has_bit }
+
+// Each kind is joined to the one before it, which generated hierarchies only do for a few.
+pub fn joined_chain(size: Size) -> Tree {
+  Tree {
+    nodes: List.filled_by(size, node => Node {
+      parent_pick: 0,
+      storage: :extends,
+      is_abstract: false,
+      is_optional: node % 2 == 1,
+      value: :int(node),
+    }),
+  }
+}
+
+// Each kind has two records, which differ in every optional field. They're in order of id.
+fn records_of(tree: Tree, nodes: [Int], present: Int) -> List<Record> {
+  nodes.map(node => tree.record(node, present))
+    + nodes.map(node => Record { ..tree.record(node, ~present), id: tree.nodes.size + node })
+}
+
+pub fn check_searches(tree: Tree, present: Int) {
+  schema = tree.schema()
+  set_up(schema, records_of(tree, tree.concrete(), present))
+  for wanted in 0..tree.nodes.size {
+    expected = records_of(tree, tree.concrete().filter(node => tree.is_a(node, wanted)), present)
+    expect search(schema, "k{wanted}") == expected
+
+    for owner in [0, wanted] {
+      expect search(schema, "k{wanted}", having: ("f{owner}", tree.value(owner)))
+        == expected.filter(record => record.values.has("f{owner}"))
+    }
+  }
+}
+
+// Inserts any row, where the package only inserts valid ones.
+fn refusal_of(row: Row) -> Refusal? {
+  columns = ["id", "kind"].map(name => Text(name)) + row.values.keys()
+  keys: List<Value> = [:int(row.id), :text(row.kind)]
+  placeholders = List.filled_by(columns.size, at => placeholder(at + 1))
+  refusal(
+    "insert into {row.table} ({columns.join(", ")}) values ({placeholders.join(", ")})",
+    keys + row.values.values(),
+  )
+}
+
+// Each row is tried with the parent rows that it would need, so only its own checks can refuse it.
+pub fn check_rows(tree: Tree, present: Int) {
+  schema = tree.schema()
+  set_up(schema)
+  for node in 0..tree.nodes.size {
+    valid_rows = if tree.nodes[node].is_abstract { List<Row>() } else { tree.rows(node, present) }
+    for name, table in schema.tables {
+      row = tree.row(node, name, owner => has_bit(present, owner) and table.columns.has("f{owner}"))
+      if not valid_rows.has(row) { expect refusal_of(row) == :check }
+      if valid_rows.first_where(each => each.table == name) is some(valid) {
+        expect refusal_of(valid) is none
+      }
+    }
+  }
+}
+
+// A record can't be given a second kind, and a joined row can't come before its parent.
+pub fn check_keys(tree: Tree, present: Int) {
+  set_up(tree.schema())
+  for node in tree.concrete() {
+    rows = tree.rows(node, present)
+    for at, row in rows {
+      for early in rows[at + 1..] { expect refusal_of(early) == :foreign_key }
+      expect refusal_of(row) is none
+    }
+
+    for other in tree.concrete().filter(each => tree.tables(each)[0] == rows[0].table) {
+      for row in tree.rows(other, present) {
+        is_taken = tree.tables(node).has(row.table)
+        expect refusal_of(Row { ..row, id: node }) == if is_taken { :unique } else { :foreign_key }
+      }
+    }
+  }
+}
+
+fn rejection(schema: Schema) -> BadRecord? {
+  _ = search(schema, "k0") catch BadRecord(bad) { return bad }
+  none
+}
+
+// Deletes each record's rows one at a time, last first.
+pub fn check_lost_rows(tree: Tree, present: Int) {
+  schema = tree.schema()
+  set_up(schema, tree.concrete().map(node => tree.record(node, present)))
+  for node in tree.concrete() {
+    tables = tree.tables(node)
+    for lost in reverse tables[1..] {
+      _ = run("delete from {lost} where id = {node}")
+      expect rejection(schema) == BadRecord { id: node, problem: :missing_row(lost) }
+    }
+
+    _ = run("delete from {tables[0]} where id = {node}")
+    expect search(schema, "k0").map(record => record.id)
+      == tree.concrete().filter(each => each > node)
+  }
+}
