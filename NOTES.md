@@ -22,6 +22,7 @@
 - Kinds in one table share a column if their fields have the same name and type. If the types differ, the description is refused.
 - A value has exactly its field's type, so an int isn't taken for a float. But a query's result may give a bool as 0 or 1, as SQLite does.
 - NaN is refused, since SQLite would store a null. -0.0 is accepted, though SQLite returns 0.0, since the two are equal.
+- Postgres has no text with a NUL character in it, so `insert_sql` refuses such a record for Postgres. SQLite stores it.
 - A repeated row is rejected, even if the two are the same. One bad record fails all of `to_records`, which names its id.
 - Deleting a row in the database deletes the joined rows that extend it.
 - A database's other limits, such as SQLite's 64 tables in a join, are left for it to report.

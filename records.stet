@@ -37,6 +37,7 @@ pub type Problem =
   | repeated_value(field: Text)
   | wrong_type(field: Text, expected: ValueType)
   | not_a_number(field: Text)
+  | nul_in_text(field: Text)
   | no_rows
   | two_ids(first: Int, second: Int)
   | two_kinds(first: Text, second: Text)
@@ -55,6 +56,7 @@ Problem is Shown {
       :repeated_value(field) => "{field} is given twice"
       :wrong_type(field, expected) => "{field} must be of type {expected.name}"
       :not_a_number(field) => "{field} can't be NaN"
+      :nul_in_text(field) => "Postgres can't store the NUL character in {field}"
       :no_rows => "there are no rows"
       :two_ids(first, second) => "the rows are of two records, {first} and {second}"
       :two_kinds(first, second) => "the rows claim two kinds, {first} and {second}"

@@ -16,7 +16,16 @@ pub fn Schema.create_sql(self, dialect: Dialect) -> List<Text> {
 
 // Returns the statements that store a record. Run them in order, in one transaction.
 pub fn Schema.insert_sql(self, record: Record, dialect: Dialect) -> List<Insert> fails Problem {
-  @to_rows(record).map(row => row.insert_sql(dialect))
+  rows = @to_rows(record)
+  if dialect is :postgres { check_no_nul(record.values) }
+  rows.map(row => row.insert_sql(dialect))
+}
+
+// Postgres has no text with a NUL in it, and a driver that passes C strings would cut it short.
+fn check_no_nul(values: Map<Text, Value>) fails Problem {
+  for name, value in values {
+    if value is :text(text) and text.has(0) { fail :nul_in_text(name) }
+  }
 }
 
 fn Table.create_sql(self, dialect: Dialect) -> Text {

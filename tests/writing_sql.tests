@@ -1,5 +1,5 @@
 import subtypes { Insert, Record }
-import ./fleet { boat, fleet_schema, truck }
+import ./fleet { boat, bus, fleet_schema, truck }
 
 test "a joined table for Postgres" {
   expect fleet_schema().create_sql(:postgres)[1] == """
@@ -53,4 +53,13 @@ test "an insert sends its values as parameters" {
 test "a record can't put a name of its own in a statement" {
   record = Record(1, "car", [(`x"); drop table "boat`, :int(1))])
   expect fleet_schema().insert_sql(record, :sqlite) fails :unknown_field(_)
+}
+
+test "text with a NUL is refused just for Postgres, which can't store it" {
+  schema = fleet_schema()
+  var record = boat
+  record.values["make"] = :text(each("\0", "a\0b"))
+  expect schema.insert_sql(record, :postgres) fails :nul_in_text("make")
+  expect schema.insert_sql(record, :sqlite)[0].values.has(record.values["make"])
+  expect schema.insert_sql(bus, :postgres)[0].values.has(:bytes([0, 255]))
 }
