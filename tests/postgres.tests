@@ -1,0 +1,148 @@
+// Runs the package's SQL on a real Postgres, which `stet test` starts.
+import error
+import fake_net
+import sql
+import subtypes { Dialect }
+import server/db
+import server/test_db
+import ./database { Cell, Database, Outcome, attempt, refusal }
+import ./sql_examples
+import ./sql_model
+import ./trees { SmallTree, Tree }
+
+with fake_net.Network = test_db.network(),
+  Net = fake_net.FakeNet {},
+  test_db.TestDb = test_db.new([])
+
+with Database = Postgres {}
+
+type Postgres {}
+
+Postgres is Database {
+  fn dialect(self) -> Dialect { :postgres }
+
+  fn clear(self) -> Database.clear {
+    _ = outcome_of("drop schema public cascade", [])
+    _ = outcome_of("create schema public", [])
+    :cleared
+  }
+
+  fn run(self, text: Str, cells: [Cell]) -> Database.run { :ran(outcome_of(text, cells)) }
+}
+
+fn outcome_of(text: Str, cells: [Cell]) -> Outcome {
+  test_db.connect(f: connection => with db.Pool = db.new_pool(), db.Db = connection {
+    Outcome.results(send(text, cells)) catch e {
+      // These are SQLSTATE codes.
+      match e.code[..] {
+        "23505" => :refused(:unique)
+        "23503" => :refused(:foreign_key)
+        "23514" => :refused(:check)
+        "23502" => :refused(:not_null)
+        "22P02" => :refused(:wrong_type)
+        else => :failed("{e.code} {e.detail()}")
+      }
+    }
+  })
+}
+
+fn send(text: Str, cells: [Cell]) -> List<List<Cell>> fails error.Error {
+  statement = with_parameters(text, cells)
+  if text.starts_with("select") {
+    db.raw_rows(db.unchecked(statement))
+      .map(row => List.filled_by(row.cells.count(), at => cell_at(row, at)))
+  } else {
+    _ = db.execute(db.unchecked(statement))
+    []
+  }
+}
+
+// The driver writes its own placeholders, which have to come out the same as those in the text.
+fn with_parameters(text: Str, cells: [Cell]) -> Sql {
+  var statement = sql.any_sql(""), rest = text
+  for at, cell in cells {
+    (before, after) = rest.cut_text("${at + 1}")
+    statement.add(sql.any_sql(before))
+    statement.add("{parameter(cell)}")
+    rest = after else panic("a placeholder is missing: {text}")
+  }
+
+  statement.add(sql.any_sql(rest))
+  expect statement.with_placeholders() == text
+  statement
+}
+
+fn parameter(cell: Cell) -> sql.Value {
+  match cell {
+    :null => :null
+    :bool(flag) => :bool(flag)
+    :int(number) => :int(number)
+    :float_bits(bits) => :float(F64.from_bits(bits))
+    :text(text) => :text(text)
+    :bytes(bytes) => :bytes(bytes)
+  }
+}
+
+// A cell has its column's type, and not the one that we hope for.
+fn cell_at(row: db.Row, at: Int) -> Cell fails error.Error {
+  if row.is_null(at) { return :null }
+
+  // These are the ids of boolean, bytea, bigint, text and double precision.
+  cell: Cell? = match row.kinds.oid(at) {
+    16 => row.bool(at).map(flag => :bool(flag))
+    17 => row.bytes(at).map(bytes => :bytes(bytes))
+    20 => row.int(at).map(number => :int(number))
+    25 => row.text(at).map(text => :text(text))
+    701 => row.float(at).map(number => :float_bits(number.bits()))
+    else => none
+  }
+
+  cell else panic("cell {at} has a type that the package doesn't use")
+}
+
+test "Postgres finds each kind's records" { sql_examples.check_searches() }
+test "Postgres refuses rows that no record has" { sql_examples.check_constraints() }
+test "a search of Postgres rejects what no constraint can" { sql_examples.check_damage() }
+
+test "Postgres keeps NaN out of a float" {
+  _ = sql_examples.stored_fleet()
+  expect refusal("update truck set tons = 'NaN'") == :check
+}
+
+test "Postgres can't store a NUL, which is why an insert refuses one" {
+  _ = sql_examples.stored_fleet()
+  expect attempt(`update vehicle set "order" = $1`, [:text("\0")]) is :failed(why)
+    and why.starts_with("22021")
+}
+
+fn without_nul(take tree: Tree) -> Tree {
+  for edit node in tree.nodes {
+    if node.value is :text(text) { node.value = :text(text.replace("\0", "0")) }
+  }
+
+  tree
+}
+
+test "Postgres finds the model's records" (tree: SmallTree, present: u8) {
+  set_time_limit(120s)
+  sql_model.check_searches(without_nul(tree), present)
+}
+
+test "Postgres takes a row exactly when a valid record has it" (tree: SmallTree, present: u8) {
+  set_time_limit(120s)
+  sql_model.check_rows(without_nul(tree), present)
+}
+
+test "Postgres refuses a second kind, and a row with no parent" (tree: SmallTree, present: u8) {
+  set_time_limit(120s)
+  sql_model.check_keys(without_nul(tree), present)
+}
+
+test "a search of Postgres names the row that's lost" (tree: SmallTree, present: u8) {
+  set_time_limit(120s)
+  sql_model.check_lost_rows(without_nul(tree), present)
+}
+
+test "Postgres joins a long chain of tables" {
+  sql_model.check_searches(sql_model.joined_chain(12), 0b0010)
+}
