@@ -18,6 +18,7 @@
 - An abstract kind has no records of its own. A table or column that no record could use isn't made.
 - A name has 1 to 63 bytes, which is all that Postgres keeps. It may have letters, digits, spaces, `_`, `-` and non-ASCII characters.
 - No field is named `id` or `kind`, in any case, or has the name of a field that it inherits.
+- A description is refused if either database would refuse its names. So no field is named `xmin`, `xmax`, `cmin`, `cmax`, `ctid` or `tableoid`. No table begins with `pg_`, or with `sqlite_` in any case, or ends in `_pkey` or `_kind_id_key`, with or without a number. A kind may, if it shares a table or names another.
 - Two tables, or two columns of a table, can't differ only in ASCII case.
 - Kinds in one table share a column if their fields have the same name and type. If the types differ, the description is refused.
 - A value has exactly its field's type, so an int isn't taken for a float. But a query's result may give a bool as 0 or 1, as SQLite does.

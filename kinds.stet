@@ -43,8 +43,10 @@ pub type SchemaError =
   | unknown_parent(kind: Text, parent: Text)
   | cycle(kind: Text)
   | reserved_field(kind: Text, field: Text)
+  | system_column(kind: Text, field: Text)
   | repeated_field(kind: Text, field: Text)
   | shared_kind_names_table(kind: Text)
+  | reserved_table(kind: Text, table: Text)
   | repeated_table(table: Text)
   | column_clash(table: Text, column: Text)
 
@@ -60,8 +62,12 @@ SchemaError is Shown {
       :cycle(kind) => "{kind} is its own ancestor"
       :reserved_field(kind, field) =>
         "{kind} can't have a field {field}, since every table has that column"
+      :system_column(kind, field) =>
+        "{kind} can't have a field {field}, since Postgres has a column of that name in every table"
       :repeated_field(kind, field) => "{kind} already has a field {field}"
       :shared_kind_names_table(kind) => "{kind} shares its parent's table, so it can't name one"
+      :reserved_table(kind, table) =>
+        "a database keeps names like {table} for itself, so give {kind} another `table`"
       :repeated_table(table) => "two tables are named {table}"
       :column_clash(table, column) =>
         "fields that differ in type or case both need {table}.{column}"
@@ -77,6 +83,9 @@ fn check_name(name: Str) fails SchemaError {
   is_plain = name.bytes.all(c => c.is_letter() or c.is_digit() or c is '_' | '-' | ' ' or c >= 128)
   if not (is_plain and 1 <= name.size <= max_name_size) { fail :bad_name(name) }
 }
+
+// Postgres adds these to every table. It tells cases apart in a quoted name, so `xMin` is free.
+const system_columns: List<Text> = ["cmax", "cmin", "ctid", "tableoid", "xmax", "xmin"]
 
 // Checks the names and the root, and returns the kinds by name.
 fn index_kinds(kinds: [Kind]) -> Map<Text, Kind> fails SchemaError {
@@ -98,6 +107,8 @@ fn index_kinds(kinds: [Kind]) -> Map<Text, Kind> fails SchemaError {
       if [id_column, kind_column].any(name => field.name.equals_no_case_ascii(name)) {
         fail :reserved_field(kind.name, field.name)
       }
+
+      if system_columns.has(field.name) { fail :system_column(kind.name, field.name) }
     }
 
     if by_name.has(kind.name) { fail :repeated_kind(kind.name) }

@@ -59,13 +59,28 @@ fn check_table_names(kinds: [Kind]) fails SchemaError {
     if kind.parent is some(:shared(_)) {
       if kind.table is not none { fail :shared_kind_names_table(kind.name) }
     } else {
-      check_name(kind.table_name())
-      names.push(kind.table_name())
+      table = kind.table_name()
+      check_name(table)
+      if is_reserved_table(table) { fail :reserved_table(kind.name, table) }
+      names.push(table)
     }
   }
 
   if repeated_name(names) is some(name) { fail :repeated_table(name) }
 }
+
+// SQLite refuses to create a table in its own prefix. Postgres would create a pg_class, and then
+// send every statement to its own. It also puts indexes among the tables, and names those of a
+// table `a` as a_pkey and a_kind_id_key, followed by a number if that's taken.
+fn is_reserved_table(name: Str) -> Bool {
+  unnumbered = name.trim_end_chars(digits)
+  name.lower_ascii().starts_with("sqlite_")
+    or name.starts_with("pg_")
+    or unnumbered.ends_with("_pkey")
+    or unnumbered.ends_with("_{kind_column}_{id_column}_key")
+}
+
+const digits = ascii_set("0123456789")
 
 // This ignores ASCII case, as SQLite does even in a quoted name.
 fn repeated_name(names: [Text]) -> Text? {

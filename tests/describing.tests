@@ -74,3 +74,18 @@ test "of the ASCII characters, a name may have just letters, digits, spaces, _ a
     }
   }
 }
+
+test "a field can't have the name of one of Postgres's own columns" {
+  name = each("xmin", "xmax", "cmin", "cmax", "ctid", "tableoid")
+  rectangle = Kind { name: "rectangle", fields: [Field { name, holds: :float }] }
+  expect Schema.new([rectangle]) fails :system_column("rectangle", _)
+}
+
+test "a table can't have a name that a database keeps for itself, though a kind can" {
+  name = each("sqlite_job", "SQLite_job", "pg_class", "a_pkey", "a_pkey12", "a_kind_id_key1")
+  kind = Kind { name, parent: each(:joined("root"), :separate("root")) }
+  expect Schema.new([root, kind]) fails :reserved_table(_, _)
+  expect Schema.new([Kind { ..root, table: name }]) fails :reserved_table("root", _)
+  expect Schema.new([root, Kind { ..kind, table: "other" }]) succeeds
+  expect Schema.new([root, Kind { ..kind, parent: :shared("root") }]) succeeds
+}

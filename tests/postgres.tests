@@ -2,10 +2,10 @@
 import error
 import fake_net
 import sql
-import subtypes { Dialect }
+import subtypes { Dialect, Field, Kind, Schema }
 import server/db
 import server/test_db
-import ./database { Cell, Database, Outcome, attempt, refusal }
+import ./database { Cell, Database, Outcome, attempt, refusal, run, set_up }
 import ./sql_examples
 import ./sql_model
 import ./trees { SmallTree, Tree }
@@ -68,7 +68,9 @@ fn with_parameters(text: Str, cells: [Cell]) -> Sql {
   }
 
   statement.add(sql.any_sql(rest))
-  expect statement.with_placeholders() == text
+
+  // It also adds a line break after any piece that has a `--` in it.
+  expect statement.with_placeholders().replace("\n", "") == text.replace("\n", "")
   statement
 }
 
@@ -145,4 +147,37 @@ test "a search of Postgres names the row that's lost" (tree: SmallTree, present:
 
 test "Postgres joins a long chain of tables" {
   sql_model.check_searches(sql_model.joined_chain(12), 0b0010)
+}
+
+test "Postgres takes the awkward names that a description may have" {
+  for name in sql_examples.awkward_names { sql_examples.check_name(name) }
+}
+
+fn names_from(query: Str) -> List<Text> {
+  run(query).map(cells => if cells[0] is some(:text(name)) { name } else { panic("not a name") })
+}
+
+test "each name that Postgres has taken is refused" {
+  // The indexes of two long names are cut short and numbered.
+  long = "a".repeat(62)
+  schema = Schema.new([
+    Kind { name: "a" },
+    Kind { name: "{long}b", parent: :joined("a") },
+    Kind { name: "{long}c", parent: :joined("a") },
+  ])
+
+  set_up(schema)
+  relations = names_from("select relname::text from pg_class where pg_table_is_visible(oid)")
+  expect relations.has("pg_class") and relations.any(name => name.ends_with("_pkey1"))
+
+  // The driver makes st_turn for itself.
+  for name in relations.filter(each => not schema.tables.has(each) and each != "st_turn") {
+    expect Schema.new([Kind { name }]) fails :reserved_table(_, _)
+  }
+
+  columns = names_from("select attname::text from pg_attribute where attrelid = 'a'::regclass")
+  expect columns.has("xmin")
+  for name in columns {
+    expect Schema.new([Kind { name: "a", fields: [Field { name, holds: :int }] }]) fails _
+  }
 }

@@ -98,3 +98,53 @@ pub fn check_damage() {
   _ = run("insert into boat values (1, 'boat', null, false)")
   expect search(schema, "vehicle") fails BadRecord { id: 1, problem: :two_kinds("car", "boat") }
 }
+
+// These are close to the names that are refused, or mean something else to a database.
+pub const awkward_names: List<Text> = [
+  "xMin",
+  "x_min",
+  "oid",
+  "rowid",
+  "_rowid_",
+  "sqlite",
+  "sqlitejob",
+  "my_sqlite_job",
+  "PG_class",
+  "pg",
+  "pkey",
+  "a_PKEY",
+  "a_pkeys",
+  "api_key",
+  "a_kind_check",
+  "a_kind_id_fkey",
+  "_a",
+  "text",
+  "bigint",
+  "select",
+  "null",
+  "true",
+  "count",
+  "main",
+  "public",
+  "json_each",
+  "1",
+  " ",
+  "--",
+  "É",
+  "a".repeat(63),
+  "é".repeat(31),
+]
+
+// Uses the name for a kind, its table and its field, between two other joined tables.
+pub fn check_name(name: Text) {
+  schema = Schema.new([
+    Kind { name: "a" },
+    Kind { name, parent: :joined("a"), fields: [Field { name, holds: :int }] },
+    Kind { name: "z", parent: :joined(name) },
+  ])
+
+  stored = [Record(1, name, [(name, :int(7))]), Record(2, "z", [(name, :int(8))])]
+  set_up(schema, stored)
+  expect search(schema, "a") == stored
+  expect search(schema, name, having: (name, :int(8))) == stored[1..]
+}

@@ -34,3 +34,7 @@ test "a search of SQLite names the row that's lost" (tree: SmallTree, present: u
 test "SQLite joins as many tables as it's able to" {
   sql_model.check_searches(sql_model.joined_chain(64), 0b0010)
 }
+
+test "SQLite takes the awkward names that a description may have" {
+  for name in sql_examples.awkward_names { sql_examples.check_name(name) }
+}
