@@ -75,7 +75,9 @@ fn find_fiats(schema: Schema, query: fn(Str, [Value]) -> List<List<Value?>>) -> 
 }
 ```
 
-SQLite has to be 3.37 or later, with `pragma foreign_keys = on`. No constraint stops a joined row from being deleted alone, or one id from being used in two separate tables. The first is rejected when the record is read, and the second when both rows are read together.
+No constraint stops a joined row from being deleted alone, or one id from being used in two separate tables. The first is rejected when the record is read, and the second when both rows are read together.
+
+SQLite has to be 3.37 or later. **Run `pragma foreign_keys = on` on every connection that writes to it,** since that's off by default. A search starts from a record's first row and only reads the tables of that row's kind, so it relies on the keys to keep other rows out. If something writes with them off, a search says nothing of a truck row whose vehicle row is gone, and returns a truck that also has a row in `bus`. `pragma foreign_key_check` lists both.
 
 ## What's proved
 These hold for every schema, and for every call that doesn't panic. The main ones are in proved.stet.

@@ -1,5 +1,6 @@
 // Runs the package's SQL on a real SQLite. test/sqlite.sh starts these tests.
-import /tests/database { Database, refusal }
+import subtypes { BadRecord, Value }
+import /tests/database { Database, refusal, run, search }
 import /tests/sql_examples
 import /tests/sql_model
 import /tests/trees { SmallTree }
@@ -37,4 +38,34 @@ test "SQLite joins as many tables as it's able to" {
 
 test "SQLite takes the awkward names that a description may have" {
   for name in sql_examples.awkward_names { sql_examples.check_name(name) }
+}
+
+// These two show what README.md warns of, and that the check which it names finds the damage.
+fn damage_with_keys_off(statement: Str) {
+  expect run("pragma foreign_key_check").is_empty()
+  _ = run("pragma foreign_keys = off")
+  _ = run(statement)
+  _ = run("pragma foreign_keys = on")
+}
+
+fn tables_with_orphans() -> List<Value?> { run("pragma foreign_key_check").map(cells => cells[0]) }
+
+test "with its keys off, SQLite can lose a first row, which only foreign_key_check reports" {
+  schema = sql_examples.stored_fleet()
+  damage_with_keys_off("delete from vehicle where id = 3")
+  expect search(schema, "truck").map(record => record.id) == [4, 5]
+  expect tables_with_orphans() == [some(:text("truck"))]
+}
+
+test "with its keys off, SQLite takes a sibling's row, which only foreign_key_check reports" {
+  schema = sql_examples.stored_fleet()
+  damage_with_keys_off("insert into bus values (3, 'bus', 1)")
+  expect search(schema, "truck").map(record => record.id) == [3, 4, 5]
+  expect tables_with_orphans() == [some(:text("bus"))]
+}
+
+test "a search rejects a lost middle row, even with SQLite's keys off" {
+  schema = sql_examples.stored_fleet()
+  damage_with_keys_off("delete from truck where id = 4")
+  expect search(schema, "truck") fails BadRecord { id: 4, problem: :missing_row("truck") }
 }
