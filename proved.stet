@@ -1,5 +1,5 @@
 // The package's rules, as laws about its public calls. This file is only here for its proofs.
-import ./subtypes { Record, Row, Scan, Schema }
+import ./subtypes { Record, Row, Scan, Schema, rows_have_one_meaning, rows_with_id }
 
 // A valid record returns from its rows, in whatever order they come back.
 pub fn record_returns(schema: Schema, record: Record, shuffled: [Row]) -> ProofOnly<Bool> {
@@ -33,6 +33,75 @@ pub fn read_without_a_row(schema: Schema, rows: [Row], table: Text) -> Record {
   schema.to_record(rows)
 }
 
+// Valid records with different ids return from their rows, however those are mixed, and no other
+// record does.
+pub fn records_return(schema: Schema, records: [Record], shuffled: [Row]) -> ProofOnly<Bool> {
+  proved require every record in records { schema.is_valid(record) }
+  proved require every i in 0..records.size {
+    every j in 0..i { records[i].id != records[j].id }
+  }
+
+  claim succeeds and result
+
+  var rows = List<Row>()
+  for at, record in records {
+    invariant schema.stores_all(records[..at], rows)
+
+    own = schema.to_rows(record)
+    proof one_more_record(schema, records[..at], rows, record, own)
+    rows.extend(own)
+  }
+
+  spec is_shuffle = is_permutation(rows, shuffled)
+  prove if is_shuffle { schema.stores_all(records, shuffled) } by {
+    order_is_ignored(schema, records, rows, shuffled)
+  }
+
+  found = schema.to_records(shuffled) catch _ { return proof_only(not is_shuffle) }
+  prove if is_shuffle { are_among(records, found) and are_among(found, records) } by {
+    same_rows_same_records(schema, shuffled, records, found)
+    same_rows_same_records(schema, shuffled, found, records)
+  }
+
+  proof_only(if is_shuffle { are_among(records, found) and are_among(found, records) })
+}
+
+spec fn are_among(records: [Record], others: [Record]) -> Bool {
+  every record in records {
+    any other in others { other == record }
+  }
+}
+
+// Among any other rows, two with one id are rejected if they name different kinds, and so is one in
+// a table that its kind doesn't use.
+pub fn read_many_with_two_kinds(schema: Schema, rows: [Row]) -> List<Record> {
+  proved require any a in rows {
+    any b in rows {
+      a.id == b.id and (a.kind != b.kind or not schema.tables_of(a.kind).has(b.table))
+    }
+  }
+
+  claim fails
+
+  found = schema.to_records(rows)
+  proof one_kind_per_id(schema, found, rows)
+  found
+}
+
+// Among any other rows, one is rejected if a table of its kind has no row with its id.
+pub fn read_many_without_a_row(schema: Schema, rows: [Row], id: Int, table: Text) -> List<Record> {
+  proved require any row in rows { row.id == id and schema.tables_of(row.kind).has(table) }
+  proved require every row in rows { row.id != id or row.table != table }
+  claim fails
+
+  found = schema.to_records(rows)
+  spec own = rows_with_id(rows, id)
+  prove any row in own { schema.tables_of(row.kind).has(table) }
+  prove every row in own { row.table != table }
+  prove every record in found { record.id != id }
+  found
+}
+
 // A search finds a stored record exactly when it's of the wanted kind or a descendant, and then by
 // just one scan and one row.
 pub fn search_finds_once(schema: Schema, wanted: Str, record: Record, rows: [Row]) -> List<Scan> {
@@ -57,4 +126,70 @@ pub fn search_finds_once(schema: Schema, wanted: Str, record: Record, rows: [Row
   }
 
   schema.plan(wanted)
+}
+
+proof fn one_more_record(schema: Schema, records: [Record], rows: [Row], next: Record, own: [Row]) {
+  require schema.stores_all(records, rows), schema.stores(next, own)
+  require every record in records { record.id != next.id }
+  claim schema.stores_all(records + [next], rows + own)
+
+  prove every row in own { row.id == next.id }
+  prove rows_with_id(rows, next.id).is_empty()
+  prove identical(rows_with_id(own, next.id), own)
+  prove identical(rows_with_id(rows + own, next.id), own)
+  prove every record in records {
+    identical(rows_with_id(rows + own, record.id), rows_with_id(rows, record.id))
+  }
+}
+
+proof fn order_is_ignored(schema: Schema, records: [Record], a: [Row], b: [Row]) {
+  require is_permutation(a, b), schema.stores_all(records, a)
+  claim schema.stores_all(records, b)
+
+  prove every record in records { schema.stores(record, rows_with_id(b, record.id)) } by {
+    prove is_permutation(rows_with_id(a, record.id), rows_with_id(b, record.id))
+  }
+}
+
+proof fn same_rows_same_records(schema: Schema, rows: [Row], a: [Record], b: [Record]) {
+  require schema.stores_all(a, rows), schema.stores_all(b, rows)
+  claim are_among(a, b)
+
+  prove every record in a {
+    any other in b { other == record }
+  } by {
+    own = rows_with_id(rows, record.id)
+    prove schema.stores(record, own)
+    prove own.size > 0 and own[0].id == record.id
+    prove any row in rows { row.id == record.id }
+    prove any other in b { other.id == record.id }
+    prove every other in b {
+      if other.id == record.id { other == record }
+    } by {
+      rows_have_one_meaning(schema, own, other, record)
+    }
+  }
+}
+
+proof fn one_kind_per_id(schema: Schema, records: [Record], rows: [Row]) {
+  require schema.stores_all(records, rows)
+  claim every a in rows {
+    every b in rows {
+      if a.id == b.id { a.kind == b.kind and schema.tables_of(a.kind).has(b.table) }
+    }
+  }
+
+  prove every record in records {
+    every row in rows {
+      if row.id == record.id {
+        row.kind == record.kind and schema.tables_of(record.kind).has(row.table)
+      }
+    }
+  } by {
+    own = rows_with_id(rows, record.id)
+    prove schema.stores(record, own)
+    prove every each in own {
+      each.kind == record.kind and schema.tables_of(record.kind).has(each.table)
+    }
+  }
 }

@@ -52,6 +52,14 @@ pub fn Schema.to_record(self, rows: [Row]) -> Record fails Problem {
 
 // Reads the rows of any number of records, which are returned in the order of their first rows.
 pub fn Schema.to_records(self, rows: [Row]) -> List<Record> fails BadRecord {
+  claim if succeeds { @stores_all(result, rows) }
+
+  // It only fails with the id of some rows that no record has.
+  claim if fails BadRecord { id, .. } {
+    (any row in rows { row.id == id })
+      and every record: Record { not @stores(record, rows_with_id(rows, id)) }
+  }
+
   var records = List<Record>()
   for id, group in rows.group_by(row => row.id) {
     record = @to_record(group) catch problem { fail BadRecord { id, problem } }
@@ -131,6 +139,19 @@ pub spec fn Schema.stores(self, record: Record, rows: [Row]) -> Bool {
     and every row in rows { layout.is_part_of(row, record) }
 }
 
+// Each record has exactly the rows with its id, no row is left over, and no id is repeated.
+pub spec fn Schema.stores_all(self, records: [Record], rows: [Row]) -> Bool {
+  (every record in records { @stores(record, rows_with_id(rows, record.id)) })
+    and (every row in rows {
+      any record in records { record.id == row.id }
+    })
+    and every i in 0..records.size {
+      every j in 0..i { records[i].id != records[j].id }
+    }
+}
+
+pub spec fn rows_with_id(rows: [Row], id: Int) -> [Row] { rows.filter(row => row.id == id) }
+
 spec fn Layout.has_one_row_per_table(self, rows: [Row]) -> Bool {
   (every row in rows { @tables.has(row.table) })
     and (every table in @tables {
@@ -152,7 +173,7 @@ spec fn Layout.is_part_of(self, row: Row, record: Record) -> Bool {
   }
 }
 
-proof fn rows_have_one_meaning(schema: Schema, rows: [Row], a: Record, b: Record) {
+internal proof fn rows_have_one_meaning(schema: Schema, rows: [Row], a: Record, b: Record) {
   claim if schema.stores(a, rows) and schema.stores(b, rows) { a == b }
 
   if schema.stores(a, rows) and schema.stores(b, rows) {
