@@ -94,8 +94,8 @@ fn index_kinds(kinds: [Kind]) -> Map<Text, Kind> fails SchemaError {
   }
 
   claim if succeeds {
-    every name, _ in result {
-      any kind in kinds { kind.name == name }
+    every name, found in result {
+      any kind in kinds { kind.name == name and identical(kind, found) }
     }
   }
 

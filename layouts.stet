@@ -17,6 +17,19 @@ type Layout {
 type StoredField { table: Text, holds: ValueType, is_optional: Bool }
 
 fn lay_out_kinds(by_name: Map<Text, Kind>) -> Map<Text, Layout> fails SchemaError {
+  proved require every name, kind in by_name { kind.name == name }
+  proved require every _, a in by_name {
+    every _, b in by_name { are_apart(a, b) }
+  }
+
+  claim if succeeds {
+    every _, kind in by_name { has_its_tables(kind, result) }
+  }
+
+  claim if succeeds {
+    every _, kind in by_name { has_its_fields(kind, result) }
+  }
+
   claim if succeeds {
     every name: Text { result.has(name) == by_name.has(name) }
   }
@@ -38,6 +51,8 @@ fn lay_out_kinds(by_name: Map<Text, Kind>) -> Map<Text, Layout> fails SchemaErro
       is_lineage(by_name, done, layout.lineage) and layout.is_abstract == by_name[done].is_abstract
     }
 
+    invariant every _, layout in layouts { is_laid_out(by_name, layout) }
+
     layouts[name] = layout_of(lineage_of(name, by_name), by_name)
   }
 
@@ -48,6 +63,12 @@ fn lay_out_kinds(by_name: Map<Text, Kind>) -> Map<Text, Layout> fails SchemaErro
     if kind.parent is some(link) {
       lineage_is_unique(by_name, link.kind(), lineage[..lineage.size - 1], ancestors(kind, layouts))
     }
+  }
+
+  prove every _, kind in by_name {
+    has_its_tables(kind, layouts) and has_its_fields(kind, layouts)
+  } by {
+    follows_parent(by_name, layouts, kind)
   }
 
   layouts
@@ -64,26 +85,63 @@ spec fn ancestors(kind: Kind, layouts: Map<Text, Layout>) -> [Text] {
 // Lays out the last kind of a lineage, by following each choice of storage from the root down.
 fn layout_of(take lineage: List<Text>, by_name: Map<Text, Kind>) -> Layout fails SchemaError {
   require not lineage.is_empty()
+  proved require is_lineage(by_name, lineage[lineage.size - 1], lineage)
+  proved require every name, kind in by_name { kind.name == name }
+  proved require every _, a in by_name {
+    every _, b in by_name { are_apart(a, b) }
+  }
+
+  claim if succeeds { is_laid_out(by_name, result) }
   claim if succeeds {
     result.lineage == old lineage
       and result.is_abstract == by_name[result.lineage[result.lineage.size - 1]].is_abstract
   }
 
   var tables = Set<Text>(), fields = Map<Text, StoredField>(), table = ""
-  for name in lineage {
+  for at, name in lineage {
+    invariant tables.keys() == tables_along(by_name, lineage[..at])
+    invariant at == 0 or tables.keys().last() == table
+    invariant every each: Text {
+      fields.get(each) == field_along(by_name, lineage[..at], each)
+    }
+
+    invariant at == 0 or are_new(by_name, lineage[..at])
+    invariant every _, field in fields { tables.has(field.table) }
+
     kind = by_name[name]
+    proof table_is_new(by_name, lineage, at)
+    prove identical(lineage[..at + 1][..at], lineage[..at])
     match kind.parent {
       some(:shared(_)) => {}
       some(:joined(_)) => table = kind.table_name()
       some(:separate(_)) | none => {
         table = kind.table_name()
         tables.clear()
-        for _, edit inherited in fields { inherited.table = table }
+        for _, edit moved in fields { moved.table = table }
       }
     }
 
     tables.add(table)
-    for field in kind.fields {
+    prove tables.keys() == tables_along(by_name, lineage[..at + 1])
+    prove tables.keys().last() == table
+    prove every each: Text {
+      fields.get(each) == inherited_along(by_name, lineage[..at + 1], each)
+    }
+
+    spec inherited = fields
+    for done, field in kind.fields {
+      invariant every i in 0..done {
+        not inherited.has(kind.fields[i].name)
+          and fields.get(kind.fields[i].name) == stored_in(table, kind.fields[i])
+      }
+
+      invariant every each: Text {
+        (any i in 0..done { kind.fields[i].name == each })
+          or fields.get(each) == inherited.get(each)
+      }
+
+      invariant every _, stored in fields { tables.has(stored.table) }
+
       if fields.has(field.name) { fail :repeated_field(kind.name, field.name) }
       fields[field.name] = StoredField { table, holds: field.holds, is_optional: field.is_optional }
     }
@@ -91,4 +149,41 @@ fn layout_of(take lineage: List<Text>, by_name: Map<Text, Kind>) -> Layout fails
 
   is_abstract = by_name[lineage[lineage.size - 1]].is_abstract
   Layout { lineage, is_abstract, tables, fields }
+}
+
+spec fn own_table(kind: Kind) -> Text { kind.table else kind.name }
+
+// A shared kind has its parent's tables, a joined one adds its own, and any other has just its own.
+spec fn has_its_tables(kind: Kind, layouts: Map<Text, Layout>) -> Bool {
+  layout = layouts.get(kind.name) else return false
+  link = kind.parent else return layout.tables.keys() == [own_table(kind)]
+  parent = layouts.get(link.kind()) else return false
+  match link {
+    :shared(_) => layout.tables.keys() == parent.tables.keys()
+    :joined(_) => layout.tables.keys() == parent.tables.keys() + [own_table(kind)]
+    :separate(_) => layout.tables.keys() == [own_table(kind)]
+  }
+}
+
+// A kind has its own fields, in its last table, and its parent's, and no others. Those that it
+// inherits stay where its parent has them, unless it's separate.
+spec fn has_its_fields(kind: Kind, layouts: Map<Text, Layout>) -> Bool {
+  layout = layouts.get(kind.name) else return false
+  (every field in kind.fields {
+    layout.fields.get(field.name) is some(stored)
+      and stored.holds == field.holds
+      and stored.is_optional == field.is_optional
+      and layout.tables.keys().last() == stored.table
+      and inherited_field(kind, layouts, field.name) is none
+  })
+    and every name: Text {
+      (any field in kind.fields { field.name == name })
+        or layout.fields.get(name) == inherited_field(kind, layouts, name)
+    }
+}
+
+spec fn inherited_field(kind: Kind, layouts: Map<Text, Layout>, name: Text) -> StoredField? {
+  link = try kind.parent
+  field = try (try layouts.get(link.kind())).fields.get(name)
+  if link is :separate(_) { StoredField { ..field, table: own_table(kind) } } else { field }
 }

@@ -3,7 +3,7 @@
 
 pub module
 
-part checks, kinds, layouts, records, rows, search, selects, statements, tables
+part checks, kinds, layouts, records, rows, search, selects, statements, tables, proofs/lineages
 
 import json { Json }
 
@@ -34,6 +34,13 @@ pub fn Schema.new(kinds: [Kind]) -> Schema fails SchemaError {
           == (ancestor == kind.name
             or (kind.parent is some(link) and result.is_a(link.kind(), ancestor)))
       }
+    }
+  }
+
+  // Each kind has the tables and the fields that its description and its parent's give it.
+  claim if succeeds {
+    every kind in kinds {
+      has_its_tables(kind, result.layouts) and has_its_fields(kind, result.layouts)
     }
   }
 

@@ -54,8 +54,24 @@ fn Table.add_field(edit self, kind: Str, name: Str, field: StoredField) fails Sc
 }
 
 fn check_table_names(kinds: [Kind]) fails SchemaError {
+  claim if succeeds {
+    every a in kinds {
+      every b in kinds { are_apart(a, b) }
+    }
+  }
+
   var names = List<Text>()
-  for kind in kinds {
+  for at, kind in kinds {
+    invariant every i in 0..at {
+      kinds[i].parent is some(:shared(_)) or names.has(own_table(kinds[i]))
+    }
+
+    invariant if all_differ(names) {
+      every i in 0..at {
+        every j in 0..at { are_apart(kinds[i], kinds[j]) }
+      }
+    }
+
     if kind.parent is some(:shared(_)) {
       if kind.table is not none { fail :shared_kind_names_table(kind.name) }
     } else {
@@ -84,10 +100,29 @@ const digits = ascii_set("0123456789")
 
 // This ignores ASCII case, as SQLite does even in a quoted name.
 fn repeated_name(names: [Text]) -> Text? {
+  claim if result is none { all_differ(names) }
+
   var seen = Set<Text>()
-  for name in names {
+  for at, name in names {
+    invariant every i in 0..at { seen.has(names[i].lower_ascii()) }
+    invariant all_differ(names[..at])
+
     if not seen.add(name.lower_ascii()) { return name }
   }
 
   none
+}
+
+spec fn all_differ(names: [Text]) -> Bool {
+  every i in 0..names.size {
+    every j in 0..i { names[i] != names[j] }
+  }
+}
+
+// Two kinds don't name the same table.
+spec fn are_apart(a: Kind, b: Kind) -> Bool {
+  a.name == b.name
+    or a.parent is some(:shared(_))
+    or b.parent is some(:shared(_))
+    or own_table(a) != own_table(b)
 }
