@@ -13,6 +13,7 @@ pub type Schema {
   // The tables by name. Each comes after the one that it extends.
   pub readonly tables: Map<Text, Table>,
 }
+  claim tables_suit(@tables, @layouts)
 
 // Checks the description of a hierarchy, and derives its tables. The kinds may be in any order.
 pub fn Schema.new(kinds: [Kind]) -> Schema fails SchemaError {

@@ -15,6 +15,9 @@ pub type Table {
   // The columns after the id and the kind, by name.
   pub readonly columns: Map<Text, Column> = Map(),
 }
+  claim every _, column in @columns {
+    every kind in column.required_by { column.used_by.has(kind) }
+  }
 
 pub data Column {
   holds: ValueType,
@@ -25,17 +28,20 @@ pub data Column {
 
 // Only concrete kinds count, so there's no table or column that no record could use.
 fn derive_tables(layouts: Map<Text, Layout>) -> Map<Text, Table> fails SchemaError {
+  claim if succeeds { tables_suit(result, layouts) }
+
   var tables = Map<Text, Table>()
   for kind, layout in layouts {
-    if layout.is_abstract { continue }
-
-    var parent: Text? = none
-    for name in layout.tables {
-      tables.get_or_insert(name, Table { name, parent }).kinds.push(kind)
-      parent = name
+    invariant every name, table in tables { table.name == name }
+    invariant every each: Text {
+      if layouts.get(each) is some(done) and not done.is_abstract and not _rest.has(each) {
+        has_kind_in(tables, each, done)
+      } else {
+        lacks_kind(tables, each)
+      }
     }
 
-    for name, field in layout.fields { tables[field.table].add_field(kind, name, field) }
+    if not layout.is_abstract { add_kind(edit tables, kind, layout) }
   }
 
   for _, table in tables {
@@ -43,6 +49,51 @@ fn derive_tables(layouts: Map<Text, Layout>) -> Map<Text, Table> fails SchemaErr
   }
 
   tables
+}
+
+fn add_kind(edit tables: Map<Text, Table>, kind: Text, layout: Layout) fails SchemaError {
+  proved require lacks_kind(tables, kind)
+  proved require every name, table in tables { table.name == name }
+  claim if succeeds {
+    every name, table in tables { table.name == name }
+  }
+
+  claim if succeeds { has_kind_in(tables, kind, layout) }
+  claim if succeeds {
+    every other: Text { other == kind or is_unchanged(old tables, tables, other) }
+  }
+
+  var parent: Text? = none
+  for name in layout.tables {
+    invariant every each, table in tables { table.name == each }
+    invariant every each: Text {
+      has_row(tables, each, kind) == (layout.tables.has(each) and not _rest.has(each))
+    }
+
+    invariant every each: Text {
+      every column: Text { use_of(tables, each, column, kind) is none }
+    }
+
+    invariant every other: Text { other == kind or is_unchanged(old tables, tables, other) }
+
+    tables.get_or_insert(name, Table { name, parent }).kinds.push(kind)
+    parent = name
+  }
+
+  for name, field in layout.fields {
+    invariant every each, table in tables { table.name == each }
+    invariant every each: Text { has_row(tables, each, kind) == layout.tables.has(each) }
+    invariant every each: Text {
+      every column: Text {
+        use_of(tables, each, column, kind)
+          == if _rest.has(column) { none } else { layout.field_in(each, column) }
+      }
+    }
+
+    invariant every other: Text { other == kind or is_unchanged(old tables, tables, other) }
+
+    tables[field.table].add_field(kind, name, field)
+  }
 }
 
 // Kinds in one table share a column if their fields have the same name and type.
@@ -125,4 +176,56 @@ spec fn are_apart(a: Kind, b: Kind) -> Bool {
     or a.parent is some(:shared(_))
     or b.parent is some(:shared(_))
     or own_table(a) != own_table(b)
+}
+
+// Each table has just the concrete kinds that have a row in it, and just the fields that they keep
+// there.
+spec fn tables_suit(tables: Map<Text, Table>, layouts: Map<Text, Layout>) -> Bool {
+  (every name, table in tables { table.name == name }) and every kind: Text {
+    if layouts.get(kind) is some(layout) and not layout.is_abstract {
+      has_kind_in(tables, kind, layout)
+    } else {
+      lacks_kind(tables, kind)
+    }
+  }
+}
+
+spec fn has_kind_in(tables: Map<Text, Table>, kind: Text, layout: Layout) -> Bool {
+  (every table: Text { has_row(tables, table, kind) == layout.tables.has(table) })
+    and every table: Text {
+      every column: Text {
+        use_of(tables, table, column, kind) == layout.field_in(table, column)
+      }
+    }
+}
+
+spec fn lacks_kind(tables: Map<Text, Table>, kind: Text) -> Bool {
+  (every table: Text { not has_row(tables, table, kind) }) and every table: Text {
+    every column: Text { use_of(tables, table, column, kind) is none }
+  }
+}
+
+spec fn is_unchanged(before: Map<Text, Table>, after: Map<Text, Table>, kind: Text) -> Bool {
+  (every table: Text { has_row(after, table, kind) == has_row(before, table, kind) })
+    and every table: Text {
+      every column: Text {
+        use_of(after, table, column, kind) == use_of(before, table, column, kind)
+      }
+    }
+}
+
+spec fn has_row(tables: Map<Text, Table>, table: Text, kind: Text) -> Bool {
+  tables.get(table) is some(found) and found.kinds.has(kind)
+}
+
+// The field that a column holds for a kind, as the table tells it.
+spec fn use_of(tables: Map<Text, Table>, table: Text, name: Text, kind: Text) -> StoredField? {
+  column = try (try tables.get(table)).columns.get(name)
+  if not column.used_by.has(kind) { return none }
+  StoredField { table, holds: column.holds, is_optional: not column.required_by.has(kind) }
+}
+
+spec fn Layout.field_in(self, table: Text, name: Text) -> StoredField? {
+  field = try @fields.get(name)
+  if field.table == table { field } else { none }
 }
