@@ -1,5 +1,7 @@
 // The package's rules, as laws about its public calls. This file is only here for its proofs.
-import ./subtypes { Record, Row, Scan, Schema, rows_have_one_meaning, rows_with_id }
+import ./subtypes {
+  Record, Row, Scan, Schema, checks_suit_kinds, passes, rows_have_one_meaning, rows_with_id,
+}
 
 // A valid record returns from its rows, in whatever order they come back.
 pub fn record_returns(schema: Schema, record: Record, shuffled: [Row]) -> ProofOnly<Bool> {
@@ -126,6 +128,22 @@ pub fn search_finds_once(schema: Schema, wanted: Str, record: Record, rows: [Row
   }
 
   schema.plan(wanted)
+}
+
+// A table's columns and checks take a row exactly when it's valid for its kind.
+pub fn table_takes_valid_rows(schema: Schema, row: Row) -> ProofOnly<Bool> {
+  claim result
+
+  table = schema.tables.get(row.table) else return proof_only(not schema.is_valid_row(row))
+  checks = table.checks()
+  proof checks_suit_kinds(schema, row)
+  proof_only(schema.is_valid_row(row) == (table.has_columns_for(row) and passes(row, checks)))
+}
+
+// So the tables take every row of a valid record.
+pub proof fn stored_rows_are_valid(schema: Schema, record: Record, rows: [Row]) {
+  require schema.stores(record, rows)
+  claim every row in rows { schema.is_valid_row(row) }
 }
 
 proof fn one_more_record(schema: Schema, records: [Record], rows: [Row], next: Record, own: [Row]) {
