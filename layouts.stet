@@ -31,6 +31,14 @@ fn lay_out_kinds(by_name: Map<Text, Kind>) -> Map<Text, Layout> fails SchemaErro
   }
 
   claim if succeeds {
+    every name, _ in by_name {
+      every _, ancestor in by_name {
+        if result[name].lineage.has(ancestor.name) { result[name].has_fields_of(ancestor) }
+      }
+    }
+  }
+
+  claim if succeeds {
     every name: Text { result.has(name) == by_name.has(name) }
   }
 
@@ -69,6 +77,14 @@ fn lay_out_kinds(by_name: Map<Text, Kind>) -> Map<Text, Layout> fails SchemaErro
     has_its_tables(kind, layouts) and has_its_fields(kind, layouts)
   } by {
     follows_parent(by_name, layouts, kind)
+  }
+
+  prove every name, _ in by_name {
+    every _, ancestor in by_name {
+      if layouts[name].lineage.has(ancestor.name) { layouts[name].has_fields_of(ancestor) }
+    }
+  } by {
+    fields_are_inherited(by_name, layouts, name, ancestor)
   }
 
   layouts
@@ -186,4 +202,12 @@ spec fn inherited_field(kind: Kind, layouts: Map<Text, Layout>, name: Text) -> S
   link = try kind.parent
   field = try (try layouts.get(link.kind())).fields.get(name)
   if link is :separate(_) { StoredField { ..field, table: own_table(kind) } } else { field }
+}
+
+spec fn Layout.has_fields_of(self, kind: Kind) -> Bool {
+  every field in kind.fields {
+    @fields.get(field.name) is some(stored)
+      and stored.holds == field.holds
+      and stored.is_optional == field.is_optional
+  }
 }

@@ -45,6 +45,17 @@ pub fn Schema.new(kinds: [Kind]) -> Schema fails SchemaError {
     }
   }
 
+  // So however it's stored, a kind never loses a field of an ancestor's.
+  claim if succeeds {
+    every kind in kinds {
+      every ancestor in kinds {
+        if result.is_a(kind.name, ancestor.name) {
+          result.layouts[kind.name].has_fields_of(ancestor)
+        }
+      }
+    }
+  }
+
   by_name = index_kinds(kinds)
   check_table_names(kinds)
   layouts = lay_out_kinds(by_name)

@@ -114,3 +114,30 @@ proof fn follows_parent(by_name: Map<Text, Kind>, layouts: Map<Text, Layout>, ki
     inherited_field(kind, layouts, name) == inherited_along(by_name, lineage, name)
   }
 }
+
+proof fn fields_are_inherited(
+  by_name: Map<Text, Kind>,
+  layouts: Map<Text, Layout>,
+  name: Text,
+  ancestor: Kind,
+) {
+  require every each: Text { layouts.has(each) == by_name.has(each) }
+  require every each, kind in by_name {
+    kind.name == each
+      and has_its_fields(kind, layouts)
+      and layouts[each].lineage == ancestors(kind, layouts) + [each]
+  }
+
+  require by_name.has(name),
+    identical(by_name.get(ancestor.name), some(ancestor)),
+    layouts[name].lineage.has(ancestor.name)
+  claim layouts[name].has_fields_of(ancestor)
+  decreases layouts[name].lineage.size
+
+  if name != ancestor.name and by_name[name].parent is some(link) {
+    fields_are_inherited(by_name, layouts, link.kind(), ancestor)
+    prove every field in ancestor.fields {
+      inherited_field(by_name[name], layouts, field.name) is not none
+    }
+  }
+}
