@@ -100,14 +100,7 @@ internal proof fn checks_suit_kinds(schema: Schema, row: Row) {
       and schema.tables[row.table].kinds.has(row.kind)
       and every name, column in schema.tables[row.table].columns { fits(row, name, column) })
 
-  prove has_row(schema.tables, row.table, row.kind) == schema.tables[row.table].kinds.has(row.kind)
-
   if schema.layouts.get(row.kind) is some(layout) and not layout.is_abstract {
     prove has_kind_in(schema.tables, row.kind, layout)
-    prove every name: Text {
-      use_of(schema.tables, row.table, name, row.kind) == layout.field_in(row.table, name)
-    }
-  } else {
-    prove lacks_kind(schema.tables, row.kind)
   }
 }

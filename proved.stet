@@ -47,6 +47,7 @@ pub fn records_return(schema: Schema, records: [Record], shuffled: [Row]) -> Pro
 
   var rows = List<Row>()
   for at, record in records {
+    // The rows so far are just those of the records so far.
     invariant schema.stores_all(records[..at], rows)
 
     own = schema.to_rows(record)
@@ -61,6 +62,7 @@ pub fn records_return(schema: Schema, records: [Record], shuffled: [Row]) -> Pro
 
   found = schema.to_records(shuffled) catch _ { return proof_only(not is_shuffle) }
   prove if is_shuffle { are_among(records, found) and are_among(found, records) } by {
+    // Both lists have just these rows, so each has the other's records.
     same_rows_same_records(schema, shuffled, records, found)
     same_rows_same_records(schema, shuffled, found, records)
   }
@@ -98,7 +100,6 @@ pub fn read_many_without_a_row(schema: Schema, rows: [Row], id: Int, table: Text
 
   found = schema.to_records(rows)
   spec own = rows_with_id(rows, id)
-  prove any row in own { schema.tables_of(row.kind).has(table) }
   prove every row in own { row.table != table }
   prove every record in found { record.id != id }
   found
@@ -151,10 +152,8 @@ proof fn one_more_record(schema: Schema, records: [Record], rows: [Row], next: R
   require every record in records { record.id != next.id }
   claim schema.stores_all(records + [next], rows + own)
 
-  prove every row in own { row.id == next.id }
   prove rows_with_id(rows, next.id).is_empty()
   prove identical(rows_with_id(own, next.id), own)
-  prove identical(rows_with_id(rows + own, next.id), own)
   prove every record in records {
     identical(rows_with_id(rows + own, record.id), rows_with_id(rows, record.id))
   }
@@ -179,12 +178,8 @@ proof fn same_rows_same_records(schema: Schema, rows: [Row], a: [Record], b: [Re
     own = rows_with_id(rows, record.id)
     prove schema.stores(record, own)
     prove own.size > 0 and own[0].id == record.id
-    prove any row in rows { row.id == record.id }
-    prove any other in b { other.id == record.id }
-    prove every other in b {
-      if other.id == record.id { other == record }
-    } by {
-      rows_have_one_meaning(schema, own, other, record)
+    if b.find_where(other => other.id == record.id) is some(at) {
+      rows_have_one_meaning(schema, own, b[at], record)
     }
   }
 }

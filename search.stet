@@ -40,5 +40,14 @@ pub fn Schema.plan(self, kind: Str) -> List<Scan> fails Problem {
   if not @has_kind(kind) { fail :unknown_kind(kind) }
   covered = @layouts.keys().filter(name => @is_a(name, kind) and @is_concrete(name))
   groups = covered.group_by(name => @tables_of(name))
-  groups.entry_list().map(group => Scan { tables: group.key, kinds: group.value })
+  scans = groups.entry_list().map(group => Scan { tables: group.key, kinds: group.value })
+
+  // This step saves the prover a long search.
+  prove every wanted in covered {
+    any scan in scans { scan.kinds.has(wanted) }
+  } by {
+    prove groups[@tables_of(wanted)].has(wanted)
+  }
+
+  scans
 }

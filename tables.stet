@@ -32,7 +32,6 @@ fn derive_tables(layouts: Map<Text, Layout>) -> Map<Text, Table> fails SchemaErr
 
   var tables = Map<Text, Table>()
   for kind, layout in layouts {
-    invariant every name, table in tables { table.name == name }
     invariant every each: Text {
       if layouts.get(each) is some(done) and not done.is_abstract and not _rest.has(each) {
         has_kind_in(tables, each, done)
@@ -154,10 +153,7 @@ fn repeated_name(names: [Text]) -> Text? {
   claim if result is none { all_differ(names) }
 
   var seen = Set<Text>()
-  for at, name in names {
-    invariant every i in 0..at { seen.has(names[i].lower_ascii()) }
-    invariant all_differ(names[..at])
-
+  for name in names {
     if not seen.add(name.lower_ascii()) { return name }
   }
 

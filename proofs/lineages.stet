@@ -78,7 +78,6 @@ proof fn table_is_new(by_name: Map<Text, Kind>, lineage: [Text], at: Int) {
   }
 
   if not (by_name[lineage[at]].parent is some(:shared(_))) {
-    prove every i in 0..at { are_apart(by_name[lineage[i]], by_name[lineage[at]]) }
     tables_have_owners(by_name, lineage[..at], own_table(by_name[lineage[at]]))
   }
 }
@@ -109,10 +108,6 @@ proof fn follows_parent(by_name: Map<Text, Kind>, layouts: Map<Text, Layout>, ki
 
   lineage = layouts[kind.name].lineage
   prove identical(lineage[..lineage.size - 1], ancestors(kind, layouts))
-  prove identical(last_kind(by_name, lineage), some(kind))
-  prove every name: Text {
-    inherited_field(kind, layouts, name) == inherited_along(by_name, lineage, name)
-  }
 }
 
 proof fn fields_are_inherited(
