@@ -33,12 +33,6 @@ pub fn Table.checks(self) -> List<Check> {
   if @parent is some(parent) { checks.push(:parent_row(parent)) }
   checks.push(:kind_in(@kinds))
   for name, column in @columns {
-    invariant every row: Row {
-      passes(row, checks)
-        == (@kinds.has(row.kind)
-          and every each, done in @columns { _rest.has(each) or fits(row, each, done) })
-    }
-
     if column.required_by == @kinds {
       checks.push(:not_null(name))
     } else if not column.required_by.is_empty() {

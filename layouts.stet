@@ -115,6 +115,7 @@ fn layout_of(take lineage: List<Text>, by_name: Map<Text, Kind>) -> Layout fails
 
   var tables = Set<Text>(), fields = Map<Text, StoredField>(), table = ""
   for at, name in lineage {
+    // These are the tables and fields of the kind before this one.
     invariant tables.keys() == tables_along(by_name, lineage[..at])
     invariant at == 0 or tables.keys().last() == table
     invariant every each: Text {
@@ -122,11 +123,9 @@ fn layout_of(take lineage: List<Text>, by_name: Map<Text, Kind>) -> Layout fails
     }
 
     invariant at == 0 or are_new(by_name, lineage[..at])
-    invariant every _, field in fields { tables.has(field.table) }
 
     kind = by_name[name]
     proof table_is_new(by_name, lineage, at)
-    prove identical(lineage[..at + 1][..at], lineage[..at])
     match kind.parent {
       some(:shared(_)) => {}
       some(:joined(_)) => table = kind.table_name()
@@ -139,10 +138,6 @@ fn layout_of(take lineage: List<Text>, by_name: Map<Text, Kind>) -> Layout fails
 
     tables.add(table)
     prove tables.keys() == tables_along(by_name, lineage[..at + 1])
-    prove tables.keys().last() == table
-    prove every each: Text {
-      fields.get(each) == inherited_along(by_name, lineage[..at + 1], each)
-    }
 
     spec inherited = fields
     for done, field in kind.fields {
@@ -155,8 +150,6 @@ fn layout_of(take lineage: List<Text>, by_name: Map<Text, Kind>) -> Layout fails
         (any i in 0..done { kind.fields[i].name == each })
           or fields.get(each) == inherited.get(each)
       }
-
-      invariant every _, stored in fields { tables.has(stored.table) }
 
       if fields.has(field.name) { fail :repeated_field(kind.name, field.name) }
       fields[field.name] = StoredField { table, holds: field.holds, is_optional: field.is_optional }

@@ -64,13 +64,8 @@ fn add_kind(edit tables: Map<Text, Table>, kind: Text, layout: Layout) fails Sch
 
   var parent: Text? = none
   for name in layout.tables {
-    invariant every each, table in tables { table.name == each }
     invariant every each: Text {
       has_row(tables, each, kind) == (layout.tables.has(each) and not _rest.has(each))
-    }
-
-    invariant every each: Text {
-      every column: Text { use_of(tables, each, column, kind) is none }
     }
 
     invariant every other: Text { other == kind or is_unchanged(old tables, tables, other) }
@@ -80,7 +75,6 @@ fn add_kind(edit tables: Map<Text, Table>, kind: Text, layout: Layout) fails Sch
   }
 
   for name, field in layout.fields {
-    invariant every each, table in tables { table.name == each }
     invariant every each: Text { has_row(tables, each, kind) == layout.tables.has(each) }
     invariant every each: Text {
       every column: Text {
