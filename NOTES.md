@@ -4,6 +4,9 @@
 - **May the package choose the columns?** The spec says that it derives the tables, so it does: every table has an `id` and a `kind`. It can't be pointed at existing tables of another shape.
 - **What identifies a record?** The spec doesn't say. Here it's a whole number that the caller chooses, and that's unique in the whole hierarchy, even across separate tables.
 - **Does a search for a kind find that kind itself,** as well as its descendants? Here it does.
+- **Should a name that only one database refuses be refused for both?** Here it is, so that any schema works on either. So a field can't be named `xmin` even on SQLite, though `x_min` and `xMin` are fine.
+- **Should a search reject damage that's done with SQLite's foreign keys off?** Here it only reads the tables of a record's own kind, and relies on the keys for the rest. To look further, each search would have to read every sibling's table.
+- **Is text with a NUL character valid?** Here it is, and SQLite stores it. Postgres can't, which is the one exception to rule 6, so `insert_sql` refuses it for Postgres.
 
 ## Rules that must always hold
 1. A record comes back from its rows with the same id, kind and values, in whatever order the rows arrive.
@@ -23,7 +26,6 @@
 - Kinds in one table share a column if their fields have the same name and type. If the types differ, the description is refused.
 - A value has exactly its field's type, so an int isn't taken for a float. But a query's result may give a bool as 0 or 1, as SQLite does.
 - NaN is refused, since SQLite would store a null. -0.0 is accepted, though SQLite returns 0.0, since the two are equal.
-- Postgres has no text with a NUL character in it, so `insert_sql` refuses such a record for Postgres. SQLite stores it.
 - A repeated row is rejected, even if the two are the same. One bad record fails all of `to_records`, which names its id.
 - Deleting a row in the database deletes the joined rows that extend it.
 - A database's other limits, such as SQLite's 64 tables in a join, are left for it to report.

@@ -45,6 +45,8 @@ demo/main.stet is a longer example.
 
 You can mix these at any depth. A field holds a `:bool`, `:int`, `:float`, `:text` or `:bytes`, and a record leaves out an optional field that has no value. Every table also has an `id` and a `kind`. You choose the ids, which have to be unique in the whole hierarchy. A `Kind` can also be read from JSON.
 
+A name that either database keeps for itself is refused, such as a field `xmin`, or a table `sqlite_job`, `pg_job` or `job_pkey`. Such a kind can keep its name if you give it another `table`.
+
 ## Calls on a Schema
 | Call | What it gives |
 |-|-|
@@ -53,7 +55,7 @@ You can mix these at any depth. A field holds a `:bool`, `:int`, `:float`, `:tex
 | `to_record(rows)`, `to_records(rows)` | The record, or the records, that some rows hold. They fail, and say why, if the rows don't fit. |
 | `plan(kind)` | The tables and conditions for a search of that kind and its descendants. |
 | `create_sql(dialect)` | The `create table` statements, for `:sqlite` or `:postgres`. |
-| `insert_sql(record, dialect)` | The inserts and their parameters. Run them in one transaction. |
+| `insert_sql(record, dialect)` | The inserts and their parameters. Run them in one transaction. For Postgres it refuses text with a NUL in it. |
 | `select_sql(kind)` | The plan as queries. Each has its `text`, and `rows(cells)` to read a result. |
 | `is_a(kind, ancestor)`, `has_kind(kind)`, `is_concrete(kind)`, `tables_of(kind)` | Facts about a kind. |
 
@@ -80,14 +82,22 @@ No constraint stops a joined row from being deleted alone, or one id from being 
 SQLite has to be 3.37 or later. **Run `pragma foreign_keys = on` on every connection that writes to it,** since that's off by default. A search starts from a record's first row and only reads the tables of that row's kind, so it relies on the keys to keep other rows out. If something writes with them off, a search says nothing of a truck row whose vehicle row is gone, and returns a truck that also has a row in `bus`. `pragma foreign_key_check` lists both.
 
 ## What's proved
-These hold for every schema, and for every call that doesn't panic. The main ones are in proved.stet.
+These hold for every schema, and for every call that doesn't panic. They're in proved.stet, and on `Schema.new`, `to_rows`, `to_record` and `to_records`.
+- Each kind gets the tables that "Describing kinds" gives it. It has its own fields and all of its ancestors', with their types, and no others, and each is kept in the table that's described there.
 - Every valid record converts to rows, and returns from them, in any order, with an equal id, kind and values. No other record converts.
-- `to_record` only accepts exactly the rows of one valid record. So it rejects rows that name two kinds, that are in a table which their kind doesn't use, or that lack a row in one which it does.
+- Any number of valid records with different ids return from `to_records`, each once, however their rows are mixed. No other record does.
+- `to_record` only accepts exactly the rows of one valid record, and `to_records` only those of valid records, with none left over. So both reject rows with one id that name two kinds, that are in a table which their kind doesn't use, or that lack a row in one which it does. When `to_records` fails, the id that it names is that of rows which no valid record has.
 - A plan matches a stored record exactly when it's of the wanted kind or a descendant, and then by just one scan and one row. That scan names exactly the record's tables. "Descendant" follows the parents in your description.
+- A table's columns and checks, apart from its keys, take every row of a valid record. They take no row whose kind doesn't use the table, that has a value which doesn't suit a field that its kind keeps there, or that lacks a required one.
+
+The proofs stop at the data: rows, `Scan.matches` and `Check`. They say nothing of SQL or a database, or of rows that weren't passed in. They're about the descriptions that are accepted, and don't say which those are.
 
 ## What's only tested
-- Which tables and fields each kind gets, which the proofs take as given. That, the tables' checks and `to_records` are compared with a plain model on generated hierarchies.
-- Which descriptions are accepted or refused.
-- The SQL, and reading its results. These run on a real SQLite. The SQL for Postgres is only compared with expected text, and hasn't been run on a server.
+- The SQL, and reading its results with `Select.rows`. The same tests run on a real SQLite and a real Postgres, with generated hierarchies of up to 7 kinds, and compare the answers with a plain model. They also join a chain of 64 tables on SQLite, and of 12 on Postgres.
+- The keys, which refuse a second kind or a row with no parent. That includes which table each one extends, and the order in which they're created.
+- That no table is made which no record could use, and the order of the records from `to_records`.
+- Which descriptions are accepted or refused, and which reason a failure gives. The names that Postgres keeps for itself are checked against its own catalog.
 
 Indexes and lookups that the compiler can't prove safe are checked at run time.
+
+To run the tests, use `stet test --scripts`. It needs Postgres 14 or later installed, which it starts itself, and Python 3 for SQLite. SQLite's own tests are in the hidden folder tests/.sqlite, and test/sqlite.sh runs them.
