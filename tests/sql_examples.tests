@@ -82,6 +82,8 @@ pub fn check_constraints() {
   expect refusal("update vehicle set kind = 'bus' where id = 3") == :foreign_key
   expect refusal("insert into vehicle (id, kind) values (99, 'boat')") == :check
   expect refusal("insert into vehicle (id) values (99)") == :not_null
+  expect refusal("insert into boat (kind, sails) values ('boat', true)") == :not_null
+  expect refusal("insert into boat values (null, 'boat', null, true)") == :not_null
   expect refusal("update vehicle set seats = null where id = 1") == :check
   expect refusal("update vehicle set seats = 4 where id = 2") == :check
   expect refusal("update truck set tons = null") == :check
