@@ -135,6 +135,11 @@ test "Postgres takes a row exactly when a valid record has it" (tree: SmallTree,
   sql_model.check_rows(without_nul(tree), present)
 }
 
+test "Postgres fills in no cell that a row lacks" (tree: SmallTree) {
+  set_time_limit(120s)
+  sql_model.check_missing_cells(without_nul(tree))
+}
+
 test "Postgres refuses a second kind, and a row with no parent" (tree: SmallTree, present: u8) {
   set_time_limit(120s)
   sql_model.check_keys(without_nul(tree), present)

@@ -36,16 +36,22 @@ pub fn check_searches(tree: Tree, present: Int) {
   }
 }
 
-// Inserts any row, where the package only inserts valid ones.
-fn refusal_of(row: Row) -> Refusal? {
-  columns = ["id", "kind"].map(name => Text(name)) + row.values.keys()
-  keys: List<Value> = [:int(row.id), :text(row.kind)]
+fn cells_of(row: Row) -> List<(Text, Value)> {
+  keys: List<(Text, Value)> = [("id", :int(row.id)), ("kind", :text(row.kind))]
+  keys + row.values.map((name, value) => (name, value))
+}
+
+// Inserts any cells, where the package only inserts valid rows.
+fn refusal_of_cells(table: Str, cells: [(Text, Value)]) -> Refusal? {
+  columns = cells.map(((name, _)) => name)
   placeholders = List.filled_by(columns.size, at => placeholder(at + 1))
   refusal(
-    "insert into {row.table} ({columns.join(", ")}) values ({placeholders.join(", ")})",
-    keys + row.values.values(),
+    "insert into {table} ({columns.join(", ")}) values ({placeholders.join(", ")})",
+    cells.map(((_, value)) => value),
   )
 }
+
+fn refusal_of(row: Row) -> Refusal? { refusal_of_cells(row.table, cells_of(row)) }
 
 // Each row is tried with the parent rows that it would need, so only its own checks can refuse it.
 pub fn check_rows(tree: Tree, present: Int) {
@@ -60,6 +66,20 @@ pub fn check_rows(tree: Tree, present: Int) {
         expect refusal_of(valid) is none
       }
     }
+  }
+}
+
+// These rows have no optional value, so a table that takes one without a cell has made it up.
+pub fn check_missing_cells(tree: Tree) {
+  set_up(tree.schema())
+  for row in tree.concrete().flat_map(node => tree.rows(node, 0)) {
+    cells = cells_of(row)
+    for at, (name, _) in cells {
+      expect refusal_of_cells(row.table, cells[..at] + cells[at + 1..])
+        == if row.values.has(name) { :check } else { :not_null }
+    }
+
+    expect refusal_of(row) is none
   }
 }
 

@@ -24,6 +24,10 @@ test "SQLite takes a row exactly when a valid record has it" (tree: SmallTree, p
   sql_model.check_rows(tree, present)
 }
 
+test "SQLite fills in no cell that a row lacks" (tree: SmallTree) {
+  sql_model.check_missing_cells(tree)
+}
+
 test "SQLite refuses a second kind, and a row with no parent" (tree: SmallTree, present: u8) {
   sql_model.check_keys(tree, present)
 }
