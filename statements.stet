@@ -52,12 +52,14 @@ fn column_sql(name: Str, holds: ValueType, dialect: Dialect) -> Text {
   }
 }
 
+// A SQLite primary key that's spelled `integer` would replace a null with an id of its own
+// choosing.
 table type_sql(holds: ValueType, dialect: Dialect) -> Str {
   :bool         | :postgres => "boolean"
   :int          | :postgres => "bigint"
   :float        | :postgres => "double precision"
   :bytes        | :postgres => "bytea"
-  :bool or :int | :sqlite   => "integer"
+  :bool or :int | :sqlite   => "int"
   :float        | :sqlite   => "real"
   :bytes        | :sqlite   => "blob"
   :text         | _         => "text"

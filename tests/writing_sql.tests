@@ -22,11 +22,11 @@ test "a joined table for Postgres" {
 test "a separate table for SQLite" {
   expect fleet_schema().create_sql(:sqlite)[3] == """
     create table "boat" (
-      "id" integer not null,
+      "id" int not null,
       "kind" text not null,
       "make" text,
       "photo" blob,
-      "sails" integer check ("sails" in (0, 1)),
+      "sails" int check ("sails" in (0, 1)),
       primary key ("id"),
       unique ("kind", "id"),
       check ("kind" in ('boat')),
