@@ -44,6 +44,24 @@ test "SQLite takes the awkward names that a description may have" {
   for name in sql_examples.awkward_names { sql_examples.check_name(name) }
 }
 
+test "with its keys off, SQLite still refuses a second kind, and a row with no parent" {
+  _ = sql_examples.stored_fleet()
+  _ = run("pragma foreign_keys = off")
+  statement = each(
+    "insert into bus values (3, 'bus', 1)",
+    "insert into bus values (99, 'bus', 1)",
+    "delete from vehicle where id = 3",
+    "delete from truck where id = 4",
+    "update vehicle set kind = 'vehicle' where id = 3",
+    "update vehicle set id = 99 where id = 3",
+    "update truck set id = 99 where id = 3",
+    "replace into vehicle (id, kind) values (3, 'vehicle')",
+    "update or replace vehicle set id = 3 where id = 0",
+  )
+
+  expect refusal(statement) == :foreign_key
+}
+
 // These two show what README.md warns of, and that the check which it names finds the damage.
 fn damage_with_keys_off(statement: Str) {
   expect run("pragma foreign_key_check").is_empty()
