@@ -1,9 +1,9 @@
 // Runs the package's SQL on a real SQLite. test/sqlite.sh starts these tests.
-import subtypes { BadRecord, Value }
-import /tests/database { Database, refusal, run, search }
+import subtypes { BadRecord, Insert, Record, Schema, Value }
+import /tests/database { Database, Refusal, refusal, run, search, set_up }
 import /tests/sql_examples
 import /tests/sql_model
-import /tests/trees { SmallTree }
+import /tests/trees { SmallTree, Tree }
 
 with Database = process("run_sqlite.py")
 
@@ -60,6 +60,72 @@ test "with its keys off, SQLite still refuses a second kind, and a row with no p
   )
 
   expect refusal(statement) == :foreign_key
+}
+
+type Action = insert | replace | delete | change_id | replace_id | change_kind
+
+// It acts on a row of one of the tree's records. `other` picks the id or the kind that it writes.
+data Write { action: Action, node: u8, depth: u8, other: u8 }
+
+fn Write.statement(self, tree: Tree, schema: Schema) -> Insert {
+  nodes = tree.concrete()
+  node = nodes[Int(@node) % nodes.size]
+  at = Int(@depth) % tree.tables(node).size
+  table = tree.tables(node)[at]
+  other = Int(@other) % (tree.nodes.size + 1)
+  insert = schema.insert_sql(Record { ..tree.record(node, 0), id: other }, :sqlite)[at]
+  text = match @action {
+    :insert => return insert
+    :replace => return Insert { ..insert, text: insert.text.replace("insert", "replace") }
+    :delete => "delete from {table}"
+    :change_id => "update {table} set id = {other}"
+    :replace_id => "update or replace {table} set id = {other}"
+    :change_kind => "update {table} set kind = 'k{other}'"
+  }
+
+  Insert { text: "{text} where id = {node}", values: [] }
+}
+
+fn drop_triggers() {
+  for cells in run("select name from sqlite_schema where type = 'trigger'") {
+    [some(:text(name))] = cells else panic("a trigger has a name")
+    _ = run("drop trigger \"{name}\"")
+  }
+}
+
+fn contents(schema: Schema) -> List<List<List<Value?>>> {
+  schema.tables.map((name, _) => run("select * from {name} order by id"))
+}
+
+// Tries the statement on the bare tables, and asks SQLite whether it left a row with no parent.
+// Returns whether it has to be refused, and what the tables have to hold afterward.
+fn right_outcome(schema: Schema, statement: Insert) -> (Refusal?, List<List<List<Value?>>>) {
+  before = contents(schema)
+  _ = run("begin")
+  drop_triggers()
+  why = refusal(statement.text, statement.values)
+  has_orphan = not run("pragma foreign_key_check").is_empty()
+  after = contents(schema)
+  _ = run("rollback")
+  if has_orphan { (:foreign_key, before) } else { (why, after) }
+}
+
+test "no write orphans a row, and any other is left alone" (
+  tree: SmallTree,
+  has_keys: Bool,
+  writes: [Write; 24],
+) {
+  set_time_limit(120s)
+  if tree.concrete().is_empty() { return }
+  schema = tree.schema()
+  set_up(schema, tree.concrete().map(node => tree.record(node, 0)))
+  _ = run("pragma foreign_keys = {has_keys}")
+  for write in writes {
+    statement = write.statement(tree, schema)
+    (why, after) = right_outcome(schema, statement)
+    expect refusal(statement.text, statement.values) == why
+    expect contents(schema) == after
+  }
 }
 
 // These two show what README.md warns of, and that the check which it names finds the damage.
