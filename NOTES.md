@@ -5,7 +5,7 @@
 - **What identifies a record?** The spec doesn't say. Here it's a whole number that the caller chooses, and that's unique in the whole hierarchy, even across separate tables.
 - **Does a search for a kind find that kind itself,** as well as its descendants? Here it does.
 - **Should a name that only one database refuses be refused for both?** Here it is, so that any schema works on either. So a field can't be named `xmin` even on SQLite, though `x_min` and `xMin` are fine.
-- **Should a search reject damage that's done with SQLite's foreign keys off?** Here it only reads the tables of a record's own kind, and relies on the keys for the rest. To look further, each search would have to read every sibling's table.
+- **Are SQLite's triggers worth their cost?** Here they're always made, since its foreign keys are off by default and a search relies on them. An insert takes two or three times as long if up to 20 tables extend its own, and about 11 times if 200 do. A caller who always turns the keys on could be given a way to leave them out.
 - **Is text with a NUL character valid?** Here it is, and SQLite stores it. Postgres can't, which is the one exception to rule 6, so `insert_sql` refuses it for Postgres.
 
 ## Rules that must always hold
@@ -27,5 +27,7 @@
 - A value has exactly its field's type, so an int isn't taken for a float. But a query's result may give a bool as 0 or 1, as SQLite does.
 - NaN is refused, since SQLite would store a null. -0.0 is accepted, though SQLite returns 0.0, since the two are equal.
 - A repeated row is rejected, even if the two are the same. One bad record fails all of `to_records`, which names its id.
-- Deleting a row in the database deletes the joined rows that extend it.
+- Deleting a row in the database deletes the joined rows that extend it. With SQLite's keys off, the delete is refused until those are gone.
+- On SQLite, a joined row needs its parent row after every statement, even with the keys off or deferred. Its triggers report that as `FOREIGN KEY constraint failed`, with a trigger's error code.
+- A table's triggers name the tables that it extends and that extend it, so drop them before you drop or rebuild one of those alone.
 - A database's other limits, such as SQLite's 64 tables in a join, are left for it to report.

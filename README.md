@@ -54,7 +54,7 @@ A name that either database keeps for itself is refused, such as a field `xmin`,
 | `to_rows(record)` | The record's rows, parents first. |
 | `to_record(rows)`, `to_records(rows)` | The record, or the records, that some rows hold. They fail, and say why, if the rows don't fit. |
 | `plan(kind)` | The tables and conditions for a search of that kind and its descendants. |
-| `create_sql(dialect)` | The `create table` statements, for `:sqlite` or `:postgres`. |
+| `create_sql(dialect)` | The statements that create the tables, for `:sqlite` or `:postgres`. Run them in order. |
 | `insert_sql(record, dialect)` | The inserts and their parameters. Run them in one transaction. For Postgres it refuses text with a NUL in it. |
 | `select_sql(kind)` | The plan as queries. Each has its `text`, and `rows(cells)` to read a result. |
 | `is_a(kind, ancestor)`, `has_kind(kind)`, `is_concrete(kind)`, `tables_of(kind)` | Facts about a kind. |
@@ -79,7 +79,9 @@ fn find_fiats(schema: Schema, query: fn(Str, [Value]) -> List<List<Value?>>) -> 
 
 No constraint stops a joined row from being deleted alone, or one id from being used in two separate tables. The first is rejected when the record is read, and the second when both rows are read together.
 
-SQLite has to be 3.37 or later. **Run `pragma foreign_keys = on` on every connection that writes to it,** since that's off by default. A search starts from a record's first row and only reads the tables of that row's kind, so it relies on the keys to keep other rows out. If something writes with them off, a search says nothing of a truck row whose vehicle row is gone, and returns a truck that also has a row in `bus`. `pragma foreign_key_check` lists both.
+SQLite has to be 3.37 or later. **Run `pragma foreign_keys = on` on every connection that writes to it,** since that's off by default. For a connection that doesn't, `create_sql` adds triggers, which refuse a write that would leave a joined row without its parent row or under one of another kind. There a record's rows have to be deleted last first.
+
+The triggers miss a row that's removed by a `replace` on a unique index of your own, or that was damaged before they were created. A search misses it too, since it starts from a record's first row and only reads the tables of that row's kind. So it says nothing of a truck row whose vehicle row is gone, and returns a truck that also has a row in `bus`. `pragma foreign_key_check` lists both.
 
 ## What's proved
 These hold for every schema, and for every call that doesn't panic. They're in proved.stet, and on `Schema.new`, `to_rows`, `to_record` and `to_records`.
@@ -94,7 +96,7 @@ The proofs stop at the data: rows, `Scan.matches` and `Check`. They say nothing 
 
 ## What's only tested
 - The SQL, and reading its results with `Select.rows`. The same tests run on a real SQLite and a real Postgres, with generated hierarchies of up to 7 kinds, and compare the answers with a plain model. They also join a chain of 64 tables on SQLite, and of 12 on Postgres.
-- The keys, which refuse a second kind or a row with no parent. That includes which table each one extends, and the order in which they're created.
+- The keys and SQLite's triggers, which refuse a second kind or a row with no parent. That includes which table extends which, and the order in which they're created.
 - That no table is made which no record could use, and the order of the records from `to_records`.
 - Which descriptions are accepted or refused, and which reason a failure gives. The names that Postgres keeps for itself are checked against its own catalog.
 

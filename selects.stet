@@ -27,7 +27,7 @@ BadResult is Shown {
 }
 
 // Returns a query for each scan in the kind's plan. They don't see a joined row whose first row is
-// missing or of another kind. The foreign keys rule those out, so SQLite needs its keys turned on.
+// missing or of another kind. The keys and triggers of `create_sql` keep those out.
 pub fn Schema.select_sql(self, kind: Str) -> List<Select> fails Problem {
   @plan(kind).map(scan => @select_for(scan, kind))
 }

@@ -8,10 +8,10 @@ pub type Dialect = postgres | sqlite
 // The values are sent as parameters, one for each placeholder in the text.
 pub data Insert { text: Text, values: List<Value> }
 
-// Returns a statement for each table, in the order to run them. SQLite only checks parent rows on a
-// connection that has run `pragma foreign_keys = on`.
+// Returns the statements that create the tables and SQLite's triggers, in the order to run them.
 pub fn Schema.create_sql(self, dialect: Dialect) -> List<Text> {
-  @tables.map((_, table) => table.create_sql(dialect))
+  tables = @tables.map((_, table) => table.create_sql(dialect))
+  if dialect is :sqlite { tables + @triggers_sql() } else { tables }
 }
 
 // Returns the statements that store a record. Run them in order, in one transaction.

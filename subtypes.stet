@@ -3,7 +3,8 @@
 
 pub module
 
-part checks, kinds, layouts, records, rows, search, selects, statements, tables, proofs/lineages
+part checks, kinds, layouts, records, rows, search, selects, statements, tables, triggers
+part proofs/lineages
 
 import json { Json }
 

@@ -129,6 +129,9 @@ pub const awkward_names: List<Text> = [
   "main",
   "public",
   "json_each",
+  "new",
+  "old",
+  "other",
   "1",
   " ",
   "--",

@@ -33,6 +33,7 @@ test "SQLite refuses a second kind, and a row with no parent" (tree: SmallTree, 
 }
 
 test "a search of SQLite names the row that's lost" (tree: SmallTree, present: u8) {
+  set_time_limit(120s)
   sql_model.check_lost_rows(tree, present)
 }
 
@@ -41,7 +42,13 @@ test "SQLite joins as many tables as it's able to" {
 }
 
 test "SQLite takes the awkward names that a description may have" {
-  for name in sql_examples.awkward_names { sql_examples.check_name(name) }
+  for name in sql_examples.awkward_names {
+    sql_examples.check_name(name)
+    _ = run("pragma foreign_keys = off")
+    expect refusal("delete from \"{name}\" where id = 2") == :foreign_key
+    expect refusal("update \"{name}\" set id = 3 where id = 1") == :foreign_key
+    expect refusal("delete from \"{name}\" where id = 1") is none
+  }
 }
 
 test "with its keys off, SQLite still refuses a second kind, and a row with no parent" {
@@ -128,9 +135,10 @@ test "no write orphans a row, and any other is left alone" (
   }
 }
 
-// These two show what README.md warns of, and that the check which it names finds the damage.
-fn damage_with_keys_off(statement: Str) {
+// These show what README.md warns of, and that the check which it names finds the damage.
+fn damage_unguarded(statement: Str) {
   expect run("pragma foreign_key_check").is_empty()
+  drop_triggers()
   _ = run("pragma foreign_keys = off")
   _ = run(statement)
   _ = run("pragma foreign_keys = on")
@@ -138,22 +146,30 @@ fn damage_with_keys_off(statement: Str) {
 
 fn tables_with_orphans() -> List<Value?> { run("pragma foreign_key_check").map(cells => cells[0]) }
 
-test "with its keys off, SQLite can lose a first row, which only foreign_key_check reports" {
+test "with no keys or triggers, a first row can be lost, which only foreign_key_check reports" {
   schema = sql_examples.stored_fleet()
-  damage_with_keys_off("delete from vehicle where id = 3")
+  damage_unguarded("delete from vehicle where id = 3")
   expect search(schema, "truck").map(record => record.id) == [4, 5]
   expect tables_with_orphans() == [some(:text("truck"))]
 }
 
-test "with its keys off, SQLite takes a sibling's row, which only foreign_key_check reports" {
+test "with no keys or triggers, a sibling's row gets in, which only foreign_key_check reports" {
   schema = sql_examples.stored_fleet()
-  damage_with_keys_off("insert into bus values (3, 'bus', 1)")
+  damage_unguarded("insert into bus values (3, 'bus', 1)")
   expect search(schema, "truck").map(record => record.id) == [3, 4, 5]
   expect tables_with_orphans() == [some(:text("bus"))]
 }
 
-test "a search rejects a lost middle row, even with SQLite's keys off" {
+test "a search rejects a lost middle row, even with no keys or triggers" {
   schema = sql_examples.stored_fleet()
-  damage_with_keys_off("delete from truck where id = 4")
+  damage_unguarded("delete from truck where id = 4")
   expect search(schema, "truck") fails BadRecord { id: 4, problem: :missing_row("truck") }
+}
+
+test "with its keys off, a replace by another unique index gets past SQLite's triggers" {
+  _ = sql_examples.stored_fleet()
+  _ = run("pragma foreign_keys = off")
+  _ = run("create unique index one_truck on vehicle (kind) where kind = 'truck'")
+  _ = run("replace into vehicle (id, kind) values (99, 'truck')")
+  expect tables_with_orphans() == [some(:text("truck"))]
 }
