@@ -84,12 +84,12 @@ SQLite has to be 3.37 or later. **Run `pragma foreign_keys = on` on every connec
 The triggers miss a row that's removed by a `replace` on a unique index of your own, or that was damaged before they were created. A search misses it too, since it starts from a record's first row and only reads the tables of that row's kind. So it says nothing of a truck row whose vehicle row is gone, and returns a truck that also has a row in `bus`. `pragma foreign_key_check` lists both.
 
 ## What's proved
-These hold for every schema, and for every call that doesn't panic. They're in proved.stet, and on `Schema.new`, `to_rows`, `to_record` and `to_records`.
+These hold for every schema, and for every call that doesn't panic. They're in proved.stet, and on `Schema.new`, `to_rows`, `to_record`, `to_records`, `plan` and `checks`.
 - Each kind gets the tables that "Describing kinds" gives it. It has its own fields and all of its ancestors', with their types, and no others, and each is kept in the table that's described there.
-- Every valid record converts to rows, and returns from them, in any order, with an equal id, kind and values. No other record converts.
+- Every valid record converts to rows, parents first, and returns from them, in any order, with an equal id, kind and values. No other record converts.
 - Any number of valid records with different ids return from `to_records`, each once, however their rows are mixed. No other record does.
 - `to_record` only accepts exactly the rows of one valid record, and `to_records` only those of valid records, with none left over. So both reject rows with one id that name two kinds, that are in a table which their kind doesn't use, or that lack a row in one which it does. When `to_records` fails, the id that it names is that of rows which no valid record has.
-- A plan matches a stored record exactly when it's of the wanted kind or a descendant, and then by just one scan and one row. That scan names exactly the record's tables. "Descendant" follows the parents in your description.
+- A plan matches a stored record exactly when it's of the wanted kind or a descendant, and then by just one scan and one row. That scan names exactly the record's tables, parents first, and no scan is without a kind. "Descendant" follows the parents in your description.
 - A table's columns and checks, apart from its keys, take every row of a valid record. They take no row whose kind doesn't use the table, that has a value which doesn't suit a field that its kind keeps there, or that lacks a required one.
 
 The proofs stop at the data: rows, `Scan.matches` and `Check`. They say nothing of SQL or a database, or of rows that weren't passed in. They're about the descriptions that are accepted, and don't say which those are.

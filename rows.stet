@@ -16,6 +16,7 @@ BadRecord is Shown {
 pub fn Schema.to_rows(self, record: Record) -> List<Row> fails Problem {
   claim succeeds == @is_valid(record)
   claim if succeeds { @stores(record, result) }
+  claim if succeeds { result.map(row => row.table) == @tables_of(record.kind) }
 
   layout = @concrete_layout(record.kind)
   layout.check_values(record.values)

@@ -16,6 +16,10 @@ pub fn Scan.matches(self, row: Row) -> Bool {
 pub fn Schema.plan(self, kind: Str) -> List<Scan> fails Problem {
   claim succeeds == @has_kind(kind)
   claim if succeeds {
+    every scan in result { not scan.kinds.is_empty() }
+  }
+
+  claim if succeeds {
     every scan in result {
       every found in scan.kinds {
         @is_a(found, kind) and @is_concrete(found) and scan.tables == @tables_of(found)
