@@ -59,7 +59,7 @@ A name that either database keeps for itself is refused, such as a field `xmin`,
 | `select_sql(kind)` | The plan as queries. Each has its `text`, and `rows(cells)` to read a result. |
 | `is_a(kind, ancestor)`, `has_kind(kind)`, `is_concrete(kind)`, `tables_of(kind)` | Facts about a kind. |
 
-To search a database, run each query and read all of their rows together. Here `query` is your driver's call, which takes SQL and parameters, and returns each result's cells in order.
+To search a database, run each query and read all of their rows together. **Run them in one transaction,** which on Postgres has to be `repeatable read`, or a record whose kind changes between two queries can be missed. Here `query` is your driver's call, which takes SQL and parameters, and returns each result's cells in order. For Postgres, write `$1` in place of `?`.
 
 ```stet
 import acme/subtypes { Record, Row, Schema, Value }
@@ -77,7 +77,7 @@ fn find_fiats(schema: Schema, query: fn(Str, [Value]) -> List<List<Value?>>) -> 
 }
 ```
 
-No constraint stops a joined row from being deleted alone, or one id from being used in two separate tables. The first is rejected when the record is read, and the second when both rows are read together.
+No constraint stops a joined row from being deleted alone, or one id from being used in two separate tables. The first is rejected when the record is read, and the second when both rows are read together. Until one of the two is deleted, a search that finds both fails, and one that finds just one returns it.
 
 SQLite has to be 3.37 or later. **Run `pragma foreign_keys = on` on every connection that writes to it,** since that's off by default. For a connection that doesn't, `create_sql` adds triggers, which refuse a write that would leave a joined row without its parent row or under one of another kind. There a record's rows have to be deleted last first.
 
