@@ -6,6 +6,7 @@ import subtypes { Dialect, Field, Kind, Schema }
 import server/db
 import server/test_db
 import ./database { Cell, Database, Outcome, attempt, refusal, run, set_up }
+import ./id_examples
 import ./sql_examples
 import ./sql_model
 import ./trees { SmallTree, Tree }
@@ -105,6 +106,10 @@ fn cell_at(row: db.Row, at: Int) -> Cell fails error.Error {
 test "Postgres finds each kind's records" { sql_examples.check_searches() }
 test "Postgres refuses rows that no record has" { sql_examples.check_constraints() }
 test "a search of Postgres rejects what no constraint can" { sql_examples.check_damage() }
+
+test "a search of Postgres can ask for an id or a kind" {
+  id_examples.check_search_by_id_and_kind()
+}
 
 test "Postgres keeps NaN out of a float" {
   _ = sql_examples.stored_fleet()

@@ -1,6 +1,7 @@
 // Runs the package's SQL on a real SQLite. test/sqlite.sh starts these tests.
 import subtypes { BadRecord, Insert, Record, Schema, Value }
 import /tests/database { Database, Refusal, refusal, run, search, set_up }
+import /tests/id_examples
 import /tests/sql_examples
 import /tests/sql_model
 import /tests/trees { SmallTree, Tree }
@@ -10,6 +11,7 @@ with Database = process("run_sqlite.py")
 test "SQLite finds each kind's records" { sql_examples.check_searches() }
 test "SQLite refuses rows that no record has" { sql_examples.check_constraints() }
 test "a search of SQLite rejects what no constraint can" { sql_examples.check_damage() }
+test "a search of SQLite can ask for an id or a kind" { id_examples.check_search_by_id_and_kind() }
 
 test "SQLite keeps a bool to 0 or 1" {
   _ = sql_examples.stored_fleet()
