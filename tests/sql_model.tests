@@ -33,6 +33,14 @@ pub fn check_searches(tree: Tree, present: Int) {
       expect search(schema, "k{wanted}", having: ("f{owner}", tree.value(owner)))
         == expected.filter(record => record.values.has("f{owner}"))
     }
+
+    // The last kind may be in another scan, or in none.
+    for node in [wanted, tree.nodes.size - 1] {
+      expect search(schema, "k{wanted}", having: ("id", :int(node)))
+        == expected.filter(record => record.id == node)
+      expect search(schema, "k{wanted}", having: ("kind", :text("k{node}")))
+        == expected.filter(record => record.kind == "k{node}")
+    }
   }
 }
 
