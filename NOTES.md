@@ -4,7 +4,6 @@
 - **May the package choose the columns?** The spec says that it derives the tables, so it does: every table has an `id` and a `kind`. It can't be pointed at existing tables of another shape.
 - **What identifies a record?** The spec doesn't say. Here it's a whole number that the caller chooses, and that's unique in the whole hierarchy, even across separate tables.
 - **Should the database keep one id out of two separate tables?** Here it doesn't. A car 1 and a boat 1 are both stored, a search for either kind returns its own, and a search for vehicles fails. Refusing the second would take a table of every id, which each insert would have to write.
-- **Should a search be able to ask for an id?** Here `Select.column` only knows fields, so it gives none for `id`, and a plain `id = ?` is ambiguous in a join. A caller has to name the first table of the plan's scan. It could give that table's `id` and `kind`.
 - **Should a query read columns that its kinds don't use?** Here it reads all of its tables' columns, to reject a stray value. So on Postgres, tables that have over 1,664 columns between them can be created but not searched, however few fields the kind has.
 - **Does a search for a kind find that kind itself,** as well as its descendants? Here it does.
 - **Should a name that only one database refuses be refused for both?** Here it is, so that any schema works on either. So a field can't be named `xmin` even on SQLite, though `x_min` and `xMin` are fine.

@@ -56,7 +56,7 @@ A name that either database keeps for itself is refused, such as a field `xmin`,
 | `plan(kind)` | The tables and conditions for a search of that kind and its descendants. |
 | `create_sql(dialect)` | The statements that create the tables, for `:sqlite` or `:postgres`. Run them in order. |
 | `insert_sql(record, dialect)` | The inserts and their parameters. Run them in one transaction. For Postgres it refuses text with a NUL in it. |
-| `select_sql(kind)` | The plan as queries. Each has its `text`, and `rows(cells)` to read a result. |
+| `select_sql(kind)` | The plan as queries. Each has its `text`, and `rows(cells)` to read a result. For a condition, `column(name)` gives the SQL name of `"id"`, `"kind"` or a field of that kind. |
 | `is_a(kind, ancestor)`, `has_kind(kind)`, `is_concrete(kind)`, `tables_of(kind)` | Facts about a kind. |
 
 To search a database, run each query and read all of their rows together. **Run them in one transaction,** which on Postgres has to be `repeatable read`, or a record whose kind changes between two queries can be missed. Here `query` is your driver's call, which takes SQL and parameters, and returns each result's cells in order. For Postgres, write `$1` in place of `?`.

@@ -6,7 +6,7 @@ part of subtypes
 pub type Select {
   pub readonly text: Text,
   sources: List<Source>,
-  // Where this query finds each field of the kind that's searched for.
+  // Where this query finds the id, the kind, and each field of the kind that's searched for.
   field_tables: Map<Text, Text>,
 }
 
@@ -32,7 +32,8 @@ pub fn Schema.select_sql(self, kind: Str) -> List<Select> fails Problem {
   @plan(kind).map(scan => @select_for(scan, kind))
 }
 
-// The SQL name of the column that holds a field, or none if the searched kind has no such field.
+// The SQL name of the column that holds a field, or the record's "id" or "kind". It's none if the
+// searched kind has no such field.
 pub fn Select.column(self, field: Str) -> Text? { qualified(try @field_tables.get(field), field) }
 
 // The query's text with a further condition. That's SQL, so send its values as parameters.
@@ -74,7 +75,12 @@ fn Schema.select_for(self, scan: Scan, searched: Str) -> Select {
   // Kinds that have the same tables keep an inherited field in the same one, so any of them will
   // do.
   fields = @layouts[scan.kinds[0]].fields
-  field_tables = Map.of(@layouts[searched].fields.keys(), name => (name, fields[name].table))
+  var field_tables = Map.of(@layouts[searched].fields.keys(), name => (name, fields[name].table))
+
+  // These come from the first table, so that a record which has lost a joined row is still found,
+  // and then rejected.
+  field_tables[id_column] = first
+  field_tables[kind_column] = first
   Select { text, sources, field_tables }
 }
 

@@ -1,5 +1,5 @@
 // What any database has to do with one hierarchy. sqlite.tests runs these.
-import subtypes { BadRecord, Field, Kind, Record, Schema }
+import subtypes { BadRecord, Field, Kind, Record, Schema, Value }
 import ./database { refusal, run, search, set_up }
 
 fn fleet() -> Schema {
@@ -95,6 +95,9 @@ pub fn check_damage() {
   schema = stored_fleet()
   _ = run("delete from truck where id = 3")
   expect search(schema, "vehicle") fails BadRecord { id: 3, problem: :missing_row("truck") }
+  for having in [("id", Value.int(3)), ("kind", Value.text("truck"))] {
+    expect search(schema, "truck", having) fails BadRecord { id: 3, problem: :missing_row("truck") }
+  }
 
   _ = stored_fleet()
   _ = run("insert into boat values (1, 'boat', null, false)")

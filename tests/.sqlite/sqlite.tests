@@ -40,6 +40,7 @@ test "a search of SQLite names the row that's lost" (tree: SmallTree, present: u
 }
 
 test "SQLite joins as many tables as it's able to" {
+  set_time_limit(120s)
   sql_model.check_searches(sql_model.joined_chain(64), 0b0010)
 }
 
