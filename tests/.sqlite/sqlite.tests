@@ -72,6 +72,13 @@ test "with its keys off, SQLite still refuses a second kind, and a row with no p
   expect refusal(statement) == :foreign_key
 }
 
+test "with its keys off, a joined row keeps its parent row's kind" {
+  schema = id_examples.stored_fleet()
+  _ = run("pragma foreign_keys = off")
+  expect refusal("update truck set kind = 'tanker' where id = 2") == :foreign_key
+  expect search(schema, "truck") == [id_examples.truck]
+}
+
 type Action = insert | replace | delete | change_id | replace_id | change_kind
 
 // It acts on a row of one of the tree's records. `other` picks the id or the kind that it writes.
