@@ -63,10 +63,12 @@ pub fn refusal(text: Str, values: [Value] = []) -> Refusal? {
 pub fn set_up(schema: Schema, records: [Record] = []) {
   :cleared = Database.clear() else panic("the database wasn't cleared")
   for text in schema.create_sql(Database.dialect()) { _ = run(text) }
-  for record in records {
-    for insert in schema.insert_sql(record, Database.dialect()) {
-      _ = run(insert.text, insert.values)
-    }
+  for record in records { store(schema, record) }
+}
+
+pub fn store(schema: Schema, record: Record) {
+  for insert in schema.insert_sql(record, Database.dialect()) {
+    _ = run(insert.text, insert.values)
   }
 }
 

@@ -1,7 +1,7 @@
 // Runs the package's SQL on a real SQLite. test/sqlite.sh starts these tests.
 import subtypes { BadRecord, Insert, Record, Schema, Value }
-import /tests/database { Database, Refusal, refusal, run, search, set_up }
-import /tests/id_examples
+import /tests/database { Database, Refusal, refusal, run, search, set_up, store }
+import /tests/id_examples { boat, car, truck, vehicle }
 import /tests/sql_examples
 import /tests/sql_model
 import /tests/trees { SmallTree, Tree }
@@ -76,7 +76,17 @@ test "with its keys off, a joined row keeps its parent row's kind" {
   schema = id_examples.stored_fleet()
   _ = run("pragma foreign_keys = off")
   expect refusal("update truck set kind = 'tanker' where id = 2") == :foreign_key
-  expect search(schema, "truck") == [id_examples.truck]
+  expect search(schema, "truck") == [truck]
+}
+
+test "a refused write undoes only itself" {
+  schema = id_examples.stored_fleet()
+  _ = run("pragma foreign_keys = off")
+  _ = run("begin")
+  store(schema, vehicle("car", 4))
+  expect refusal("delete from vehicle where id = 2") == :foreign_key
+  _ = run("commit")  // This fails unless the transaction is still open.
+  expect search(schema, "vehicle") == [car, truck, boat, vehicle("car", 4)]
 }
 
 type Action = insert | replace | delete | change_id | replace_id | change_kind
@@ -118,12 +128,12 @@ fn contents(schema: Schema) -> List<List<List<Value?>>> {
 // Returns whether it has to be refused, and what the tables have to hold afterward.
 fn right_outcome(schema: Schema, statement: Insert) -> (Refusal?, List<List<List<Value?>>>) {
   before = contents(schema)
-  _ = run("begin")
+  _ = run("savepoint trial")
   drop_triggers()
   why = refusal(statement.text, statement.values)
   has_orphan = not run("pragma foreign_key_check").is_empty()
   after = contents(schema)
-  _ = run("rollback")
+  _ = run("rollback to trial")
   if has_orphan { (:foreign_key, before) } else { (why, after) }
 }
 
@@ -137,12 +147,17 @@ test "no write orphans a row, and any other is left alone" (
   schema = tree.schema()
   set_up(schema, tree.concrete().map(node => tree.record(node, 0)))
   _ = run("pragma foreign_keys = {has_keys}")
+
+  // In one transaction, a refusal that undid more than its own write would lose the earlier ones.
+  _ = run("begin")
   for write in writes {
     statement = write.statement(tree, schema)
     (why, after) = right_outcome(schema, statement)
     expect refusal(statement.text, statement.values) == why
     expect contents(schema) == after
   }
+
+  _ = run("commit")
 }
 
 // These show what README.md warns of, and that the check which it names finds the damage.
