@@ -17,7 +17,7 @@ pub port Database {
   run(text: Str, cells: [Cell]) within forever -> ran(Outcome)
 }
 
-fn cell_of(value: Value) -> Cell {
+pub fn cell_of(value: Value) -> Cell {
   match value {
     :bool(flag) => :bool(flag)
     :int(number) => :int(number)
@@ -66,10 +66,25 @@ pub fn set_up(schema: Schema, records: [Record] = []) {
   for record in records { store(schema, record) }
 }
 
+// Leaves the database with the description's tables, and nothing else that `create_sql` makes.
+pub fn set_up_tables(schema: Schema) {
+  :cleared = Database.clear() else panic("the database wasn't cleared")
+  for text in schema.create_sql(Database.dialect())[..schema.tables.size] { _ = run(text) }
+}
+
 pub fn store(schema: Schema, record: Record) {
   for insert in schema.insert_sql(record, Database.dialect()) {
     _ = run(insert.text, insert.values)
   }
+}
+
+// Stops at the first insert that's refused. Returns none if the record was stored.
+pub fn refusal_to_store(schema: Schema, record: Record) -> Refusal? {
+  for insert in schema.insert_sql(record, Database.dialect()) {
+    if refusal(insert.text, insert.values) is some(why) { return why }
+  }
+
+  none
 }
 
 pub fn placeholder(number: Int) -> Text {

@@ -1,6 +1,6 @@
 // What any database has to do with the ids of a fleet whose records begin in three tables.
-import subtypes { Field, Kind, Record, Schema }
-import ./database { search, set_up }
+import subtypes { Field, Insert, Kind, Record, Schema }
+import ./database { Database, refusal, refusal_to_store, run, search, set_up, store }
 
 pub fn fleet() -> Schema {
   Schema.new([
@@ -40,4 +40,41 @@ pub fn check_search_by_id_and_kind() {
   expect search(schema, "vehicle", having: ("id", :int(2))) == [truck]
   expect search(schema, "vehicle", having: ("kind", :text("boat"))) == [boat]
   expect schema.select_sql("vehicle").all(select => select.column("tons") is none)
+}
+
+// These run after `stored_fleet`, so that SQLite's keys can be turned off in between.
+pub fn check_taken_ids(schema: Schema) {
+  for (kind, id) in [("boat", 1), ("yacht", 2), ("plane", 3), ("truck", 3)] {
+    expect refusal_to_store(schema, vehicle(kind, id)) == :unique
+    expect search(schema, "vehicle") == [car, truck, boat]
+  }
+
+  store(schema, vehicle("yacht", 4))
+  expect search(schema, "vehicle") == [car, truck, boat, vehicle("yacht", 4)]
+}
+
+pub fn check_writes_by_hand(schema: Schema) {
+  expect refusal("insert into plane (id, kind, make) values (1, 'plane', 'Piper')") == :unique
+  expect refusal("update boat set id = 2 where id = 3") == :unique
+  _ = run("update boat set id = 9 where id = 3")
+  store(schema, vehicle("plane", 3))
+  expect refusal_to_store(schema, vehicle("car", 9)) == :unique
+  expect search(schema, "vehicle") == [car, truck, vehicle("plane", 3), Record { ..boat, id: 9 }]
+}
+
+pub fn check_freed_id(schema: Schema, run_in_transaction: fn([Insert])) {
+  kia = vehicle("car", 3, "Kia")
+  delete = Insert { text: "delete from boat where id = 3", values: [] }
+  run_in_transaction([delete] + schema.insert_sql(kia, Database.dialect()))
+  expect search(schema, "vehicle") == [car, truck, kia]
+  expect refusal_to_store(schema, boat) == :unique
+}
+
+pub fn check_second_hierarchy() {
+  animals =
+    Schema.new([Kind { name: "animal" }, Kind { name: "bird", parent: :separate("animal") }])
+
+  for text in animals.create_sql(Database.dialect()) { _ = run(text) }
+  store(animals, Record(1, "bird", []))
+  expect refusal_to_store(animals, Record(1, "animal", [])) == :unique
 }

@@ -2,11 +2,12 @@
 import error
 import fake_net
 import sql
-import subtypes { Dialect, Field, Kind, Schema }
+import subtypes { Dialect, Field, Insert, Kind, Schema }
+import tasks
 import server/db
 import server/test_db
-import ./database { Cell, Database, Outcome, attempt, refusal, run, set_up }
-import ./id_examples
+import ./database { Cell, Database, Outcome, attempt, cell_of, refusal, run, search, set_up }
+import ./id_examples { boat, car, truck, vehicle }
 import ./sql_examples
 import ./sql_model
 import ./trees { SmallTree, Tree }
@@ -106,6 +107,7 @@ fn cell_at(row: db.Row, at: Int) -> Cell fails error.Error {
 test "Postgres finds each kind's records" { sql_examples.check_searches() }
 test "Postgres refuses rows that no record has" { sql_examples.check_constraints() }
 test "a search of Postgres rejects what no constraint can" { sql_examples.check_damage() }
+test "a search of Postgres rejects an id that got in twice" { sql_examples.check_repeated_id() }
 
 test "a search of Postgres can ask for an id or a kind" {
   id_examples.check_search_by_id_and_kind()
@@ -120,6 +122,64 @@ test "Postgres can't store a NUL, which is why an insert refuses one" {
   _ = sql_examples.stored_fleet()
   expect attempt(`update vehicle set "order" = $1`, [:text("\0")]) is :failed(why)
     and why.starts_with("22021")
+}
+
+test "Postgres refuses a record whose id is taken" {
+  id_examples.check_taken_ids(id_examples.stored_fleet())
+}
+
+test "Postgres refuses a taken id that's written by hand" {
+  id_examples.check_writes_by_hand(id_examples.stored_fleet())
+}
+
+test "Postgres frees a deleted record's id at once" {
+  id_examples.check_freed_id(id_examples.stored_fleet(), statements => {
+    expect transaction(statements) is none
+  })
+}
+
+test "Postgres keeps each hierarchy's ids to itself" {
+  _ = id_examples.stored_fleet()
+  id_examples.check_second_hierarchy()
+}
+
+// Runs the statements in a transaction, which then stays open for a time before it commits. Returns
+// its SQLSTATE code if it fails.
+fn transaction(
+  statements: [Insert],
+  stays_open: Duration = 0s,
+  level: db.Isolation = db.all_serializable(),
+) -> Text? {
+  test_db.connect(level, connection => with db.Pool = db.new_pool(), db.Db = connection {
+    db.transaction_no_retry(tx => {
+      for statement in statements {
+        _ = tx.execute_and_count(
+          db.unchecked(with_parameters(statement.text, statement.values.map(cell_of)))
+        )
+      }
+
+      _ = tasks.sleep(stays_open)
+    }) catch e {
+      return some(copy e.code)
+    }
+
+    none
+  })
+}
+
+test "of two open transactions that store one id, only the first commits" {
+  schema = id_examples.stored_fleet()
+  level = each(db.all_read_committed(), db.all_serializable())
+  (first, second) = tasks.all(
+    () => transaction(schema.insert_sql(vehicle("car", 7), :postgres), 2s, level),
+    () => {
+      _ = tasks.sleep(1s)
+      transaction(schema.insert_sql(vehicle("boat", 7), :postgres), 0s, level)
+    },
+  )
+
+  expect first is none and second == "23505"
+  expect search(schema, "vehicle") == [car, truck, boat, vehicle("car", 7)]
 }
 
 fn without_nul(take tree: Tree) -> Tree {

@@ -1,6 +1,6 @@
 // What any database has to do with one hierarchy. sqlite.tests runs these.
 import subtypes { BadRecord, Field, Kind, Record, Schema, Value }
-import ./database { refusal, run, search, set_up }
+import ./database { refusal, run, search, set_up, set_up_tables, store }
 
 fn fleet() -> Schema {
   Schema.new([
@@ -90,7 +90,7 @@ pub fn check_constraints() {
   expect refusal("update bus set seats = 'many'") == :wrong_type
 }
 
-// No constraint can stop these, so the search has to.
+// No constraint can stop this, so the search has to.
 pub fn check_damage() {
   schema = stored_fleet()
   _ = run("delete from truck where id = 3")
@@ -98,8 +98,13 @@ pub fn check_damage() {
   for having in [("id", Value.int(3)), ("kind", Value.text("truck"))] {
     expect search(schema, "truck", having) fails BadRecord { id: 3, problem: :missing_row("truck") }
   }
+}
 
-  _ = stored_fleet()
+// A database that has only the tables can hold one id twice, and then the search has to reject it.
+pub fn check_repeated_id() {
+  schema = fleet()
+  set_up_tables(schema)
+  for record in records { store(schema, record) }
   _ = run("insert into boat values (1, 'boat', null, false)")
   expect search(schema, "vehicle") fails BadRecord { id: 1, problem: :two_kinds("car", "boat") }
 }

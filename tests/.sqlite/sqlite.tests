@@ -1,6 +1,6 @@
 // Runs the package's SQL on a real SQLite. test/sqlite.sh starts these tests.
 import subtypes { BadRecord, Insert, Record, Schema, Value }
-import /tests/database { Database, Refusal, refusal, run, search, set_up, store }
+import /tests/database { Database, Refusal, refusal, refusal_to_store, run, search, set_up, store }
 import /tests/id_examples { boat, car, truck, vehicle }
 import /tests/sql_examples
 import /tests/sql_model
@@ -11,6 +11,7 @@ with Database = process("run_sqlite.py")
 test "SQLite finds each kind's records" { sql_examples.check_searches() }
 test "SQLite refuses rows that no record has" { sql_examples.check_constraints() }
 test "a search of SQLite rejects what no constraint can" { sql_examples.check_damage() }
+test "a search of SQLite rejects an id that got in twice" { sql_examples.check_repeated_id() }
 test "a search of SQLite can ask for an id or a kind" { id_examples.check_search_by_id_and_kind() }
 
 test "SQLite keeps a bool to 0 or 1" {
@@ -73,20 +74,48 @@ test "with its keys off, SQLite still refuses a second kind, and a row with no p
 }
 
 test "with its keys off, a joined row keeps its parent row's kind" {
-  schema = id_examples.stored_fleet()
-  _ = run("pragma foreign_keys = off")
+  schema = fleet_with_keys(false)
   expect refusal("update truck set kind = 'tanker' where id = 2") == :foreign_key
   expect search(schema, "truck") == [truck]
 }
 
 test "a refused write undoes only itself" {
-  schema = id_examples.stored_fleet()
-  _ = run("pragma foreign_keys = off")
+  schema = fleet_with_keys(false)
   _ = run("begin")
   store(schema, vehicle("car", 4))
   expect refusal("delete from vehicle where id = 2") == :foreign_key
+  expect refusal_to_store(schema, vehicle("boat", 4)) == :unique
   _ = run("commit")  // This fails unless the transaction is still open.
   expect search(schema, "vehicle") == [car, truck, boat, vehicle("car", 4)]
+}
+
+fn fleet_with_keys(has_keys: Bool) -> Schema {
+  schema = id_examples.stored_fleet()
+  _ = run("pragma foreign_keys = {has_keys}")
+  schema
+}
+
+fn run_in_transaction(statements: [Insert]) {
+  _ = run("begin")
+  for statement in statements { _ = run(statement.text, statement.values) }
+  _ = run("commit")
+}
+
+test "SQLite refuses a record whose id is taken" {
+  id_examples.check_taken_ids(fleet_with_keys(each(true, false)))
+}
+
+test "SQLite refuses a taken id that's written by hand" {
+  id_examples.check_writes_by_hand(fleet_with_keys(each(true, false)))
+}
+
+test "SQLite frees a deleted record's id at once" {
+  id_examples.check_freed_id(fleet_with_keys(each(true, false)), run_in_transaction)
+}
+
+test "SQLite keeps each hierarchy's ids to itself" {
+  _ = fleet_with_keys(each(true, false))
+  id_examples.check_second_hierarchy()
 }
 
 type Action = insert | replace | delete | change_id | replace_id | change_kind
