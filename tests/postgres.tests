@@ -9,7 +9,7 @@ import server/test_db
 import ./database { Cell, Database, Outcome, attempt, cell_of, refusal, run, search, set_up }
 import ./id_examples { boat, car, truck, vehicle }
 import ./sql_examples
-import ./sql_model
+import ./sql_model { IdStep }
 import ./trees { SmallTree, Tree }
 
 with fake_net.Network = test_db.network(),
@@ -213,6 +213,14 @@ test "Postgres refuses a second kind, and a row with no parent" (tree: SmallTree
 test "a search of Postgres names the row that's lost" (tree: SmallTree, present: u8) {
   set_time_limit(120s)
   sql_model.check_lost_rows(without_nul(tree), present)
+}
+
+test "Postgres takes an id exactly when no other record has it" (
+  tree: SmallTree,
+  steps: [IdStep; 12],
+) {
+  set_time_limit(120s)
+  sql_model.check_ids(without_nul(tree), steps)
 }
 
 test "Postgres joins a long chain of tables" {

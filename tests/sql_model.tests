@@ -1,6 +1,6 @@
 // What any database has to do with a generated hierarchy. sqlite.tests runs these.
 import subtypes { BadRecord, Record, Row, Schema, Value }
-import ./database { Refusal, placeholder, refusal, run, search, set_up }
+import ./database { Database, Refusal, placeholder, refusal, refusal_to_store, run, search, set_up }
 import ./trees { Node, Tree, has_bit }
 
 // Each kind is joined to the one before it, which generated hierarchies only do for a few.
@@ -129,5 +129,75 @@ pub fn check_lost_rows(tree: Tree, present: Int) {
     _ = run("delete from {tables[0]} where id = {node}")
     expect search(schema, "k0").map(record => record.id)
       == tree.concrete().filter(each => each > node)
+  }
+}
+
+pub type IdAction = store | delete | change_id | empty_table
+
+// `node` picks a kind, and the others pick from so few ids that they often meet.
+pub data IdStep { action: IdAction, node: u8, id: u8, new_id: u8 }
+
+const id_count = 3
+
+// A write is refused exactly when another record has its id, wherever the two are stored.
+pub fn check_ids(tree: Tree, steps: [IdStep]) {
+  nodes = tree.concrete()
+  if nodes.is_empty() { return }
+  schema = tree.schema()
+  set_up(schema)
+
+  var node_of = Map<Int, Int>()
+  for step in steps {
+    node = nodes[Int(step.node) % nodes.size]
+    id = Int(step.id) % id_count
+    match step.action {
+      :store => try_to_store(tree, schema, edit node_of, node, id)
+      :delete => {
+        owner = node_of.swap_remove(id) else continue
+        _ = run("delete from {tree.tables(owner)[0]} where id = {id}")
+      }
+      :change_id => try_to_change_id(tree, edit node_of, id, Int(step.new_id) % id_count)
+      :empty_table => {
+        table = tree.tables(node)[0]
+        is_sqlite = Database.dialect() is :sqlite
+        _ = run(if is_sqlite { "delete from {table}" } else { "truncate {table} cascade" })
+        node_of.retain((_, owner) => tree.tables(owner)[0] != table)
+      }
+    }
+
+    // Whatever the step did, each id is now either free or taken.
+    if step.action is not :store { try_to_store(tree, schema, edit node_of, node, id) }
+  }
+
+  for id in 0..id_count {
+    try_to_store(tree, schema, edit node_of, nodes[id % nodes.size], id)
+  }
+
+  expect search(schema, "k0")
+    == List.filled_by(id_count, id => Record { ..tree.record(node_of[id], 0), id })
+}
+
+fn try_to_store(tree: Tree, schema: Schema, edit node_of: Map<Int, Int>, node: Int, id: Int) {
+  why = refusal_to_store(schema, Record { ..tree.record(node, 0), id })
+  if node_of.has(id) {
+    expect why == :unique
+  } else {
+    expect why is none
+    node_of[id] = node
+  }
+}
+
+fn try_to_change_id(tree: Tree, edit node_of: Map<Int, Int>, id: Int, new_id: Int) {
+  node = node_of.get(id) else return
+
+  // A joined row would be left behind, which the tests of the keys cover.
+  [table] = tree.tables(node) else return
+  why = refusal("update {table} set id = {new_id} where id = {id}")
+  if new_id != id and node_of.has(new_id) {
+    expect why == :unique
+  } else {
+    expect why is none
+    _ = node_of.swap_remove(id)
+    node_of[new_id] = node
   }
 }

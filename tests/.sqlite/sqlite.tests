@@ -3,7 +3,7 @@ import subtypes { BadRecord, Insert, Record, Schema, Value }
 import /tests/database { Database, Refusal, refusal, refusal_to_store, run, search, set_up, store }
 import /tests/id_examples { boat, car, truck, vehicle }
 import /tests/sql_examples
-import /tests/sql_model
+import /tests/sql_model { IdStep }
 import /tests/trees { SmallTree, Tree }
 
 with Database = process("run_sqlite.py")
@@ -38,6 +38,13 @@ test "SQLite refuses a second kind, and a row with no parent" (tree: SmallTree, 
 test "a search of SQLite names the row that's lost" (tree: SmallTree, present: u8) {
   set_time_limit(120s)
   sql_model.check_lost_rows(tree, present)
+}
+
+test "SQLite takes an id exactly when no other record has it" (
+  tree: SmallTree,
+  steps: [IdStep; 12],
+) {
+  sql_model.check_ids(tree, steps)
 }
 
 test "SQLite joins as many tables as it's able to" {
@@ -118,7 +125,15 @@ test "SQLite keeps each hierarchy's ids to itself" {
   id_examples.check_second_hierarchy()
 }
 
-type Action = insert | replace | delete | change_id | replace_id | change_kind
+type Action =
+  | insert
+  | insert_or_fail
+  | insert_or_ignore
+  | replace
+  | delete
+  | change_id
+  | replace_id
+  | change_kind
 
 // It acts on a row of one of the tree's records. `other` picks the id or the kind that it writes.
 data Write { action: Action, node: u8, depth: u8, other: u8 }
@@ -132,7 +147,9 @@ fn Write.statement(self, tree: Tree, schema: Schema) -> Insert {
   insert = schema.insert_sql(Record { ..tree.record(node, 0), id: other }, :sqlite)[at]
   text = match @action {
     :insert => return insert
-    :replace => return Insert { ..insert, text: insert.text.replace("insert", "replace") }
+    :insert_or_fail => return with_verb(insert, "insert or fail")
+    :insert_or_ignore => return with_verb(insert, "insert or ignore")
+    :replace => return with_verb(insert, "replace")
     :delete => "delete from {table}"
     :change_id => "update {table} set id = {other}"
     :replace_id => "update or replace {table} set id = {other}"
@@ -140,6 +157,11 @@ fn Write.statement(self, tree: Tree, schema: Schema) -> Insert {
   }
 
   Insert { text: "{text} where id = {node}", values: [] }
+}
+
+// A statement's way of handling a conflict also overrides those of the statements in its triggers.
+fn with_verb(insert: Insert, verb: Str) -> Insert {
+  Insert { ..insert, text: insert.text.replace("insert", verb) }
 }
 
 fn drop_triggers() {
@@ -153,20 +175,31 @@ fn contents(schema: Schema) -> List<List<List<Value?>>> {
   schema.tables.map((name, _) => run("select * from {name} order by id"))
 }
 
-// Tries the statement on the bare tables, and asks SQLite whether it left a row with no parent.
-// Returns whether it has to be refused, and what the tables have to hold afterward.
+fn has_repeated_id(schema: Schema) -> Bool {
+  ids = schema.tables.filter_map((name, table) => {
+    if table.parent is none { some("select id from {name}") } else { none }
+  })
+
+  not run("select id from ({ids.join(" union all ")}) group by id having count(*) > 1").is_empty()
+}
+
+// Tries the statement on the bare tables, and asks SQLite whether it left a row with no parent, or
+// two records with one id. Returns whether it has to be refused, and what the tables have to hold
+// afterward.
 fn right_outcome(schema: Schema, statement: Insert) -> (Refusal?, List<List<List<Value?>>>) {
   before = contents(schema)
   _ = run("savepoint trial")
   drop_triggers()
   why = refusal(statement.text, statement.values)
   has_orphan = not run("pragma foreign_key_check").is_empty()
+  is_repeated = has_repeated_id(schema)
   after = contents(schema)
   _ = run("rollback to trial")
-  if has_orphan { (:foreign_key, before) } else { (why, after) }
+  if has_orphan { return (:foreign_key, before) }
+  if is_repeated { (:unique, before) } else { (why, after) }
 }
 
-test "no write orphans a row, and any other is left alone" (
+test "no write orphans a row or repeats an id, and any other is left alone" (
   tree: SmallTree,
   has_keys: Bool,
   writes: [Write; 24],
