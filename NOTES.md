@@ -3,7 +3,6 @@
 ## Open questions
 - **May the package choose the columns?** The spec says that it derives the tables, so it does: every table has an `id` and a `kind`. It can't be pointed at existing tables of another shape.
 - **What identifies a record?** The spec doesn't say. Here it's a whole number that the caller chooses, and that's unique in the whole hierarchy, even across separate tables.
-- **Should the database keep one id out of two separate tables?** Here it doesn't. A car 1 and a boat 1 are both stored, a search for either kind returns its own, and a search for vehicles fails. Refusing the second would take a table of every id, which each insert would have to write.
 - **Should a query read columns that its kinds don't use?** Here it reads all of its tables' columns, to reject a stray value. So on Postgres, tables that have over 1,664 columns between them can be created but not searched, however few fields the kind has.
 - **Does a search for a kind find that kind itself,** as well as its descendants? Here it does.
 - **Should a name that only one database refuses be refused for both?** Here it is, so that any schema works on either. So a field can't be named `xmin` even on SQLite, though `x_min` and `xMin` are fine.
@@ -17,6 +16,9 @@
 4. A search for a kind finds each record of that kind or a descendant exactly once, and nothing else.
 5. No value is dropped or made up: a record or a row that doesn't fit its kind is rejected.
 6. The tables and their checks accept every valid record, and refuse any row that no valid record has.
+7. No two records in a database have the same id, however their kinds are stored. Each hierarchy has its own ids.
+8. A valid record whose id no stored record has is always accepted, within the limits that README.md gives.
+9. A refused write changes nothing.
 
 ## Other rules
 - A schema has exactly one root. Its kinds may be listed in any order.

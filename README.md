@@ -54,7 +54,8 @@ A name that either database keeps for itself is refused, such as a field `xmin`,
 | `to_rows(record)` | The record's rows, parents first. |
 | `to_record(rows)`, `to_records(rows)` | The record, or the records, that some rows hold. They fail, and say why, if the rows don't fit. |
 | `plan(kind)` | The tables and conditions for a search of that kind and its descendants. |
-| `create_sql(dialect)` | The statements that create the tables, for `:sqlite` or `:postgres`. Run them in order. |
+| `create_sql(dialect)` | The statements that create the tables and their triggers, for `:sqlite` or `:postgres`. Run them in order. |
+| `add_id_table_sql(dialect)` | The statements that give an existing database its id table. See "One id, one record". |
 | `insert_sql(record, dialect)` | The inserts and their parameters. Run them in one transaction. For Postgres it refuses text with a NUL in it. |
 | `select_sql(kind)` | The plan as queries. Each has its `text`, and `rows(cells)` to read a result. For a condition, `column(name)` gives the SQL name of `"id"`, `"kind"` or a field of that kind. |
 | `is_a(kind, ancestor)`, `has_kind(kind)`, `is_concrete(kind)`, `tables_of(kind)` | Facts about a kind. |
@@ -77,11 +78,18 @@ fn find_fiats(schema: Schema, query: fn(Str, [Value]) -> List<List<Value?>>) -> 
 }
 ```
 
-No constraint stops a joined row from being deleted alone, or one id from being used in two separate tables. The first is rejected when the record is read, and the second when both rows are read together. Until one of the two is deleted, a search that finds both fails, and one that finds just one returns it.
+No constraint stops a joined row from being deleted alone. The record is then rejected when it's read.
 
 SQLite has to be 3.37 or later. **Run `pragma foreign_keys = on` on every connection that writes to it,** since that's off by default. For a connection that doesn't, `create_sql` adds triggers, which refuse a write that would leave a joined row without its parent row or under one of another kind. There a record's rows have to be deleted last first.
 
 The triggers miss a row that's removed by a `replace` on a unique index of your own, or that was damaged before they were created. A search misses it too, since it starts from a record's first row and only reads the tables of that row's kind. So it says nothing of a truck row whose vehicle row is gone, and returns a truck that also has a row in `bus`. `pragma foreign_key_check` lists both.
+
+## One id, one record
+The database refuses any insert or change of id that would give one id to two records, as it refuses any repeated key. On Postgres, the second of two transactions that store one id waits for the first, and fails if that commits. Deleting a record, emptying its table or changing its id frees the id at once.
+
+If records can begin in more than one table, `create_sql` adds an *id table* for this, with a row for each record, and three triggers on each of those tables. The id table is named after the first of them in byte order, as in `"boats.ids"`, with a hash if that would be over 63 bytes. On Postgres the triggers call a function of the same name. None of these is in `tables`, so drop them too when you drop a hierarchy.
+
+**An existing database** works as before, and can still take one id twice. A search that finds both records then fails, and one that finds just one returns it. To gain the rule, run the statements from `add_id_table_sql` once, in one transaction, which on Postgres has to be `read committed`. One of them fails if an id is already used twice. Then roll back, change or delete one of the two, and try again. A search for the root kind names such an id.
 
 ## What's proved
 These hold for every schema, and for every call that doesn't panic. They're in proved.stet, and on `Schema.new`, `to_rows`, `to_record`, `to_records`, `plan` and `checks`.

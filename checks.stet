@@ -2,8 +2,8 @@
 
 part of subtypes
 
-// No constraint can require a parent row to have its joined row, or keep one id out of two separate
-// tables. Those are only found when the rows are read.
+// No constraint can require a parent row to have its joined row, so that's only found when the rows
+// are read. Nor can one keep an id out of two separate tables, which `create_sql` does by triggers.
 pub type Check =
   | unique_id
   // The key that a joined table refers to. Its index also serves a search's condition.

@@ -8,10 +8,13 @@ pub type Dialect = postgres | sqlite
 // The values are sent as parameters, one for each placeholder in the text.
 pub data Insert { text: Text, values: List<Value> }
 
-// Returns the statements that create the tables and SQLite's triggers, in the order to run them.
+// Returns the statements that create the tables, any id table, and the triggers, in the order to
+// run them.
 pub fn Schema.create_sql(self, dialect: Dialect) -> List<Text> {
-  tables = @tables.map((_, table) => table.create_sql(dialect))
-  if dialect is :sqlite { tables + @triggers_sql() } else { tables }
+  var statements = @tables.map((_, table) => table.create_sql(dialect))
+  if @id_table() is some(ids) { statements.append(ids.create_sql(dialect)) }
+  if dialect is :sqlite { statements.append(@triggers_sql()) }
+  statements
 }
 
 // Returns the statements that store a record. Run them in order, in one transaction.

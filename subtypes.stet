@@ -3,9 +3,10 @@
 
 pub module
 
-part checks, kinds, layouts, records, rows, search, selects, statements, tables, triggers
+part checks, ids, kinds, layouts, records, rows, search, selects, statements, tables, triggers
 part proofs/lineages
 
+import fnv
 import json { Json }
 
 // A hierarchy of kinds that has been checked, and the tables that hold it.

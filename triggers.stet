@@ -29,7 +29,7 @@ const update_of_key = "update of {id_column}, {kind_column}"
 
 // A joined row needs a parent row with the same kind and id.
 fn child_triggers_sql(child: Str, parent: Str) -> List<Text> {
-  step = "{refusal_sql(child, parent)} where not exists"
+  step = "{orphan_refusal_sql(child, parent)} where not exists"
     + " (select 1 from {quoted(parent)} as other where {has_new_key})"
 
   [
@@ -52,13 +52,16 @@ fn parent_triggers_sql(parent: Str, children: [Text]) -> List<Text> {
 
 fn orphan_steps(parent: Str, children: [Text], is_orphan: Str) -> List<Text> {
   children.map(child => {
-    "{refusal_sql(child, parent)} from {quoted(child)} as other where {is_orphan}"
+    "{orphan_refusal_sql(child, parent)} from {quoted(child)} as other where {is_orphan}"
   })
 }
 
-fn refusal_sql(child: Str, parent: Str) -> Text {
-  "select raise(abort, 'FOREIGN KEY constraint failed, as {child} extends {parent}')"
+fn orphan_refusal_sql(child: Str, parent: Str) -> Text {
+  refusal_sql("FOREIGN KEY constraint failed, as {child} extends {parent}")
 }
+
+// `abort` undoes the whole statement, and leaves the rest of its transaction alone.
+fn refusal_sql(message: Str) -> Text { "select raise(abort, '{message}')" }
 
 // No table has a dot in its name, so no two triggers get the same one.
 fn trigger_sql(table: Str, label: Str, event: Str, steps: [Text]) -> Text {

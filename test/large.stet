@@ -1,5 +1,5 @@
 // Puts a wide hierarchy, a deep one and many records through each of the package's calls.
-import subtypes { Field, Kind, Parent, Record, Schema }
+import subtypes { Dialect, Field, Kind, Parent, Record, Schema }
 
 // Kind n has the one field f{n}, and the kinds below the root have `parent_of` as their parent.
 fn hierarchy(size: Size, parent_of: fn(Int) -> Parent) -> Schema {
@@ -20,7 +20,12 @@ fn mixed_parent(n: Int) -> Parent {
 }
 
 fn exercise(schema: Schema, kind_count: Size, record_count: Size) {
-  if schema.create_sql(:postgres).size != schema.tables.size { panic("a table is missing") }
+  id_tables = if schema.tables.count((_, table) => table.parent is none) > 1 { 1 } else { 0 }
+  for dialect in Dialect.all {
+    created = schema.create_sql(dialect).count(text => text.starts_with("create table"))
+    if created != schema.tables.size + id_tables { panic("a table is missing") }
+  }
+
   plan = schema.plan("k0")
   if plan.sum(scan => scan.kinds.size) != kind_count { panic("a kind isn't covered once") }
   if schema.select_sql("k0").size != plan.size { panic("a query is missing") }

@@ -1,6 +1,6 @@
 // What any database has to do with the ids of a fleet whose records begin in three tables.
 import subtypes { Field, Insert, Kind, Record, Schema }
-import ./database { Database, refusal, refusal_to_store, run, search, set_up, store }
+import ./database { Database, refusal, refusal_to_store, run, search, set_up, set_up_tables, store }
 
 pub fn fleet() -> Schema {
   Schema.new([
@@ -77,4 +77,24 @@ pub fn check_second_hierarchy() {
   for text in animals.create_sql(Database.dialect()) { _ = run(text) }
   store(animals, Record(1, "bird", []))
   expect refusal_to_store(animals, Record(1, "animal", [])) == :unique
+}
+
+// Returns the schema of a database that has the three records, and no id table.
+fn fleet_without_id_table() -> Schema {
+  schema = fleet()
+  set_up_tables(schema)
+  for record in [car, truck, boat] { store(schema, record) }
+  schema
+}
+
+pub fn check_adding_id_table() {
+  schema = fleet_without_id_table()
+  for text in schema.add_id_table_sql(Database.dialect()) { _ = run(text) }
+  if each(true, false) { check_taken_ids(schema) } else { check_writes_by_hand(schema) }
+}
+
+pub fn check_adding_id_table_too_late() {
+  schema = fleet_without_id_table()
+  store(schema, vehicle("plane", 1))
+  expect schema.add_id_table_sql(Database.dialect()).filter_map(text => refusal(text)) == [:unique]
 }

@@ -143,6 +143,12 @@ test "Postgres keeps each hierarchy's ids to itself" {
   id_examples.check_second_hierarchy()
 }
 
+test "an existing Postgres database can gain the id table" { id_examples.check_adding_id_table() }
+
+test "a Postgres database that has one id twice can't gain the id table" {
+  id_examples.check_adding_id_table_too_late()
+}
+
 // Runs the statements in a transaction, which then stays open for a time before it commits. Returns
 // its SQLSTATE code if it fails.
 fn transaction(

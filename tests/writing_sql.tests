@@ -1,4 +1,4 @@
-import subtypes { Insert, Record }
+import subtypes { Dialect, Insert, Kind, Record, Schema }
 import ./fleet { boat, bus, fleet_schema, truck }
 
 test "a joined table for Postgres" {
@@ -34,6 +34,19 @@ test "a separate table for SQLite" {
       check ("sails" is not null)
     ) strict
     """
+}
+
+test "a hierarchy whose records all begin in one table has no id table, and no triggers for one" {
+  // The root has no records, so the separate kind's table is the only one that any begins in.
+  schema = Schema.new([
+    Kind { name: "vehicle", is_abstract: true },
+    Kind { name: "boat", parent: each(:shared("vehicle"), :separate("vehicle")) },
+    Kind { name: "yacht", parent: :joined("boat") },
+  ])
+
+  expect schema.create_sql(:postgres).size == 2
+  expect schema.create_sql(:sqlite)[2..].all(text => text.contains("FOREIGN KEY"))
+  expect schema.add_id_table_sql(each(Dialect.all)).is_empty()
 }
 
 test "an insert sends its values as parameters" {

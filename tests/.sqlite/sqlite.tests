@@ -125,6 +125,12 @@ test "SQLite keeps each hierarchy's ids to itself" {
   id_examples.check_second_hierarchy()
 }
 
+test "an existing SQLite database can gain the id table" { id_examples.check_adding_id_table() }
+
+test "a SQLite database that has one id twice can't gain the id table" {
+  id_examples.check_adding_id_table_too_late()
+}
+
 type Action =
   | insert
   | insert_or_fail
