@@ -98,3 +98,42 @@ pub fn check_adding_id_table_too_late() {
   store(schema, vehicle("plane", 1))
   expect schema.add_id_table_sql(Database.dialect()).filter_map(text => refusal(text)) == [:unique]
 }
+
+pub fn check_several_rows() {
+  schema = stored_fleet()
+  expect refusal("insert into plane values (4, 'plane', 'Acme'), (1, 'plane', 'Acme')") == :unique
+  expect search(schema, "vehicle") == [car, truck, boat]
+
+  // Boat 3 could move, but boat 4 can't, so neither does.
+  store(schema, vehicle("boat", 4))
+  store(schema, vehicle("car", 14))
+  expect refusal("update boat set id = id + 10") == :unique
+  expect refusal_to_store(schema, vehicle("plane", 3)) == :unique
+  store(schema, vehicle("plane", 13))
+}
+
+// Puts a hierarchy for each name in one database. They all have the same kinds, and the name is
+// that of the table which the id table is named after.
+pub fn check_names(names: [Text]) {
+  _ = stored_fleet()
+  for at, name in names {
+    schema = Schema.new([
+      Kind { name: "item", is_abstract: true },
+      Kind { name: "a", parent: :separate("item"), table: name },
+      Kind { name: "b", parent: :separate("item"), table: "🦀{at}" },
+    ])
+
+    for text in schema.create_sql(Database.dialect()) { _ = run(text) }
+    store(schema, Record(1, "a", []))
+    expect refusal_to_store(schema, Record(1, "b", [])) == :unique
+    _ = run("update \"{name}\" set id = 2")
+    store(schema, Record(1, "b", []))
+    _ = run("delete from \"{name}\"")
+    store(schema, Record(2, "b", []))
+  }
+}
+
+// These are like an id table's name, or differ only where Postgres would cut one short.
+pub const close_names: List<Text> = ["ids", "boat_ids", "boatids", "first_table"]
+  + List.filled_by(7, extra => "b".repeat(57 + extra))
+  + ["b".repeat(62) + "c", "b" + "é".repeat(31), "b" + "é".repeat(30) + "è"]

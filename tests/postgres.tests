@@ -6,7 +6,9 @@ import subtypes { Dialect, Field, Insert, Kind, Schema }
 import tasks
 import server/db
 import server/test_db
-import ./database { Cell, Database, Outcome, attempt, cell_of, refusal, run, search, set_up }
+import ./database {
+  Cell, Database, Outcome, attempt, cell_of, refusal, refusal_to_store, run, search, set_up,
+}
 import ./id_examples { boat, car, truck, vehicle }
 import ./sql_examples
 import ./sql_model { IdStep }
@@ -149,22 +151,27 @@ test "a Postgres database that has one id twice can't gain the id table" {
   id_examples.check_adding_id_table_too_late()
 }
 
-// Runs the statements in a transaction, which then stays open for a time before it commits. Returns
-// its SQLSTATE code if it fails.
+test "Postgres undoes all of a write if one of its rows has a taken id" {
+  id_examples.check_several_rows()
+}
+
+test "no two id tables have the same name on Postgres" {
+  id_examples.check_names(sql_examples.awkward_names + id_examples.close_names)
+}
+
+// Runs the statements in a transaction, which then stays open for a time before it runs the `last`
+// ones and commits. Returns its SQLSTATE code if it fails.
 fn transaction(
   statements: [Insert],
   stays_open: Duration = 0s,
   level: db.Isolation = db.all_serializable(),
+  last: [Insert] = [],
 ) -> Text? {
   test_db.connect(level, connection => with db.Pool = db.new_pool(), db.Db = connection {
     db.transaction_no_retry(tx => {
-      for statement in statements {
-        _ = tx.execute_and_count(
-          db.unchecked(with_parameters(statement.text, statement.values.map(cell_of)))
-        )
-      }
-
+      send_all(edit tx, statements)
       _ = tasks.sleep(stays_open)
+      send_all(edit tx, last)
     }) catch e {
       return some(copy e.code)
     }
@@ -173,19 +180,77 @@ fn transaction(
   })
 }
 
+fn send_all(edit tx: db.Tx, statements: [Insert]) fails error.Error {
+  for Insert { text, values } in statements {
+    _ = tx.execute_and_count(db.unchecked(with_parameters(text, values.map(cell_of))))
+  }
+}
+
 test "of two open transactions that store one id, only the first commits" {
   schema = id_examples.stored_fleet()
   level = each(db.all_read_committed(), db.all_serializable())
+  start = Clock.monotonic()
   (first, second) = tasks.all(
     () => transaction(schema.insert_sql(vehicle("car", 7), :postgres), 2s, level),
     () => {
       _ = tasks.sleep(1s)
-      transaction(schema.insert_sql(vehicle("boat", 7), :postgres), 0s, level)
+      code = transaction(schema.insert_sql(vehicle("boat", 7), :postgres), 0s, level)
+      expect Clock.monotonic() - start >= 2s  // It waited for the first.
+      code
     },
   )
 
   expect first is none and second == "23505"
   expect search(schema, "vehicle") == [car, truck, boat, vehicle("car", 7)]
+}
+
+fn by_hand(texts: [Text]) -> List<Insert> { texts.map(text => Insert { text, values: [] }) }
+
+test "a writer's search path can't lead Postgres to another id table" {
+  schema = id_examples.stored_fleet()
+  _ = run("create schema if not exists elsewhere")
+  decoy = `"boat.ids" (id bigint, first_table text)`
+  detour = each(
+    by_hand(["set local search_path = elsewhere, public", "create table {decoy}"]),
+    by_hand(["create temp table {decoy} on commit drop"]),
+  )
+
+  expect transaction(detour + schema.insert_sql(vehicle("plane", 1), :postgres)) == "23505"
+}
+
+// The tests may not create a second role, so this asks the catalog.
+test "the id table's function has its owner's rights, and nobody else may attach it" {
+  _ = id_examples.stored_fleet()
+  is_public = "has_function_privilege('public', oid, 'execute')"
+  expect run("select prosecdef, {is_public} from pg_proc where proname = 'boat.ids'")
+    == [[some(:bool(true)), some(:bool(false))]]
+
+  // A writer needs no right to the function.
+  _ = run(`revoke all on function "boat.ids"() from current_user`)
+  id_examples.check_taken_ids(id_examples.fleet())
+}
+
+test "a hierarchy can be created again once its tables are dropped" {
+  schema = id_examples.stored_fleet()
+  _ = run(`drop table vehicle, truck, boat, plane, yacht, "boat.ids"`)
+  for text in schema.create_sql(:postgres) { _ = run(text) }
+}
+
+test "a truncate leaves taken the ids that were stored after its transaction's snapshot" {
+  schema = id_examples.stored_fleet()
+  _ = tasks.all(
+    () => {
+      expect transaction(by_hand(["select 1"]), 2s, last: by_hand(["truncate plane"])) is none
+    },
+    () => {
+      _ = tasks.sleep(1s)
+      expect transaction(schema.insert_sql(vehicle("plane", 7), :postgres)) is none
+    },
+  )
+
+  expect refusal_to_store(schema, vehicle("car", 7)) == :unique
+  _ = run(`delete from "boat.ids" where first_table = 'plane' and id not in (select id from plane)`)
+  expect refusal_to_store(schema, vehicle("car", 7)) is none
 }
 
 fn without_nul(take tree: Tree) -> Tree {

@@ -1,5 +1,5 @@
 // Runs the package's SQL on a real SQLite. test/sqlite.sh starts these tests.
-import subtypes { BadRecord, Insert, Record, Schema, Value }
+import subtypes { BadRecord, Insert, Kind, Record, Schema, Value }
 import /tests/database { Database, Refusal, refusal, refusal_to_store, run, search, set_up, store }
 import /tests/id_examples { boat, car, truck, vehicle }
 import /tests/sql_examples
@@ -129,6 +129,24 @@ test "an existing SQLite database can gain the id table" { id_examples.check_add
 
 test "a SQLite database that has one id twice can't gain the id table" {
   id_examples.check_adding_id_table_too_late()
+}
+
+test "SQLite undoes all of a write if one of its rows has a taken id" {
+  id_examples.check_several_rows()
+}
+
+test "no two id tables have the same name on SQLite" {
+  id_examples.check_names(sql_examples.awkward_names + id_examples.close_names)
+}
+
+test "SQLite keeps the ids of more tables than one of its queries could list" {
+  schema = Schema.new(List.filled_by(600, n => Kind {
+    name: "k{n}",
+    parent: if n == 0 { none } else { :separate("k0") },
+  }))
+
+  set_up(schema, [Record(1, "k599", [])])
+  expect refusal_to_store(schema, Record(1, "k0", [])) == :unique
 }
 
 type Action =
@@ -265,4 +283,19 @@ test "with its keys off, a replace by another unique index gets past SQLite's tr
   _ = run("create unique index one_truck on vehicle (kind) where kind = 'truck'")
   _ = run("replace into vehicle (id, kind) values (99, 'truck')")
   expect tables_with_orphans() == [some(:text("truck"))]
+}
+
+test "a replace by another unique index leaves an id taken, unless triggers are recursive" {
+  schema = fleet_with_keys(each(true, false))
+  is_recursive = each(true, false)
+  _ = run("pragma recursive_triggers = {is_recursive}")
+  _ = run("create unique index one_of_each_make on boat (make)")
+  _ = run("replace into boat values (9, 'boat', 'Riva')")
+  if not is_recursive {
+    expect refusal_to_store(schema, vehicle("plane", 3)) == :unique
+    _ = run(`delete from "boat.ids" where first_table = 'boat' and id not in (select id from boat)`)
+  }
+
+  store(schema, vehicle("plane", 3))
+  expect refusal_to_store(schema, vehicle("plane", 9)) == :unique
 }
