@@ -88,8 +88,13 @@ fn fleet_without_id_table() -> Schema {
 }
 
 pub fn check_adding_id_table() {
+  query = `select * from "boat.ids" order by id`
+  _ = stored_fleet()
+  in_new_database = run(query)
+
   schema = fleet_without_id_table()
   for text in schema.add_id_table_sql(Database.dialect()) { _ = run(text) }
+  expect run(query) == in_new_database
   if each(true, false) { check_taken_ids(schema) } else { check_writes_by_hand(schema) }
 }
 

@@ -299,3 +299,11 @@ test "a replace by another unique index leaves an id taken, unless triggers are 
   store(schema, vehicle("plane", 3))
   expect refusal_to_store(schema, vehicle("plane", 9)) == :unique
 }
+
+test "an id that's left taken can still be used in its own table" {
+  schema = fleet_with_keys(true)
+  _ = run("create unique index one_of_each_make on boat (make)")
+  _ = run("replace into boat values (9, 'boat', 'Riva')")
+  store(schema, vehicle("boat", 3))
+  expect refusal_to_store(schema, vehicle("plane", 3)) == :unique
+}
