@@ -80,16 +80,36 @@ fn find_fiats(schema: Schema, query: fn(Str, [Value]) -> List<List<Value?>>) -> 
 
 No constraint stops a joined row from being deleted alone. The record is then rejected when it's read.
 
-SQLite has to be 3.37 or later. **Run `pragma foreign_keys = on` on every connection that writes to it,** since that's off by default. For a connection that doesn't, `create_sql` adds triggers, which refuse a write that would leave a joined row without its parent row or under one of another kind. There a record's rows have to be deleted last first.
+SQLite has to be 3.37 or later. **Run `pragma foreign_keys = on` on every connection that writes to it,** since that's off by default. For a connection that doesn't, `create_sql` adds triggers, which refuse a write that would leave a joined row without its parent row or under one of another kind. There a record's rows have to be deleted last first. They make an insert take two or three times as long if up to 20 tables extend its own, and about 11 times if 200 do.
 
-The triggers miss a row that's removed by a `replace` on a unique index of your own, or that was damaged before they were created. A search misses it too, since it starts from a record's first row and only reads the tables of that row's kind. So it says nothing of a truck row whose vehicle row is gone, and returns a truck that also has a row in `bus`. `pragma foreign_key_check` lists both.
+Those triggers miss a row that's removed by a `replace` on a unique index of your own, or that was damaged before they were created. A search misses it too, since it starts from a record's first row and only reads the tables of that row's kind. So it says nothing of a truck row whose vehicle row is gone, and returns a truck that also has a row in `bus`. `pragma foreign_key_check` lists both.
 
 ## One id, one record
 The database refuses any insert or change of id that would give one id to two records, as it refuses any repeated key. On Postgres, the second of two transactions that store one id waits for the first, and fails if that commits. Deleting a record, emptying its table or changing its id frees the id at once.
 
 If records can begin in more than one table, `create_sql` adds an *id table* for this, with a row for each record, and three triggers on each of those tables. The id table is named after the first of them in byte order, as in `"boats.ids"`, with a hash if that would be over 63 bytes. On Postgres the triggers call a function of the same name. None of these is in `tables`, so drop them too when you drop a hierarchy.
 
+**It costs** one more row for each record, and one more write for each insert, delete or change of id, however many tables there are. In bulk, with small rows, an insert took about 2.5 times as long on SQLite and 4 times on Postgres, and a delete about 1.7 and 3 times. Searches don't read the id table. On Postgres a writer needs no rights to it, since the function runs with its owner's.
+
+**A taken id still gets through** if the triggers are dropped or disabled, as by Postgres's `session_replication_role = replica`, or if you change the id table yourself. A clash with another table is always an error, even for an `or ignore`, an `or replace` or an `on conflict`.
+
+**An id is left taken** if its record goes without a trigger seeing it:
+- On SQLite, a `replace` removes the record by its rowid or by a unique index of your own. `pragma recursive_triggers = on` prevents that.
+- On Postgres, a `truncate` at `repeatable read` or `serializable` removes a record that was stored after its transaction's snapshot.
+- Its table is dropped, or it's deleted while the triggers are off.
+
+To free the ids that a table `boats` has left, run `delete from "boats.ids" where first_table = 'boats' and id not in (select id from boats)`. If you dropped the table, leave out the second condition.
+
 **An existing database** works as before, and can still take one id twice. A search that finds both records then fails, and one that finds just one returns it. To gain the rule, run the statements from `add_id_table_sql` once, in one transaction, which on Postgres has to be `read committed`. One of them fails if an id is already used twice. Then roll back, change or delete one of the two, and try again. A search for the root kind names such an id.
+
+## Limits
+The package accepts a description that's over these limits, and leaves them for the database to report:
+- A Postgres query has at most 1,664 columns. A search reads all of its tables' columns, so joined tables that have more between them can be created but not searched.
+- A SQLite join has at most 64 tables, so a kind that has more can't be searched.
+- Postgres can fail to create dozens of tables whose long names begin alike. Version 15 refused 90 that shared their first 61 bytes.
+- Each database also limits a table's columns, to 1,600 on Postgres and usually 2,000 on SQLite, and the size of a row or a value.
+
+Text with a NUL in it is valid, but Postgres can't store it, so `insert_sql` refuses it there.
 
 ## What's proved
 These hold for every schema, and for every call that doesn't panic. They're in proved.stet, and on `Schema.new`, `to_rows`, `to_record`, `to_records`, `plan` and `checks`.
@@ -105,6 +125,7 @@ The proofs stop at the data: rows, `Scan.matches` and `Check`. They say nothing 
 ## What's only tested
 - The SQL, and reading its results with `Select.rows`. The same tests run on a real SQLite and a real Postgres, with generated hierarchies of up to 7 kinds, and compare the answers with a plain model. They also join a chain of 64 tables on SQLite, and of 12 on Postgres.
 - The keys and SQLite's triggers, which refuse a second kind or a row with no parent. That includes which table extends which, and the order in which they're created.
+- That no two records get one id, that a free id is accepted, and that a refused write changes nothing. Generated writes are compared with a model on both databases, and two transactions race on Postgres. That a Postgres writer needs no rights to the id table is only checked in the catalog, and not with a second role.
 - That no table is made which no record could use, and the order of the records from `to_records`.
 - Which descriptions are accepted or refused, and which reason a failure gives. The names that Postgres keeps for itself are checked against its own catalog.
 
