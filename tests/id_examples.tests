@@ -35,14 +35,13 @@ pub fn stored_fleet() -> Schema {
   schema
 }
 
-pub fn check_search_by_id_and_kind() {
-  schema = stored_fleet()
+// These run after `stored_fleet`, so that SQLite's keys can be turned off in between.
+pub fn check_search_by_id_and_kind(schema: Schema) {
   expect search(schema, "vehicle", having: ("id", :int(2))) == [truck]
   expect search(schema, "vehicle", having: ("kind", :text("boat"))) == [boat]
   expect schema.select_sql("vehicle").all(select => select.column("tons") is none)
 }
 
-// These run after `stored_fleet`, so that SQLite's keys can be turned off in between.
 pub fn check_taken_ids(schema: Schema) {
   for (kind, id) in [("boat", 1), ("yacht", 2), ("plane", 3), ("truck", 3)] {
     expect refusal_to_store(schema, vehicle(kind, id)) == :unique

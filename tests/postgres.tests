@@ -112,7 +112,7 @@ test "a search of Postgres rejects what no constraint can" { sql_examples.check_
 test "a search of Postgres rejects an id that got in twice" { sql_examples.check_repeated_id() }
 
 test "a search of Postgres can ask for an id or a kind" {
-  id_examples.check_search_by_id_and_kind()
+  id_examples.check_search_by_id_and_kind(id_examples.stored_fleet())
 }
 
 test "Postgres keeps NaN out of a float" {

@@ -12,7 +12,10 @@ test "SQLite finds each kind's records" { sql_examples.check_searches() }
 test "SQLite refuses rows that no record has" { sql_examples.check_constraints() }
 test "a search of SQLite rejects what no constraint can" { sql_examples.check_damage() }
 test "a search of SQLite rejects an id that got in twice" { sql_examples.check_repeated_id() }
-test "a search of SQLite can ask for an id or a kind" { id_examples.check_search_by_id_and_kind() }
+
+test "a search of SQLite can ask for an id or a kind" {
+  id_examples.check_search_by_id_and_kind(fleet_with_keys(each(true, false)))
+}
 
 test "SQLite keeps a bool to 0 or 1" {
   _ = sql_examples.stored_fleet()
