@@ -13,11 +13,14 @@ None.
 7. No two records in a database have the same id, however their kinds are stored. Each hierarchy has its own ids.
 8. A valid record whose id no stored record has is always accepted, within the limits that README.md gives.
 9. A refused write changes nothing.
+10. A stale copy never overwrites, deletes or brings back a record, and a copy that isn't stale is never taken for stale.
+11. After a change, the record's rows are exactly those that storing the new record would give. After a delete, or the removal of its id, there are none.
+12. No change, delete or removal touches a record with another id.
 
 ## Other rules
 - The package chooses the `id` and `kind` columns, so it can't be pointed at existing tables of another shape. An id is a whole number that the caller chooses.
 - A search finds the kind itself, as well as its descendants. It reads all of its tables' columns, to reject a stray value.
-- Text with a NUL is valid, and SQLite stores it. An insert for Postgres refuses it, which is an exception to rules 6 and 8.
+- Text with a NUL is valid, and SQLite stores it. An insert, a change or a delete for Postgres refuses it, which is an exception to rules 6 and 8.
 - A schema has exactly one root. Its kinds may be listed in any order.
 - An abstract kind has no records of its own. A table or column that no record could use isn't made.
 - A name has 1 to 63 bytes, which is all that Postgres keeps. It may have letters, digits, spaces, `_`, `-` and non-ASCII characters.
@@ -34,3 +37,6 @@ None.
 - A table's triggers name the tables that it extends and that extend it, so drop them before you drop or rebuild one of those alone.
 - An id that's taken in another table is reported as a repeated key of the id table: by SQLSTATE 23505 on Postgres, and on SQLite as `UNIQUE constraint failed`, with a trigger's error code.
 - The id table's name, and those of its function and triggers, have a dot, which no name in a description has.
+- A copy is judged by its kind and values alone. So it isn't stale if the record was changed and changed back, or deleted and stored again, and -0.0 matches 0.0.
+- A change that alters nothing still writes each row, so a user's own update triggers run.
+- A refused change gives the first reason of these: the ids differ, the copy isn't valid, the new record isn't valid, or one of them has a NUL for Postgres.
