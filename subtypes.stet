@@ -3,7 +3,8 @@
 
 pub module
 
-part checks, ids, kinds, layouts, records, rows, search, selects, statements, tables, triggers
+part checks, edit_statements, edits, ids, kinds, layouts, records, rows, search, selects
+part statements, tables, triggers
 part proofs/lineages
 
 import fnv

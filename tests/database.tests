@@ -1,5 +1,5 @@
 // A real database, and the steps that a program would take on it, for the other tests to use.
-import subtypes { Dialect, Record, Row, Schema, Value }
+import subtypes { Dialect, Record, Row, Schema, Statement, Value }
 
 // A float travels as its bits, so that JSON changes nothing.
 pub type Cell = null | bool(Bool) | int(Int) | float_bits(u64) | text(Text) | bytes(List<u8>)
@@ -106,4 +106,34 @@ pub fn search(schema: Schema, kind: Str, having: (Text, Value)? = none) -> List<
   }
 
   schema.to_records(rows).sorted_by(record => record.id)
+}
+
+pub type Ending = saved | stale
+
+// Runs an edit's statements in one transaction, which is rolled back if the copy is stale.
+pub port Edits {
+  apply(statements: [Statement]) within forever -> ended(Ending)
+}
+
+// Follows the statements as README.md does. `finds_row` runs one, and says whether it returned any.
+pub fn follow<E>(statements: [Statement], finds_row: fn(Statement) -> Bool fails E) -> Ending
+    fails E {
+  for statement in statements {
+    if finds_row(statement) { continue }
+    match statement.if_empty {
+      :go_on => {}
+      :stale => return :stale
+    }
+  }
+
+  :saved
+}
+
+fn apply(statements: [Statement]) -> Ending {
+  :ended(ending) = Edits.apply(statements) else panic("the transaction didn't end")
+  ending
+}
+
+pub fn delete(schema: Schema, original: Record) -> Ending {
+  apply(schema.delete_sql(original, Database.dialect()))
 }

@@ -2,13 +2,15 @@
 import error
 import fake_net
 import sql
-import subtypes { Dialect, Field, Insert, Kind, Schema }
+import subtypes { Dialect, Field, Insert, Kind, Schema, Statement }
 import tasks
 import server/db
 import server/test_db
 import ./database {
-  Cell, Database, Outcome, attempt, cell_of, refusal, refusal_to_store, run, search, set_up,
+  Cell, Database, Edits, Ending, Outcome, attempt, cell_of, follow, refusal, refusal_to_store, run,
+  search, set_up,
 }
+import ./edit_examples
 import ./id_examples { boat, car, truck, vehicle }
 import ./sql_examples
 import ./sql_model { IdStep }
@@ -18,7 +20,7 @@ with fake_net.Network = test_db.network(),
   Net = fake_net.FakeNet {},
   test_db.TestDb = test_db.new([])
 
-with Database = Postgres {}
+with Database = Postgres {}, Edits = Postgres {}
 
 type Postgres {}
 
@@ -32,6 +34,31 @@ Postgres is Database {
   }
 
   fn run(self, text: Str, cells: [Cell]) -> Database.run { :ran(outcome_of(text, cells)) }
+}
+
+Postgres is Edits {
+  fn apply(self, statements: [Statement]) -> Edits.apply { :ended(edit_in_transaction(statements)) }
+}
+
+// The transaction is at Postgres's default level, and no statement may fail.
+fn edit_in_transaction(statements: [Statement]) -> Ending {
+  level = db.all_read_committed()
+  test_db.connect(level, connection => with db.Pool = db.new_pool(), db.Db = connection {
+    db.transaction_no_retry(tx => {
+      ending = follow(statements, statement => finds_row(edit tx, statement))
+      if ending is :stale { tx.rollback() }
+      ending
+    }) catch e {
+      panic("{e.code} {e.detail()}")
+    }
+  })
+}
+
+fn finds_row(edit tx: db.Tx, statement: Statement) -> Bool fails error.Error {
+  whole = with_parameters(statement.text, statement.values.map(cell_of))
+  if statement.if_empty is not :go_on { return not tx.raw_rows(db.unchecked(whole)).is_empty() }
+  _ = tx.execute_and_count(db.unchecked(whole))
+  false
 }
 
 fn outcome_of(text: Str, cells: [Cell]) -> Outcome {
@@ -329,4 +356,12 @@ test "each name that Postgres has taken is refused" {
   for name in columns {
     expect Schema.new([Kind { name: "a", fields: [Field { name, holds: :int }] }]) fails _
   }
+}
+
+test "Postgres deletes a record's rows, and frees its id" {
+  edit_examples.check_deletes(edit_examples.stored_fleet())
+}
+
+test "Postgres deletes nothing from a stale copy" {
+  edit_examples.check_stale_deletes(edit_examples.stored_fleet())
 }

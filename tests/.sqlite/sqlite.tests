@@ -1,12 +1,27 @@
 // Runs the package's SQL on a real SQLite. test/sqlite.sh starts these tests.
-import subtypes { BadRecord, Insert, Kind, Record, Schema, Value }
-import /tests/database { Database, Refusal, refusal, refusal_to_store, run, search, set_up, store }
+import subtypes { BadRecord, Insert, Kind, Record, Schema, Statement, Value }
+import /tests/database {
+  Database, Edits, Refusal, follow, refusal, refusal_to_store, run, search, set_up, store,
+}
+import /tests/edit_examples
 import /tests/id_examples { boat, car, truck, vehicle }
 import /tests/sql_examples
 import /tests/sql_model { IdStep }
 import /tests/trees { SmallTree, Tree }
 
 with Database = process("run_sqlite.py")
+with Edits = Sqlite {}
+
+type Sqlite {}
+
+Sqlite is Edits {
+  fn apply(self, statements: [Statement]) -> Edits.apply {
+    _ = run("begin")
+    ending = follow(statements, statement => not run(statement.text, statement.values).is_empty())
+    _ = run(if ending is :stale { "rollback" } else { "commit" })
+    :ended(ending)
+  }
+}
 
 test "SQLite finds each kind's records" { sql_examples.check_searches() }
 test "SQLite refuses rows that no record has" { sql_examples.check_constraints() }
@@ -309,4 +324,19 @@ test "an id that's left taken can still be used in its own table" {
   _ = run("replace into boat values (9, 'boat', 'Riva')")
   store(schema, vehicle("boat", 3))
   expect refusal_to_store(schema, vehicle("plane", 3)) == :unique
+}
+
+// The test runs once with the keys on, and once with them off.
+fn fleet_to_edit() -> Schema {
+  schema = edit_examples.stored_fleet()
+  _ = run("pragma foreign_keys = {each(true, false)}")
+  schema
+}
+
+test "SQLite deletes a record's rows, and frees its id" {
+  edit_examples.check_deletes(fleet_to_edit())
+}
+
+test "SQLite deletes nothing from a stale copy" {
+  edit_examples.check_stale_deletes(fleet_to_edit())
 }

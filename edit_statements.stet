@@ -1,0 +1,69 @@
+// Writes the SQL for an Edit.
+
+part of subtypes
+
+// Run each statement in order, in one transaction, and do as `if_empty` says if it returns no row.
+pub data Statement { text: Text, values: List<Value> = [], if_empty: IfEmpty = :go_on }
+
+pub type IfEmpty =
+  | go_on  // It isn't a query, so it never returns one.
+  | stale  // The copy is stale. Run no more statements, and roll back.
+
+// Returns the statements that delete a record, given a copy of it as it was read.
+pub fn Schema.delete_sql(self, original: Record, dialect: Dialect) -> List<Statement>
+    fails Problem {
+  plan = @plan_delete(original)
+  if dialect is :postgres { check_no_nul(original.values) }
+  @edit_sql(plan, dialect)
+}
+
+fn Schema.edit_sql(self, plan: Edit, dialect: Dialect) -> List<Statement> {
+  plan.expected.map(row => @tables[row.table].compare_sql(row, dialect))
+    + plan.deleted.map(table => delete_row_sql(table, plan.id, dialect))
+}
+
+// Gathers a statement's values as its text is written.
+type Parameters { dialect: Dialect, values: List<Value> = [] }
+
+// Returns the value's placeholder.
+fn Parameters.add(edit self, value: Value) -> Text {
+  @values.push(value)
+  placeholder(@values.size, @dialect)
+}
+
+fn Parameters.has_id(edit self, id: Int) -> Text { "{quoted(id_column)} = {@add(:int(id))}" }
+
+// Returns each of the table's columns after the id, and the SQL for what the row has there.
+fn Parameters.cells(edit self, table: Table, row: Row) -> List<(Text, Text)> {
+  var cells: List<(Text, Text)> = [(quoted(kind_column), @add(:text(row.kind)))]
+  for name, _ in table.columns {
+    cells.push(
+      (quoted(name), if row.values.get(name) is some(value) { @add(value) } else { "null" })
+    )
+  }
+
+  cells
+}
+
+// The query finds the row only if it's exactly this one. It compares two lists, since SQLite can't
+// nest an `and` for each column of a wide table.
+fn Table.compare_sql(self, row: Row, dialect: Dialect) -> Statement {
+  var parameters = Parameters { dialect }
+  has_id = parameters.has_id(row.id)
+  cells = parameters.cells(self, row)
+  columns = cells.map(((column, _)) => column).join(", ")
+  wanted = cells.map(((_, cell)) => cell).join(", ")
+  is_same = match dialect {
+    :postgres => "({columns}) is not distinct from ({wanted}) for update"
+    :sqlite => "({columns}) is ({wanted})"
+  }
+
+  text = "select 1 from {quoted(@name)} where {has_id} and {is_same}"
+  Statement { text, values: parameters.values, if_empty: :stale }
+}
+
+fn delete_row_sql(table: Str, id: Int, dialect: Dialect) -> Statement {
+  var parameters = Parameters { dialect }
+  text = "delete from {quoted(table)} where {parameters.has_id(id)}"
+  Statement { text, values: parameters.values }
+}
