@@ -9,6 +9,23 @@ pub type IfEmpty =
   | go_on  // It isn't a query, so it never returns one.
   | stale  // The copy is stale. Run no more statements, and roll back.
 
+// Returns the statements that make a stored record into `changed`, given a copy of it as it was
+// read.
+pub fn Schema.change_sql(
+  self,
+  original: Record,
+  changed: Record,
+  dialect: Dialect,
+) -> List<Statement> fails Problem {
+  plan = @plan_change(original, changed)
+  if dialect is :postgres {
+    check_no_nul(original.values)
+    check_no_nul(changed.values)
+  }
+
+  @edit_sql(plan, dialect)
+}
+
 // Returns the statements that delete a record, given a copy of it as it was read.
 pub fn Schema.delete_sql(self, original: Record, dialect: Dialect) -> List<Statement>
     fails Problem {
@@ -20,6 +37,8 @@ pub fn Schema.delete_sql(self, original: Record, dialect: Dialect) -> List<State
 fn Schema.edit_sql(self, plan: Edit, dialect: Dialect) -> List<Statement> {
   plan.expected.map(row => @tables[row.table].compare_sql(row, dialect))
     + plan.deleted.map(table => delete_row_sql(table, plan.id, dialect))
+    + plan.updated.map(row => @tables[row.table].update_sql(row, dialect))
+    + plan.inserted.map(row => insert_row_sql(row, dialect))
 }
 
 // Gathers a statement's values as its text is written.
@@ -66,4 +85,17 @@ fn delete_row_sql(table: Str, id: Int, dialect: Dialect) -> Statement {
   var parameters = Parameters { dialect }
   text = "delete from {quoted(table)} where {parameters.has_id(id)}"
   Statement { text, values: parameters.values }
+}
+
+// It sets every column, so that nothing of the old record is left behind.
+fn Table.update_sql(self, row: Row, dialect: Dialect) -> Statement {
+  var parameters = Parameters { dialect }
+  settings = parameters.cells(self, row).map(((column, cell)) => "{column} = {cell}").join(", ")
+  text = "update {quoted(@name)} set {settings} where {parameters.has_id(row.id)}"
+  Statement { text, values: parameters.values }
+}
+
+fn insert_row_sql(row: Row, dialect: Dialect) -> Statement {
+  Insert { text, values } = row.insert_sql(dialect)
+  Statement { text, values }
 }

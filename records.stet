@@ -38,6 +38,7 @@ pub type Problem =
   | wrong_type(field: Text, expected: ValueType)
   | not_a_number(field: Text)
   | nul_in_text(field: Text)
+  | changed_id(from: Int, to: Int)
   | no_rows
   | two_ids(first: Int, second: Int)
   | two_kinds(first: Text, second: Text)
@@ -57,6 +58,7 @@ Problem is Shown {
       :wrong_type(field, expected) => "{field} must be of type {expected.name}"
       :not_a_number(field) => "{field} can't be NaN"
       :nul_in_text(field) => "Postgres can't store the NUL character in {field}"
+      :changed_id(from, to) => "a change keeps its record's id, so {from} can't become {to}"
       :no_rows => "there are no rows"
       :two_ids(first, second) => "the rows are of two records, {first} and {second}"
       :two_kinds(first, second) => "the rows claim two kinds, {first} and {second}"

@@ -134,6 +134,10 @@ fn apply(statements: [Statement]) -> Ending {
   ending
 }
 
+pub fn change(schema: Schema, original: Record, changed: Record) -> Ending {
+  apply(schema.change_sql(original, changed, Database.dialect()))
+}
+
 pub fn delete(schema: Schema, original: Record) -> Ending {
   apply(schema.delete_sql(original, Database.dialect()))
 }

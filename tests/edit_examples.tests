@@ -1,6 +1,6 @@
 // What any database has to do when the records of one fleet are edited.
 import subtypes { Field, Kind, Record, Schema, Value }
-import ./database { delete, run, search, set_up, store }
+import ./database { change, delete, refusal_to_store, run, search, set_up, store }
 
 pub fn fleet() -> Schema {
   doors = Field { name: "doors", holds: :int, is_optional: true }
@@ -73,4 +73,80 @@ pub fn check_stale_deletes(schema: Schema) {
   _ = run("delete from truck where id = 2")
   expect delete(schema, daf) == :stale
   expect ids_in("vehicle") == [1, 2]
+}
+
+pub fn check_changed_values(schema: Schema) {
+  man = vehicle("truck", 2, "MAN", tons: 12.0)
+  no_doors = vehicle("car", 1, "Fiat")
+  expect change(schema, daf, man) == :saved
+  expect change(schema, fiat, no_doors) == :saved
+  expect change(schema, riva, riva) == :saved
+  expect search(schema, "vehicle") == [no_doors, man, riva]
+
+  five_doors = vehicle("car", 1, "Fiat", doors: 5)
+  expect change(schema, no_doors, five_doors) == :saved
+  expect search(schema, "vehicle") == [five_doors, man, riva]
+}
+
+pub fn check_changed_kinds(schema: Schema) {
+  var original = fiat
+  for changed in [
+    vehicle("truck", 1, "Fiat", tons: 2.0),
+    vehicle("tanker", 1, "Fiat", tons: 2.0, litres: 900),
+    vehicle("truck", 1, "Fiat", tons: 3.0),
+    vehicle("yacht", 1, "Fiat"),
+    vehicle("boat", 1, "Fiat"),
+    vehicle("plane", 1, "Fiat"),
+    vehicle("car", 1, "Fiat"),
+  ] {
+    expect change(schema, original, changed) == :saved
+    expect search(schema, "vehicle") == [changed, daf, riva]
+    expect refusal_to_store(schema, vehicle("boat", 1, "Riva")) == :unique
+    original = changed
+  }
+
+  expect ids_in("vehicle") == [1, 2] and ids_in("truck") == [2] and ids_in("boat") == [3]
+  expect ids_in("yacht").is_empty() and ids_in("plane").is_empty()
+}
+
+// Adds a table of the user's, whose one row refers to record 2 in one of the fleet's.
+pub fn refer_to(table: Str, name: Str, on_delete: Str) {
+  _ = run("create table {name} (id bigint references {table} (id) on delete {on_delete})")
+  _ = run("insert into {name} values (2)")
+}
+
+pub fn check_own_rows(schema: Schema) {
+  refer_to("vehicle", "service", each("cascade", "restrict"))
+  refer_to("truck", "permit", "cascade")
+  heavier = vehicle("truck", 2, "DAF", tons: 9.0)
+  expect change(schema, daf, heavier) == :saved
+  expect ids_in("service") == [2] and ids_in("permit") == [2]
+
+  // Even a tanker's row in `truck` is a new one, as README.md says.
+  changed = each(vehicle("car", 2, "DAF"), vehicle("tanker", 2, "DAF", tons: 9.0, litres: 900))
+  expect change(schema, heavier, changed) == :saved
+  expect ids_in("service") == [2] and ids_in("permit").is_empty()
+}
+
+pub fn check_stale_changes(schema: Schema) {
+  heavier = vehicle("truck", 2, "DAF", tons: 9.0)
+  expect change(schema, daf, heavier) == :saved
+  for changed in [vehicle("truck", 2, "MAN", tons: 7.5), daf, vehicle("boat", 2, "DAF")] {
+    expect change(schema, daf, changed) == :stale
+  }
+
+  expect delete(schema, daf) == :stale
+  expect search(schema, "truck") == [heavier]
+  expect delete(schema, vehicle("car", 1, "Fiat")) == :stale
+}
+
+pub fn check_deleted_record(schema: Schema) {
+  expect delete(schema, riva) == :saved
+  expect change(schema, riva, vehicle("car", 3, "Riva")) == :stale
+  expect search(schema, "vehicle") == [fiat, daf]
+
+  plane = vehicle("plane", 3, "Riva")
+  store(schema, plane)
+  expect delete(schema, riva) == :stale
+  expect search(schema, "vehicle") == [fiat, daf, plane]
 }

@@ -1,4 +1,4 @@
-import subtypes { Dialect, Edit, Statement }
+import subtypes { Dialect, Edit, Problem, Record, Statement }
 import ./edit_examples { daf, fiat, fleet, vehicle }
 
 test "a delete expects the copy's rows, and deletes them last first" {
@@ -25,4 +25,55 @@ test "a delete is refused if its copy couldn't be stored" {
   expect schema.delete_sql(no_tons, each(Dialect.all)) fails :missing_value("tons")
   expect schema.delete_sql(vehicle("boat", 3, "a\0b"), :postgres) fails :nul_in_text("make")
   expect schema.delete_sql(vehicle("boat", 3, "a\0b"), :sqlite) succeeds
+}
+
+test "a change that keeps the kind updates every row" {
+  schema = fleet()
+  man = vehicle("truck", 2, "MAN", tons: 12.0)
+  expect schema.plan_change(daf, man)
+    == Edit { id: 2, expected: schema.to_rows(daf), updated: schema.to_rows(man) }
+}
+
+test "a change of kind updates a first row that both kinds have, and replaces the others" {
+  schema = fleet()
+  expected = schema.to_rows(daf)
+  tanker = vehicle("tanker", 2, "DAF", tons: 7.5, litres: 900)
+  rows = schema.to_rows(tanker)
+  expect schema.plan_change(daf, tanker)
+    == Edit { id: 2, expected, deleted: ["truck"], updated: [rows[0]], inserted: [rows[1]] }
+
+  yacht = vehicle("yacht", 2, "DAF")
+  expect schema.plan_change(daf, yacht)
+    == Edit { id: 2, expected, deleted: ["truck", "vehicle"], inserted: schema.to_rows(yacht) }
+}
+
+test "a change is refused if the ids differ, or if either record couldn't be stored" {
+  schema = fleet()
+  dialect = each(Dialect.all)
+  expect schema.change_sql(daf, vehicle("truck", 5, "DAF", tons: 7.5), dialect) fails :changed_id(
+    2,
+    5,
+  )
+  expect "{Problem.changed_id(2, 5)}" == "a change keeps its record's id, so 2 can't become 5"
+
+  for (bad, problem) in [
+    (vehicle("tanker", 2, "DAF", tons: 7.5), Problem.missing_value("litres")),
+    (vehicle("vehicle", 2, "DAF"), Problem.abstract_kind("vehicle")),
+    (vehicle("car", 2, "DAF", tons: 7.5), Problem.unknown_field("tons")),
+  ] {
+    expect refusal_to_change(daf, bad, dialect) == problem
+    expect refusal_to_change(bad, daf, dialect) == problem
+  }
+}
+
+test "a change with a NUL in either record is refused just for Postgres" {
+  with_nul = vehicle("truck", 2, "a\0b", tons: 7.5)
+  (original, changed) = each((daf, with_nul), (with_nul, daf))
+  expect refusal_to_change(original, changed, :postgres) == :nul_in_text("make")
+  expect refusal_to_change(original, changed, :sqlite) is none
+}
+
+fn refusal_to_change(original: Record, changed: Record, dialect: Dialect) -> Problem? {
+  _ = fleet().change_sql(original, changed, dialect) catch Problem(problem) { return problem }
+  none
 }

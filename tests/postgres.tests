@@ -365,3 +365,23 @@ test "Postgres deletes a record's rows, and frees its id" {
 test "Postgres deletes nothing from a stale copy" {
   edit_examples.check_stale_deletes(edit_examples.stored_fleet())
 }
+
+test "Postgres changes a record's values" {
+  edit_examples.check_changed_values(edit_examples.stored_fleet())
+}
+
+test "Postgres changes a record's kind, however the two are stored" {
+  edit_examples.check_changed_kinds(edit_examples.stored_fleet())
+}
+
+test "Postgres keeps the user's rows that refer to a row that's changed in place" {
+  edit_examples.check_own_rows(edit_examples.stored_fleet())
+}
+
+test "Postgres changes nothing from a stale copy" {
+  edit_examples.check_stale_changes(edit_examples.stored_fleet())
+}
+
+test "Postgres doesn't bring back a deleted record" {
+  edit_examples.check_deleted_record(edit_examples.stored_fleet())
+}

@@ -340,3 +340,21 @@ test "SQLite deletes a record's rows, and frees its id" {
 test "SQLite deletes nothing from a stale copy" {
   edit_examples.check_stale_deletes(fleet_to_edit())
 }
+
+test "SQLite changes a record's values" { edit_examples.check_changed_values(fleet_to_edit()) }
+
+test "SQLite changes a record's kind, however the two are stored" {
+  edit_examples.check_changed_kinds(fleet_to_edit())
+}
+
+test "SQLite keeps the user's rows that refer to a row that's changed in place" {
+  edit_examples.check_own_rows(edit_examples.stored_fleet())
+}
+
+test "SQLite changes nothing from a stale copy" {
+  edit_examples.check_stale_changes(fleet_to_edit())
+}
+
+test "SQLite doesn't bring back a deleted record" {
+  edit_examples.check_deleted_record(fleet_to_edit())
+}
