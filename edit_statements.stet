@@ -35,7 +35,8 @@ pub fn Schema.delete_sql(self, original: Record, dialect: Dialect) -> List<State
 }
 
 fn Schema.edit_sql(self, plan: Edit, dialect: Dialect) -> List<Statement> {
-  plan.expected.map(row => @tables[row.table].compare_sql(row, dialect))
+  [@lock_sql(plan, dialect)]
+    + plan.expected.map(row => @tables[row.table].compare_sql(row, plan.row_lock(), dialect))
     + plan.deleted.map(table => delete_row_sql(table, plan.id, dialect))
     + plan.updated.map(row => @tables[row.table].update_sql(row, dialect))
     + plan.inserted.map(row => insert_row_sql(row, dialect))
@@ -66,14 +67,14 @@ fn Parameters.cells(edit self, table: Table, row: Row) -> List<(Text, Text)> {
 
 // The query finds the row only if it's exactly this one. It compares two lists, since SQLite can't
 // nest an `and` for each column of a wide table.
-fn Table.compare_sql(self, row: Row, dialect: Dialect) -> Statement {
+fn Table.compare_sql(self, row: Row, lock: Str, dialect: Dialect) -> Statement {
   var parameters = Parameters { dialect }
   has_id = parameters.has_id(row.id)
   cells = parameters.cells(self, row)
   columns = cells.map(((column, _)) => column).join(", ")
   wanted = cells.map(((_, cell)) => cell).join(", ")
   is_same = match dialect {
-    :postgres => "({columns}) is not distinct from ({wanted}) for update"
+    :postgres => "({columns}) is not distinct from ({wanted}) {lock}"
     :sqlite => "({columns}) is ({wanted})"
   }
 

@@ -21,9 +21,14 @@ pub fn Schema.add_id_table_sql(self, dialect: Dialect) -> List<Text> {
   })
 }
 
+// The tables that a record can begin in.
+fn Schema.first_tables(self) -> List<Text> {
+  @tables.keys().filter(name => @tables[name].parent is none).sorted()
+}
+
 // There's none if every record begins in one table, whose primary key is then enough.
 fn Schema.id_table(self) -> IdTable? {
-  first_tables = @tables.keys().filter(name => @tables[name].parent is none).sorted()
+  first_tables = @first_tables()
   if first_tables.size < 2 { return none }
   IdTable { name: id_table_name(first_tables[0]), first_tables }
 }

@@ -3,7 +3,7 @@
 
 pub module
 
-part checks, edit_statements, edits, ids, kinds, layouts, records, rows, search, selects
+part checks, edit_statements, edits, ids, kinds, layouts, locks, records, rows, search, selects
 part statements, tables, triggers
 part proofs/lineages
 

@@ -9,6 +9,7 @@ test "a delete expects the copy's rows, and deletes them last first" {
 
 test "a delete sends its values as parameters" {
   expect fleet().delete_sql(vehicle("car", 1, "Fiat"), :sqlite) == [
+    Statement { text: `update "vehicle" set "kind" = "kind" where 0` },
     Statement {
       text: `select 1 from "vehicle" where "id" = ? and ("kind", "make", "doors") is (?, ?, null)`,
       values: [:int(1), :text("car"), :text("Fiat")],

@@ -2,7 +2,7 @@
 import error
 import fake_net
 import sql
-import subtypes { Dialect, Field, Insert, Kind, Schema, Statement }
+import subtypes { Dialect, Field, Insert, Kind, Record, Schema, Statement }
 import tasks
 import server/db
 import server/test_db
@@ -10,7 +10,7 @@ import ./database {
   Cell, Database, Edits, Ending, Outcome, attempt, cell_of, follow, refusal, refusal_to_store, run,
   search, set_up,
 }
-import ./edit_examples
+import ./edit_examples { daf, fiat, riva }
 import ./id_examples { boat, car, truck, vehicle }
 import ./sql_examples
 import ./sql_model { IdStep }
@@ -40,13 +40,24 @@ Postgres is Edits {
   fn apply(self, statements: [Statement]) -> Edits.apply { :ended(edit_in_transaction(statements)) }
 }
 
-// The transaction is at Postgres's default level, and no statement may fail.
-fn edit_in_transaction(statements: [Statement]) -> Ending {
+// The transaction is at Postgres's default level, and no statement may fail. It stays open for a
+// time before it runs the `last` ones and ends.
+fn edit_in_transaction(
+  statements: [Statement],
+  stays_open: Duration = 0s,
+  last: [Statement] = [],
+  commits: Bool = true,
+) -> Ending {
   level = db.all_read_committed()
   test_db.connect(level, connection => with db.Pool = db.new_pool(), db.Db = connection {
     db.transaction_no_retry(tx => {
-      ending = follow(statements, statement => finds_row(edit tx, statement))
-      if ending is :stale { tx.rollback() }
+      var ending = follow(statements, statement => finds_row(edit tx, statement))
+      _ = tasks.sleep(stays_open)
+      if ending is :saved {
+        ending = follow(last, statement => finds_row(edit tx, statement))
+      }
+
+      if ending is :stale or not commits { tx.rollback() }
       ending
     }) catch e {
       panic("{e.code} {e.detail()}")
@@ -384,4 +395,137 @@ test "Postgres changes nothing from a stale copy" {
 
 test "Postgres doesn't bring back a deleted record" {
   edit_examples.check_deleted_record(edit_examples.stored_fleet())
+}
+
+// The statements that change a record of the fleet, or delete it if it's changed to none.
+fn edit_sql(original: Record, changed: Record?) -> List<Statement> {
+  schema = edit_examples.fleet()
+  record = changed else return schema.delete_sql(original, :postgres)
+  schema.change_sql(original, record, :postgres)
+}
+
+// Runs `second` while the transaction of `first` is open, and returns how it ended once it had
+// waited. That transaction goes on to run `last`.
+fn race(
+  first: [Statement],
+  second: [Statement],
+  last: [Statement] = [],
+  commits: Bool = true,
+) -> Ending {
+  start = Clock.monotonic()
+  endings = tasks.all(
+    () => edit_in_transaction(first, 2s, last, commits),
+    () => {
+      _ = tasks.sleep(1s)
+      ending = edit_in_transaction(second)
+      expect Clock.monotonic() - start >= 2s
+      ending
+    },
+  )
+
+  expect endings.0 == :saved
+  endings.1
+}
+
+const daf_tanker = edit_examples.vehicle("tanker", 2, "DAF", tons: 7.5, litres: 900)
+const daf_yacht = edit_examples.vehicle("yacht", 2, "DAF")
+const man = edit_examples.vehicle("truck", 2, "MAN", tons: 7.5)
+
+// These update truck 2's rows, replace its joined row, replace them all, and delete them.
+const rewrites: List<Record?> = [man, daf_tanker, daf_yacht, none]
+
+fn fleet_with(record: Record?) -> List<Record> {
+  if record is some(found) { [fiat, found, riva] } else { [fiat, riva] }
+}
+
+test "of two edits from one copy, the second waits, and is stale if the first commits" {
+  set_time_limit(120s)
+  schema = edit_examples.stored_fleet()
+  first = each(rewrites)
+  second = each(rewrites)
+  commits = each(true, false)
+  expect race(edit_sql(daf, first), edit_sql(daf, second), commits: commits)
+    == if commits { :stale } else { :saved }
+  expect search(schema, "vehicle") == fleet_with(if commits { first } else { second })
+}
+
+test "an edit waits for a record to become its copy, even in another table" {
+  schema = edit_examples.stored_fleet()
+  between = each(man, daf_tanker, daf_yacht)
+  changed = each(rewrites)
+  expect race(edit_sql(daf, between), edit_sql(between, changed)) == :saved
+  expect search(schema, "vehicle") == fleet_with(changed)
+}
+
+fn as_statements(inserts: [Insert]) -> List<Statement> {
+  inserts.map(insert => Statement { text: insert.text, values: insert.values })
+}
+
+test "a copy isn't stale if the transaction that it waited for put the record back" {
+  schema = edit_examples.stored_fleet()
+  between = each(rewrites)
+  back = if between is some(record) {
+    edit_sql(record, daf)
+  } else {
+    as_statements(schema.insert_sql(daf, :postgres))
+  }
+
+  expect race(edit_sql(daf, between), edit_sql(daf, man), last: back) == :saved
+  expect search(schema, "vehicle") == fleet_with(man)
+}
+
+test "an edit that waits behind several that replace the record's rows isn't stale" {
+  schema = edit_examples.stored_fleet()
+  there_and_back = edit_sql(daf, daf_yacht) + edit_sql(daf_yacht, daf)
+  endings = tasks.map([0ms, 100ms, 200ms, 300ms], delay => {
+    _ = tasks.sleep(delay)
+    edit_in_transaction(there_and_back, 500ms)
+  })
+
+  expect endings == [:saved, :saved, :saved, :saved]
+  expect search(schema, "vehicle") == fleet_with(daf)
+}
+
+test "an edit waits for a write by hand to a joined row" {
+  schema = edit_examples.stored_fleet()
+  expect race([Statement { text: "update truck set tons = 9" }], edit_sql(daf, man)) == :stale
+  expect search(schema, "truck") == [edit_examples.vehicle("truck", 2, "DAF", tons: 9.0)]
+}
+
+test "two edits don't deadlock over rows of the user's that they've added" {
+  schema = edit_examples.stored_fleet()
+  edit_examples.refer_to("vehicle", "service", "cascade")
+  service: List<Statement> = [Statement { text: "insert into service values (2)" }]
+  if each(true, false) {
+    // The second waits for the new row's lock, and holds nothing that the first then needs.
+    second = edit_sql(daf, each(some(daf_tanker), none))
+    expect race(service, second, last: edit_sql(daf, man)) == :stale
+  } else {
+    expect race(service + edit_sql(daf, daf), service + edit_sql(daf, man), edit_sql(daf, daf))
+      == :saved
+  }
+
+  expect search(schema, "vehicle") == fleet_with(man)
+}
+
+test "a change that keeps the kind doesn't wait for another record, or for a row of the user's" {
+  _ = edit_examples.stored_fleet()
+  edit_examples.refer_to("vehicle", "service", "cascade")
+  others = edit_sql(fiat, none) + [Statement { text: "insert into service values (2)" }]
+  start = Clock.monotonic()
+  _ = tasks.all(
+    () => { expect edit_in_transaction(others, 2s) == :saved },
+    () => {
+      _ = tasks.sleep(1s)
+      expect edit_in_transaction(edit_sql(daf, man)) == :saved
+      expect Clock.monotonic() - start < 2s
+    },
+  )
+}
+
+test "a row that a policy lets a writer see but not lock is stale, and isn't tried forever" {
+  _ = edit_examples.stored_fleet()
+  _ = run("alter table vehicle enable row level security, force row level security")
+  _ = run("create policy only_reading on vehicle for select using (true)")
+  expect edit_in_transaction(edit_sql(daf, man)) == :stale
 }

@@ -1,7 +1,7 @@
 // Runs the package's SQL on a real SQLite. test/sqlite.sh starts these tests.
 import subtypes { BadRecord, Insert, Kind, Record, Schema, Statement, Value }
 import /tests/database {
-  Database, Edits, Refusal, follow, refusal, refusal_to_store, run, search, set_up, store,
+  Database, Edits, Refusal, attempt, follow, refusal, refusal_to_store, run, search, set_up, store,
 }
 import /tests/edit_examples
 import /tests/id_examples { boat, car, truck, vehicle }
@@ -357,4 +357,14 @@ test "SQLite changes nothing from a stale copy" {
 
 test "SQLite doesn't bring back a deleted record" {
   edit_examples.check_deleted_record(fleet_to_edit())
+}
+
+test "an edit's first statement takes SQLite's write lock, and writes no row" {
+  first = fleet_to_edit().delete_sql(edit_examples.daf, :sqlite)[0]
+  written = run("select total_changes()")
+  _ = run(first.text)
+  expect run("select total_changes()") == written
+
+  _ = run("pragma query_only = on")
+  expect attempt(first.text) == :failed("attempt to write a readonly database")
 }

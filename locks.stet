@@ -1,0 +1,52 @@
+// Writes the SQL that makes edits of one record take turns.
+//
+// On Postgres, an edit locks the record's first row before it reads or writes any other, so two of
+// them can't deadlock. An advisory lock on the id would be simpler, but a server only has room for
+// some thousands, and one could deadlock with the row locks that the caller's own writes take.
+
+part of subtypes
+
+// This is the lock that the edit's writes will need, since two transactions can deadlock over one
+// that's strengthened later. The weaker one lets others go on referring to the row. The kind is
+// part of a key, so a new one needs the stronger.
+fn Edit.row_lock(self) -> Text {
+  keeps_kind = @updated.first() is some(row) and row.kind == @expected[0].kind
+  if keeps_kind { "for no key update" } else { "for update" }
+}
+
+fn Schema.lock_sql(self, plan: Edit, dialect: Dialect) -> Statement {
+  own = plan.expected[0].table
+  text = match dialect {
+    :postgres => {
+      // The copy's own table comes first, so the others aren't read if the record is there.
+      tables = [own] + @first_tables().filter(table => table != own)
+      first_row_lock_sql(tables, plan.id, plan.row_lock())
+    }
+    // This writes no row, but takes the write lock. SQLite only waits for that in a transaction
+    // that hasn't read yet, and some drivers only begin one at the first write.
+    :sqlite => "update {quoted(own)} set {quoted(kind_column)} = {quoted(kind_column)} where 0"
+  }
+
+  Statement { text }
+}
+
+// A query that waits for a row finds nothing if that's deleted, though the transaction which it
+// waited for may have stored the record again, in any table. So this looks until it has locked a
+// row, or nothing has changed between two looks. A row's xmin is the transaction that wrote it.
+// A `do` takes no parameters, so the id is in the text.
+fn first_row_lock_sql(tables: [Text], id: Int, lock: Str) -> Text {
+  rows = tables.map(table => "from {quoted(table)} where {quoted(id_column)} = {id}")
+  """
+    do $$
+    declare earlier xid[]; latest xid[];
+    begin
+      loop
+        {rows.map(row => "perform {row} {lock}; exit when found;").join("\n    ")}
+        latest := array[{rows.map(row => "(select xmin {row})").join(", ")}];
+        exit when latest = earlier;
+        earlier := latest;
+      end loop;
+    end
+    $$ language plpgsql
+    """
+}
