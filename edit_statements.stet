@@ -35,11 +35,18 @@ pub fn Schema.delete_sql(self, original: Record, dialect: Dialect) -> List<State
 }
 
 fn Schema.edit_sql(self, plan: Edit, dialect: Dialect) -> List<Statement> {
-  [@lock_sql(plan, dialect)]
-    + plan.expected.map(row => @tables[row.table].compare_sql(row, plan.row_lock(), dialect))
-    + plan.deleted.map(table => delete_row_sql(table, plan.id, dialect))
-    + plan.updated.map(row => @tables[row.table].update_sql(row, dialect))
-    + plan.inserted.map(row => insert_row_sql(row, dialect))
+  compares = plan.expected.map(row => @tables[row.table].compare_sql(row, plan.row_lock(), dialect))
+  var deletes = plan.deleted.map(table => delete_row_sql(table, plan.id, dialect))
+  updates = plan.updated.map(row => @tables[row.table].update_sql(row, dialect))
+  var inserts = plan.inserted.map(row => insert_row_sql(row, dialect))
+
+  // The last delete and the first insert are then those of the two kinds' first rows.
+  if dialect is :postgres and updates.is_empty() and plan.inserted.first() is some(row) {
+    _ = deletes.pop()
+    inserts[0] = @tables[row.table].move_sql(row, plan.expected[0].table)
+  }
+
+  [@lock_sql(plan, dialect)] + compares + deletes + updates + inserts
 }
 
 // Gathers a statement's values as its text is written.
@@ -65,14 +72,18 @@ fn Parameters.cells(edit self, table: Table, row: Row) -> List<(Text, Text)> {
   cells
 }
 
+// Returns the same as two SQL lists.
+fn Parameters.lists(edit self, table: Table, row: Row) -> (Text, Text) {
+  cells = @cells(table, row)
+  (cells.map(((column, _)) => column).join(", "), cells.map(((_, cell)) => cell).join(", "))
+}
+
 // The query finds the row only if it's exactly this one. It compares two lists, since SQLite can't
 // nest an `and` for each column of a wide table.
 fn Table.compare_sql(self, row: Row, lock: Str, dialect: Dialect) -> Statement {
   var parameters = Parameters { dialect }
   has_id = parameters.has_id(row.id)
-  cells = parameters.cells(self, row)
-  columns = cells.map(((column, _)) => column).join(", ")
-  wanted = cells.map(((_, cell)) => cell).join(", ")
+  (columns, wanted) = parameters.lists(self, row)
   is_same = match dialect {
     :postgres => "({columns}) is not distinct from ({wanted}) {lock}"
     :sqlite => "({columns}) is ({wanted})"
@@ -99,4 +110,19 @@ fn Table.update_sql(self, row: Row, dialect: Dialect) -> Statement {
 fn insert_row_sql(row: Row, dialect: Dialect) -> Statement {
   Insert { text, values } = row.insert_sql(dialect)
   Statement { text, values }
+}
+
+// Replaces a record's first row with one in this table, on Postgres. It's one statement so that the
+// id table's triggers run after both writes. Between two, another transaction could insert the id
+// here and wait for the id table, and this one would deadlock with it. The insert reads the
+// delete's result, which makes the delete come first.
+fn Table.move_sql(self, row: Row, from: Str) -> Statement {
+  var parameters = Parameters { dialect: :postgres }
+  id = quoted(id_column)
+  delete = "delete from {quoted(from)} where {parameters.has_id(row.id)} returning {id}"
+  (columns, cells) = parameters.lists(self, row)
+  text = "with gone as ({delete}) insert into {quoted(@name)} ({id}, {columns})"
+    + " values ((select {id} from gone), {cells})"
+
+  Statement { text, values: parameters.values }
 }

@@ -529,3 +529,22 @@ test "a row that a policy lets a writer see but not lock is stale, and isn't tri
   _ = run("create policy only_reading on vehicle for select using (true)")
   expect edit_in_transaction(edit_sql(daf, man)) == :stale
 }
+
+test "no other transaction can take a record's id, at any point in a change of its kind" {
+  set_time_limit(120s)
+  schema = edit_examples.stored_fleet()
+  changed = each(daf_tanker, daf_yacht)
+  statements = edit_sql(daf, changed)
+  pause = each(1..statements.size + 1)
+  rival = schema.insert_sql(vehicle(each("car", "boat", "plane"), 2), :postgres)
+  (ending, code) = tasks.all(
+    () => edit_in_transaction(statements[..pause], 2s, statements[pause..]),
+    () => {
+      _ = tasks.sleep(1s)
+      transaction(rival, level: db.all_read_committed())
+    },
+  )
+
+  expect ending == :saved and code == "23505"
+  expect search(schema, "vehicle") == fleet_with(changed)
+}
