@@ -6,8 +6,9 @@ part of subtypes
 pub data Statement { text: Text, values: List<Value> = [], if_empty: IfEmpty = :go_on }
 
 pub type IfEmpty =
-  | go_on  // It isn't a query, so it never returns one.
-  | stale  // The copy is stale. Run no more statements, and roll back.
+  | go_on      // It isn't a query, so it never returns one.
+  | stale      // The copy is stale. Run no more statements, and roll back.
+  | run(Text)  // Run this statement, which has no parameters, and then go on.
 
 // Returns the statements that make a stored record into `changed`, given a copy of it as it was
 // read.

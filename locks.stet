@@ -15,27 +15,29 @@ fn Edit.row_lock(self) -> Text {
 }
 
 fn Schema.lock_sql(self, plan: Edit, dialect: Dialect) -> Statement {
-  own = plan.expected[0].table
-  text = match dialect {
-    :postgres => {
-      // The copy's own table comes first, so the others aren't read if the record is there.
-      tables = [own] + @first_tables().filter(table => table != own)
-      first_row_lock_sql(tables, plan.id, plan.row_lock())
+  own = quoted(plan.expected[0].table)
+  match dialect {
+    // The search is only run if it's needed, since it reads the other tables, and some pools close
+    // a connection after a `do`.
+    :postgres => Statement {
+      text: "select 1 from {own} where {quoted(id_column)} = $1 {plan.row_lock()}",
+      values: [:int(plan.id)],
+      if_empty: :run(@find_and_lock_sql(plan.id, plan.row_lock())),
     }
     // This writes no row, but takes the write lock. SQLite only waits for that in a transaction
     // that hasn't read yet, and some drivers only begin one at the first write.
-    :sqlite => "update {quoted(own)} set {quoted(kind_column)} = {quoted(kind_column)} where 0"
+    :sqlite => Statement {
+      text: "update {own} set {quoted(kind_column)} = {quoted(kind_column)} where 0",
+    }
   }
-
-  Statement { text }
 }
 
 // A query that waits for a row finds nothing if that's deleted, though the transaction which it
 // waited for may have stored the record again, in any table. So this looks until it has locked a
 // row, or nothing has changed between two looks. A row's xmin is the transaction that wrote it.
 // A `do` takes no parameters, so the id is in the text.
-fn first_row_lock_sql(tables: [Text], id: Int, lock: Str) -> Text {
-  rows = tables.map(table => "from {quoted(table)} where {quoted(id_column)} = {id}")
+fn Schema.find_and_lock_sql(self, id: Int, lock: Str) -> Text {
+  rows = @first_tables().map(table => "from {quoted(table)} where {quoted(id_column)} = {id}")
   """
     do $$
     declare earlier xid[]; latest xid[];

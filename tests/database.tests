@@ -123,6 +123,7 @@ pub fn follow<E>(statements: [Statement], finds_row: fn(Statement) -> Bool fails
     match statement.if_empty {
       :go_on => {}
       :stale => return :stale
+      :run(text) => _ = finds_row(Statement { text })
     }
   }
 

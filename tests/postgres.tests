@@ -548,3 +548,9 @@ test "no other transaction can take a record's id, at any point in a change of i
   expect ending == :saved and code == "23505"
   expect search(schema, "vehicle") == fleet_with(changed)
 }
+
+test "an edit from a copy that isn't stale reads no table that it doesn't write" {
+  _ = edit_examples.stored_fleet()
+  _ = run("drop table plane")
+  expect edit_in_transaction(edit_sql(daf, each(rewrites))) == :saved
+}
