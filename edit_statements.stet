@@ -35,6 +35,14 @@ pub fn Schema.delete_sql(self, original: Record, dialect: Dialect) -> List<State
   @edit_sql(plan, dialect)
 }
 
+// Returns the statements that remove every row that has an id, and free it. None of them is stale.
+pub fn Schema.remove_sql(self, id: Int, dialect: Dialect) -> List<Statement> {
+  if @tables.is_empty() { return [] }
+  var statements = @edit_sql(@plan_remove(id), dialect)
+  if @id_table() is some(ids) { statements.push(ids.free_sql(id, dialect)) }
+  statements
+}
+
 fn Schema.edit_sql(self, plan: Edit, dialect: Dialect) -> List<Statement> {
   compares = plan.expected.map(row => @tables[row.table].compare_sql(row, plan.row_lock(), dialect))
   var deletes = plan.deleted.map(table => delete_row_sql(table, plan.id, dialect))

@@ -1,4 +1,4 @@
-// Says what has to be done to the rows to change or delete a stored record.
+// Says what has to be done to the rows to change or delete a stored record, or to remove an id.
 
 part of subtypes
 
@@ -45,3 +45,6 @@ pub fn Schema.plan_delete(self, original: Record) -> Edit fails Problem {
   expected = @to_rows(original)
   Edit { id: original.id, expected, deleted: @tables_of(original.kind).reversed() }
 }
+
+// Plans to remove every row that has an id, whatever state they're in.
+pub fn Schema.plan_remove(self, id: Int) -> Edit { Edit { id, deleted: @tables.keys().reversed() } }

@@ -109,3 +109,29 @@ fn IdTable.postgres_sql(self, table: Str) -> List<Text> {
     "create trigger \"ids.truncate\" after truncate {on} {call}",
   ]
 }
+
+// Frees an id that was left taken, which no trigger will do. The database may have no id table, and
+// a Postgres writer may have no rights to it, so the query returns a row if it has to be left
+// alone.
+fn IdTable.free_sql(self, id: Int, dialect: Dialect) -> Statement {
+  has_id = "where {quoted(id_column)} = {id}"
+  delete = "delete from {quoted(@name)} {has_id}"
+  match dialect {
+    :postgres => {
+      rights = ["select", "delete"].map(right => {
+        "has_table_privilege(to_regclass('{quoted(@name)}'), '{right}')"
+      })
+
+      // Another transaction may have stored a record since the rows were deleted.
+      is_unused = @first_tables.map(table => "not exists (select from {quoted(table)} {has_id})")
+      Statement {
+        text: "select 1 where ({rights.join(" and ")}) is not true",
+        if_empty: :run("{delete} and {is_unused.join(" and ")}"),
+      }
+    }
+    :sqlite => Statement {
+      text: "select 1 where not exists (select 1 from pragma_table_info('{@name}'))",
+      if_empty: :run(delete),
+    }
+  }
+}

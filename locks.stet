@@ -15,7 +15,8 @@ fn Edit.row_lock(self) -> Text {
 }
 
 fn Schema.lock_sql(self, plan: Edit, dialect: Dialect) -> Statement {
-  own = quoted(plan.expected[0].table)
+  // A removal has no copy to go by, so it starts with any table that a record can begin in.
+  own = quoted(plan.expected.first()?.table else @first_tables()[0])
   match dialect {
     // The search is only run if it's needed, since it reads the other tables, and some pools close
     // a connection after a `do`.

@@ -142,3 +142,7 @@ pub fn change(schema: Schema, original: Record, changed: Record) -> Ending {
 pub fn delete(schema: Schema, original: Record) -> Ending {
   apply(schema.delete_sql(original, Database.dialect()))
 }
+
+pub fn remove(schema: Schema, id: Int) {
+  expect apply(schema.remove_sql(id, Database.dialect())) == :saved
+}

@@ -1,6 +1,6 @@
 // What any database has to do when the records of one fleet are edited.
-import subtypes { Field, Kind, Record, Schema, Value }
-import ./database { change, delete, refusal_to_store, run, search, set_up, store }
+import subtypes { BadRecord, Field, Kind, Record, Schema, Value }
+import ./database { change, delete, refusal_to_store, remove, run, search, set_up, store }
 
 pub fn fleet() -> Schema {
   doors = Field { name: "doors", holds: :int, is_optional: true }
@@ -149,4 +149,41 @@ pub fn check_deleted_record(schema: Schema) {
   store(schema, plane)
   expect delete(schema, riva) == :stale
   expect search(schema, "vehicle") == [fiat, daf, plane]
+}
+
+pub fn check_removal(schema: Schema) {
+  _ = run("delete from truck where id = 2")
+  expect search(schema, "vehicle") fails BadRecord { id: 2, problem: :missing_row("truck") }
+  expect change(schema, daf, vehicle("car", 2, "DAF")) == :stale
+  remove(schema, 2)
+  expect search(schema, "vehicle") == [fiat, riva]
+
+  boat = vehicle("boat", 2, "Riva")
+  store(schema, boat)
+  remove(schema, 99)
+  expect search(schema, "vehicle") == [fiat, boat, riva]
+}
+
+pub fn check_id_left_taken(schema: Schema) {
+  _ = run(`insert into "boat.ids" values (7, 'plane'), (8, 'plane')`)
+  remove(schema, 7)
+  expect ids_in("boat.ids") == [1, 2, 3, 8]
+  store(schema, vehicle("car", 7, "Kia"))
+}
+
+// The database has no id table, so two records can have one id.
+pub fn check_id_used_twice(schema: Schema) {
+  yacht = vehicle("yacht", 2, "Riva")
+  plane = vehicle("plane", 2, "Piper")
+  for record in [fiat, daf, riva, yacht] { store(schema, record) }
+
+  // An edit from a copy leaves the other record alone, and a removal doesn't.
+  expect change(schema, yacht, plane) == :saved
+  expect search(schema, "truck") == [daf] and search(schema, "plane") == [plane]
+  expect delete(schema, plane) == :saved
+  expect search(schema, "vehicle") == [fiat, daf, riva]
+  store(schema, yacht)
+  remove(schema, 2)
+  expect search(schema, "vehicle") == [fiat, riva]
+  expect ids_in("truck").is_empty() and ids_in("yacht").is_empty()
 }

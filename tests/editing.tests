@@ -1,4 +1,4 @@
-import subtypes { Dialect, Edit, Problem, Record, Statement }
+import subtypes { Dialect, Edit, Kind, Problem, Record, Schema, Statement }
 import ./edit_examples { daf, fiat, fleet, vehicle }
 
 test "a delete expects the copy's rows, and deletes them last first" {
@@ -77,4 +77,14 @@ test "a change with a NUL in either record is refused just for Postgres" {
 fn refusal_to_change(original: Record, changed: Record, dialect: Dialect) -> Problem? {
   _ = fleet().change_sql(original, changed, dialect) catch Problem(problem) { return problem }
   none
+}
+
+test "a removal deletes from every table, parents last" {
+  expect fleet().plan_remove(7)
+    == Edit { id: 7, deleted: ["yacht", "plane", "boat", "truck", "vehicle"] }
+}
+
+test "a removal has nothing to do in a hierarchy that has no tables" {
+  schema = Schema.new([Kind { name: "vehicle", is_abstract: true }])
+  expect schema.remove_sql(7, each(Dialect.all)).is_empty()
 }

@@ -7,8 +7,8 @@ import tasks
 import server/db
 import server/test_db
 import ./database {
-  Cell, Database, Edits, Ending, Outcome, attempt, cell_of, follow, refusal, refusal_to_store, run,
-  search, set_up,
+  Cell, Database, Edits, Ending, Outcome, attempt, cell_of, follow, refusal, refusal_to_store,
+  remove, run, search, set_up, set_up_tables,
 }
 import ./edit_examples { daf, fiat, riva }
 import ./id_examples { boat, car, truck, vehicle }
@@ -553,4 +553,54 @@ test "an edit from a copy that isn't stale reads no table that it doesn't write"
   _ = edit_examples.stored_fleet()
   _ = run("drop table plane")
   expect edit_in_transaction(edit_sql(daf, each(rewrites))) == :saved
+}
+
+test "Postgres removes a damaged record by its id" {
+  edit_examples.check_removal(edit_examples.stored_fleet())
+}
+
+test "Postgres frees an id that was left taken when it's removed" {
+  edit_examples.check_id_left_taken(edit_examples.stored_fleet())
+}
+
+test "Postgres edits and removes records where there's no id table" {
+  schema = edit_examples.fleet()
+  set_up_tables(schema)
+  edit_examples.check_id_used_twice(schema)
+}
+
+test "a removal and an edit take turns" {
+  schema = edit_examples.stored_fleet()
+  edit_of_truck = edit_sql(daf, each(rewrites))
+  removal = schema.remove_sql(2, :postgres)
+  if each(true, false) {
+    // The edit has only taken its lock when the removal begins.
+    expect race(edit_of_truck[..1], removal, last: edit_of_truck[1..]) == :saved
+  } else {
+    expect race(removal, edit_of_truck) == :stale
+  }
+
+  expect search(schema, "vehicle") == [fiat, riva]
+  expect edit_examples.ids_in("boat.ids") == [1, 3]
+}
+
+test "a removal doesn't free the id of a record that's stored while it runs" {
+  schema = edit_examples.stored_fleet()
+  removal = schema.remove_sql(7, :postgres)
+  pause = removal.size - 1
+  _ = tasks.all(
+    () => edit_in_transaction(removal[..pause], 2s, removal[pause..]),
+    () => {
+      _ = tasks.sleep(1s)
+      expect transaction(schema.insert_sql(vehicle("plane", 7), :postgres)) is none
+    },
+  )
+
+  expect refusal_to_store(schema, vehicle("car", 7)) == :unique
+}
+
+test "a removal leaves the id table to the triggers if it has no rights to it" {
+  schema = edit_examples.stored_fleet()
+  _ = run("revoke {each("select", "delete")} on \"boat.ids\" from current_user")
+  remove(schema, 99)
 }

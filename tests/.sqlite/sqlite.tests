@@ -1,9 +1,10 @@
 // Runs the package's SQL on a real SQLite. test/sqlite.sh starts these tests.
 import subtypes { BadRecord, Insert, Kind, Record, Schema, Statement, Value }
 import /tests/database {
-  Database, Edits, Refusal, attempt, follow, refusal, refusal_to_store, run, search, set_up, store,
+  Database, Edits, Refusal, attempt, follow, refusal, refusal_to_store, remove, run, search, set_up,
+  set_up_tables, store,
 }
-import /tests/edit_examples
+import /tests/edit_examples { daf, fiat }
 import /tests/id_examples { boat, car, truck, vehicle }
 import /tests/sql_examples
 import /tests/sql_model { IdStep }
@@ -360,11 +361,40 @@ test "SQLite doesn't bring back a deleted record" {
 }
 
 test "an edit's first statement takes SQLite's write lock, and writes no row" {
-  first = fleet_to_edit().delete_sql(edit_examples.daf, :sqlite)[0]
+  first = fleet_to_edit().delete_sql(daf, :sqlite)[0]
   written = run("select total_changes()")
   _ = run(first.text)
   expect run("select total_changes()") == written
 
   _ = run("pragma query_only = on")
   expect attempt(first.text) == :failed("attempt to write a readonly database")
+}
+
+test "SQLite removes a damaged record by its id" { edit_examples.check_removal(fleet_to_edit()) }
+
+test "SQLite frees an id that was left taken when it's removed" {
+  edit_examples.check_id_left_taken(fleet_to_edit())
+}
+
+test "SQLite edits and removes records where there's no id table" {
+  schema = edit_examples.fleet()
+  set_up_tables(schema)
+  _ = run("pragma foreign_keys = {each(true, false)}")
+  edit_examples.check_id_used_twice(schema)
+}
+
+test "a removal clears rows that no search sees, which make an edit fail" {
+  schema = fleet_to_edit()
+  damage_unguarded("insert into truck values (1, 'truck', 1.0, null), (3, 'truck', 1.0, null)")
+  for text in schema.create_sql(:sqlite).filter(each => each.starts_with("create trigger")) {
+    _ = run(text)
+  }
+
+  _ = run("pragma foreign_keys = {each(true, false)}")
+  statements = each(schema.delete_sql(fiat, :sqlite), schema.change_sql(fiat, fiat, :sqlite))
+  expect statements.filter_map(step => refusal(step.text, step.values)) == [:foreign_key]
+  remove(schema, 1)
+  remove(schema, 3)
+  expect search(schema, "vehicle") == [daf]
+  expect edit_examples.ids_in("truck") == [2] and edit_examples.ids_in("boat.ids") == [2]
 }
