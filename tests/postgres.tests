@@ -11,6 +11,7 @@ import ./database {
   remove, run, search, set_up, set_up_tables,
 }
 import ./edit_examples { daf, fiat, riva }
+import ./edit_model { EditStep }
 import ./id_examples { boat, car, truck, vehicle }
 import ./sql_examples
 import ./sql_model { IdStep }
@@ -603,4 +604,13 @@ test "a removal leaves the id table to the triggers if it has no rights to it" {
   schema = edit_examples.stored_fleet()
   _ = run("revoke {each("select", "delete")} on \"boat.ids\" from current_user")
   remove(schema, 99)
+}
+
+test "Postgres saves an edit exactly when its copy is the stored record" (
+  tree: SmallTree,
+  steps: [EditStep; 6],
+) {
+  set_time_limit(120s)
+  set_up(tree.schema())
+  edit_model.check_edits(without_nul(tree), steps)
 }

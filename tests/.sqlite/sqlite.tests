@@ -5,6 +5,7 @@ import /tests/database {
   set_up_tables, store,
 }
 import /tests/edit_examples { daf, fiat }
+import /tests/edit_model { EditStep }
 import /tests/id_examples { boat, car, truck, vehicle }
 import /tests/sql_examples
 import /tests/sql_model { IdStep }
@@ -397,4 +398,15 @@ test "a removal clears rows that no search sees, which make an edit fail" {
   remove(schema, 3)
   expect search(schema, "vehicle") == [daf]
   expect edit_examples.ids_in("truck") == [2] and edit_examples.ids_in("boat.ids") == [2]
+}
+
+test "SQLite saves an edit exactly when its copy is the stored record" (
+  tree: SmallTree,
+  has_keys: Bool,
+  steps: [EditStep; 12],
+) {
+  set_time_limit(120s)
+  set_up(tree.schema())
+  _ = run("pragma foreign_keys = {has_keys}")
+  edit_model.check_edits(tree, steps)
 }
