@@ -614,3 +614,12 @@ test "Postgres saves an edit exactly when its copy is the stored record" (
   set_up(tree.schema())
   edit_model.check_edits(without_nul(tree), steps)
 }
+
+test "Postgres edits records with extreme values and ids" { sql_examples.check_edited_extremes() }
+test "Postgres takes -0.0 and 0.0 for the same in a copy" { sql_examples.check_edited_zero() }
+test "Postgres edits a record in its widest table" { sql_examples.check_edited_wide_table(1600) }
+
+test "Postgres edits records whose tables and fields have awkward names" {
+  set_time_limit(120s)
+  for name in sql_examples.awkward_names { sql_examples.check_edited_name(name) }
+}

@@ -1,6 +1,6 @@
 // What any database has to do with one hierarchy. sqlite.tests runs these.
 import subtypes { BadRecord, Field, Kind, Record, Schema, Value }
-import ./database { refusal, run, search, set_up, set_up_tables, store }
+import ./database { change, delete, refusal, remove, run, search, set_up, set_up_tables, store }
 
 fn fleet() -> Schema {
   Schema.new([
@@ -100,6 +100,49 @@ pub fn check_damage() {
   }
 }
 
+// Each record becomes the next, so every extreme value and id is both compared and written.
+pub fn check_edited_extremes() {
+  schema = stored_fleet()
+  var changed = List<Record>()
+  for at, record in records {
+    changed.push(Record { ..records[(at + 1) % records.size], id: record.id })
+    expect change(schema, record, changed[at]) == :saved
+  }
+
+  expect search(schema, "vehicle") == changed
+  for record in changed {
+    expect delete(schema, record) == :saved and delete(schema, record) == :stale
+    remove(schema, record.id)
+  }
+
+  expect search(schema, "vehicle").is_empty()
+}
+
+// SQLite returns -0.0 as 0.0, so a copy may have either.
+pub fn check_edited_zero() {
+  schema = stored_fleet()
+  negative = Record(8, "truck", [("tons", :float(-0.0))])
+  store(schema, negative)
+  expect change(schema, Record(8, "truck", [("tons", :float(0.0))]), negative) == :saved
+  expect delete(schema, negative) == :saved
+}
+
+// Both tables have as many columns as `width`, counting the id and the kind.
+pub fn check_edited_wide_table(width: Size) {
+  fields = List.filled_by(width - 2, n => Field { name: "f{n}", holds: :bool, is_optional: true })
+  schema = Schema.new([Kind { name: "a", fields }, Kind { name: "b", parent: :separate("a") }])
+  full = Record(1, "a", fields.map(field => (field.name, Value.bool(true))))
+  var without_last = copy full
+  _ = without_last.values.swap_remove("f{width - 3}")
+  moved = Record { ..without_last, kind: "b" }
+
+  set_up(schema, [full])
+  expect delete(schema, without_last) == :stale
+  expect change(schema, full, without_last) == :saved
+  expect change(schema, without_last, moved) == :saved
+  expect search(schema, "a") == [moved]
+}
+
 // A database that has only the tables can hold one id twice, and then the search has to reject it.
 pub fn check_repeated_id() {
   schema = fleet()
@@ -140,6 +183,10 @@ pub const awkward_names: List<Text> = [
   "new",
   "old",
   "other",
+  "gone",
+  "found",
+  "earlier",
+  "latest",
   "1",
   " ",
   "--",
@@ -160,4 +207,22 @@ pub fn check_name(name: Text) {
   set_up(schema, stored)
   expect search(schema, "a") == stored
   expect search(schema, name, having: (name, :int(8))) == stored[1..]
+}
+
+// Uses the name for a kind, its field, and the table that it begins in.
+pub fn check_edited_name(name: Text) {
+  schema = Schema.new([
+    Kind { name: "🦀" },
+    Kind { name, parent: :separate("🦀"), fields: [Field { name, holds: :int }] },
+  ])
+
+  crab = Record(1, "🦀", [])
+  seven = Record(1, name, [(name, :int(7))])
+  eight = Record(1, name, [(name, :int(8))])
+  set_up(schema, [crab])
+  expect change(schema, crab, seven) == :saved and change(schema, seven, eight) == :saved
+  expect delete(schema, seven) == :stale and delete(schema, crab) == :stale
+  expect change(schema, eight, crab) == :saved
+  remove(schema, 1)
+  store(schema, seven)
 }

@@ -1,8 +1,8 @@
 // Runs the package's SQL on a real SQLite. test/sqlite.sh starts these tests.
 import subtypes { BadRecord, Insert, Kind, Record, Schema, Statement, Value }
 import /tests/database {
-  Database, Edits, Refusal, attempt, follow, refusal, refusal_to_store, remove, run, search, set_up,
-  set_up_tables, store,
+  Database, Edits, Refusal, attempt, change, delete, follow, refusal, refusal_to_store, remove, run,
+  search, set_up, set_up_tables, store,
 }
 import /tests/edit_examples { daf, fiat }
 import /tests/edit_model { EditStep }
@@ -409,4 +409,33 @@ test "SQLite saves an edit exactly when its copy is the stored record" (
   set_up(tree.schema())
   _ = run("pragma foreign_keys = {has_keys}")
   edit_model.check_edits(tree, steps)
+}
+
+test "SQLite edits records with extreme values and ids" { sql_examples.check_edited_extremes() }
+test "SQLite takes -0.0 and 0.0 for the same in a copy" { sql_examples.check_edited_zero() }
+test "SQLite edits a record in its widest table" { sql_examples.check_edited_wide_table(2000) }
+
+test "SQLite edits records whose tables and fields have awkward names" {
+  set_time_limit(120s)
+  for name in sql_examples.awkward_names { sql_examples.check_edited_name(name) }
+}
+
+test "SQLite compares all of a text that has a NUL in it" {
+  schema = fleet_to_edit()
+  with_nul = edit_examples.vehicle("car", 1, "Fiat\0a", doors: 3)
+  expect change(schema, fiat, with_nul) == :saved
+  expect delete(schema, fiat) == :stale
+  expect delete(schema, edit_examples.vehicle("car", 1, "Fiat\0b", doors: 3)) == :stale
+  expect delete(schema, with_nul) == :saved
+}
+
+test "SQLite edits a record in more tables than it can join" {
+  tree = sql_model.joined_chain(65)
+  schema = tree.schema()
+  deepest = Record { ..tree.record(64, 0), id: 0 }
+  set_up(schema, [tree.record(0, 0)])
+  _ = run("pragma foreign_keys = {each(true, false)}")
+  expect change(schema, tree.record(0, 0), deepest) == :saved
+  expect change(schema, deepest, deepest) == :saved and delete(schema, deepest) == :saved
+  expect contents(schema).all(rows => rows.is_empty())
 }
