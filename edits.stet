@@ -17,6 +17,25 @@ pub data Edit {
 
 // Plans to make a stored record into `changed`, given a copy of it as it was read.
 pub fn Schema.plan_change(self, original: Record, changed: Record) -> Edit fails Problem {
+  claim succeeds == (original.id == changed.id and @is_valid(original) and @is_valid(changed))
+  claim if succeeds {
+    result.id == original.id and @stores(original, result.expected)
+  }
+
+  // It writes just the new record's rows, and deletes each old row that it doesn't update.
+  claim if succeeds { @stores(changed, result.updated + result.inserted) }
+  claim if succeeds {
+    result.updated.map(row => row.table) + result.deleted.reversed() == @tables_of(original.kind)
+  }
+
+  claim if succeeds and original.kind == changed.kind {
+    result.deleted.is_empty() and result.inserted.is_empty()
+  }
+
+  claim if succeeds and @tables_of(original.kind)[0] == @tables_of(changed.kind)[0] {
+    result.updated.first()?.table == @tables_of(original.kind)[0]
+  }
+
   if original.id != changed.id { fail :changed_id(original.id, changed.id) }
   expected = @to_rows(original)
   rows = @to_rows(changed)
@@ -42,9 +61,31 @@ pub fn Schema.plan_change(self, original: Record, changed: Record) -> Edit fails
 
 // Plans to delete a record, given a copy of it as it was read.
 pub fn Schema.plan_delete(self, original: Record) -> Edit fails Problem {
+  claim succeeds == @is_valid(original)
+  claim if succeeds {
+    result.id == original.id and @stores(original, result.expected)
+  }
+
   expected = @to_rows(original)
   Edit { id: original.id, expected, deleted: @tables_of(original.kind).reversed() }
 }
 
 // Plans to remove every row that has an id, whatever state they're in.
 pub fn Schema.plan_remove(self, id: Int) -> Edit { Edit { id, deleted: @tables.keys().reversed() } }
+
+// The database, which has these rows, has each one that the edit expects.
+pub spec fn Edit.is_current(self, rows: [Row]) -> Bool {
+  every wanted in @expected {
+    any row in rows { row == wanted }
+  }
+}
+
+// The database's rows after the edit's writes.
+pub spec fn Edit.applied_to(self, rows: [Row]) -> [Row] {
+  rows.filter(row => not @removes(row)) + @updated + @inserted
+}
+
+pub spec fn Edit.removes(self, row: Row) -> Bool {
+  (row.id == @id and @deleted.has(row.table))
+    or any update in @updated { update.id == row.id and update.table == row.table }
+}

@@ -1,6 +1,7 @@
 // The package's rules, as laws about its public calls. This file is only here for its proofs.
 import ./subtypes {
-  Record, Row, Scan, Schema, checks_suit_kinds, passes, rows_have_one_meaning, rows_with_id,
+  Edit, Record, Row, Scan, Schema, checks_suit_kinds, equal_records_equal_rows,
+  equal_rows_equal_records, passes, rows_have_one_meaning, rows_with_id,
 }
 
 // A valid record returns from its rows, in whatever order they come back.
@@ -147,6 +148,96 @@ pub proof fn stored_rows_are_valid(schema: Schema, record: Record, rows: [Row]) 
   claim every row in rows { schema.is_valid_row(row) }
 }
 
+// In these, `rows` is all that the database has. A change leaves just the new record's rows with
+// its id, and doesn't touch those of another.
+pub fn change_replaces_rows(
+  schema: Schema,
+  original: Record,
+  changed: Record,
+  rows: [Row],
+) -> Edit {
+  proved require schema.stores(original, rows_with_id(rows, original.id))
+  claim if succeeds {
+    schema.stores(changed, rows_with_id(result.applied_to(rows), original.id))
+  }
+
+  claim if succeeds { keeps_others(result, original.id, rows) }
+
+  plan = schema.plan_change(original, changed)
+  proof writes_one_id(plan, rows)
+  proof replaces_every_row(schema, original, plan, rows)
+  plan
+}
+
+pub fn delete_leaves_no_row(schema: Schema, original: Record, rows: [Row]) -> Edit {
+  proved require schema.stores(original, rows_with_id(rows, original.id))
+  claim succeeds
+  claim if succeeds {
+    rows_with_id(result.applied_to(rows), original.id).is_empty()
+  }
+
+  claim if succeeds { keeps_others(result, original.id, rows) }
+
+  plan = schema.plan_delete(original)
+  proof writes_one_id(plan, rows)
+  proof replaces_every_row(schema, original, plan, rows)
+  plan
+}
+
+// The rows may be in any state.
+pub fn removal_leaves_no_row(schema: Schema, id: Int, rows: [Row]) -> Edit {
+  claim result.is_current(rows) and keeps_others(result, id, rows)
+  claim every row in result.applied_to(rows) { row.id != id or not schema.tables.has(row.table) }
+
+  plan = schema.plan_remove(id)
+  proof writes_one_id(plan, rows)
+  plan
+}
+
+spec fn keeps_others(plan: Edit, id: Int, rows: [Row]) -> Bool {
+  identical(plan.applied_to(rows).filter(row => row.id != id), rows.filter(row => row.id != id))
+}
+
+// A change or a delete expects its copy's rows, so it goes ahead exactly when that's the stored
+// record.
+pub proof fn only_the_record_is_current(
+  schema: Schema,
+  original: Record,
+  plan: Edit,
+  stored: Record,
+  rows: [Row],
+) {
+  require schema.stores(original, plan.expected)
+  require schema.stores(stored, rows_with_id(rows, original.id))
+  claim plan.is_current(rows) == (stored == original)
+
+  own = rows_with_id(rows, original.id)
+  prove plan.is_current(rows) == every wanted in plan.expected {
+    any row in own { row == wanted }
+  }
+
+  if plan.is_current(rows) {
+    equal_rows_equal_records(schema, original, plan.expected, stored, own)
+  }
+
+  if stored == original {
+    equal_records_equal_rows(schema, original, plan.expected, stored, own)
+  }
+}
+
+// So it doesn't if the record is gone, or has lost a row.
+pub proof fn lost_row_is_stale(
+  schema: Schema,
+  original: Record,
+  plan: Edit,
+  table: Text,
+  rows: [Row],
+) {
+  require schema.stores(original, plan.expected), schema.tables_of(original.kind).has(table)
+  require every row in rows { row.id != original.id or row.table != table }
+  claim not plan.is_current(rows)
+}
+
 proof fn one_more_record(schema: Schema, records: [Record], rows: [Row], next: Record, own: [Row]) {
   require schema.stores_all(records, rows), schema.stores(next, own)
   require every record in records { record.id != next.id }
@@ -205,4 +296,45 @@ proof fn one_kind_per_id(schema: Schema, records: [Record], rows: [Row]) {
       each.kind == record.kind and schema.tables_of(record.kind).has(each.table)
     }
   }
+}
+
+proof fn writes_one_id(plan: Edit, rows: [Row]) {
+  require every row in plan.updated + plan.inserted { row.id == plan.id }
+  claim keeps_others(plan, plan.id, rows)
+
+  maps_go_by_entries()
+  prove every row in plan.updated { row.id == plan.id }
+  prove every row in plan.inserted { row.id == plan.id }
+  prove plan.updated.filter(row => row.id != plan.id).is_empty()
+  prove plan.inserted.filter(row => row.id != plan.id).is_empty()
+  prove every row in rows { row.id == plan.id or not plan.removes(row) }
+  removes_one_id(plan, rows)
+}
+
+proof fn replaces_every_row(schema: Schema, original: Record, plan: Edit, rows: [Row]) {
+  require schema.stores(original, rows_with_id(rows, plan.id))
+  require every row in plan.updated + plan.inserted { row.id == plan.id }
+  require plan.updated.map(row => row.table) + plan.deleted.reversed()
+    == schema.tables_of(original.kind)
+  claim identical(rows_with_id(plan.applied_to(rows), plan.id), plan.updated + plan.inserted)
+
+  maps_go_by_entries()
+  prove every row in plan.updated { row.id == plan.id }
+  prove every row in plan.inserted { row.id == plan.id }
+  prove every row in rows_with_id(rows, plan.id) { schema.tables_of(original.kind).has(row.table) }
+  prove every row in rows { row.id != plan.id or plan.removes(row) }
+  prove rows_with_id(rows.filter(row => not plan.removes(row)), plan.id).is_empty()
+  prove identical(rows_with_id(plan.updated, plan.id), plan.updated)
+  prove identical(rows_with_id(plan.inserted, plan.id), plan.inserted)
+}
+
+proof fn removes_one_id(plan: Edit, rows: [Row]) {
+  require every row in plan.updated { row.id == plan.id }
+  claim identical(
+    rows.filter(row => not plan.removes(row)).filter(row => row.id != plan.id),
+    rows.filter(row => row.id != plan.id),
+  )
+
+  maps_go_by_entries()
+  if rows.size > 0 { removes_one_id(plan, rows[..rows.size - 1]) }
 }

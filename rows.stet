@@ -184,3 +184,58 @@ internal proof fn rows_have_one_meaning(schema: Schema, rows: [Row], a: Record, 
     prove every _, value in a.values { value == value }
   }
 }
+
+internal proof fn equal_rows_equal_records(
+  schema: Schema,
+  a: Record,
+  a_rows: [Row],
+  b: Record,
+  b_rows: [Row],
+) {
+  require schema.stores(a, a_rows), schema.stores(b, b_rows)
+  require every wanted in a_rows {
+    any row in b_rows { row == wanted }
+  }
+
+  claim b == a
+
+  prove a_rows.size > 0
+  prove a.kind == b.kind and a.id == b.id
+
+  layout = schema.layouts[a.kind]
+  prove every name: Text { b.values.get(name) == a.values.get(name) } by {
+    if layout.fields.get(name) is some(field) {
+      prove any row in a_rows { row.table == field.table }
+      if a_rows.find_where(row => row.table == field.table) is some(i) {
+        prove identical(a_rows[i].values.get(name), a.values.get(name))
+        if b_rows.find_where(row => row == a_rows[i]) is some(j) {
+          prove identical(b_rows[j].values.get(name), b.values.get(name))
+          prove b_rows[j].values.get(name) == a_rows[i].values.get(name)
+        }
+      }
+    }
+  }
+}
+
+internal proof fn equal_records_equal_rows(
+  schema: Schema,
+  a: Record,
+  a_rows: [Row],
+  b: Record,
+  b_rows: [Row],
+) {
+  require schema.stores(a, a_rows), schema.stores(b, b_rows), b == a
+  claim every wanted in a_rows {
+    any row in b_rows { row == wanted }
+  }
+
+  prove every wanted in a_rows {
+    any row in b_rows { row == wanted }
+  } by {
+    prove any row in b_rows { row.table == wanted.table }
+    if b_rows.find_where(row => row.table == wanted.table) is some(j) {
+      prove every name: Text { b_rows[j].values.get(name) == wanted.values.get(name) }
+      prove b_rows[j] == wanted
+    }
+  }
+}
