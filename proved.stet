@@ -212,9 +212,6 @@ pub proof fn only_the_record_is_current(
   claim plan.is_current(rows) == (stored == original)
 
   own = rows_with_id(rows, original.id)
-  prove plan.is_current(rows) == every wanted in plan.expected {
-    any row in own { row == wanted }
-  }
 
   if plan.is_current(rows) {
     equal_rows_equal_records(schema, original, plan.expected, stored, own)
@@ -302,12 +299,6 @@ proof fn writes_one_id(plan: Edit, rows: [Row]) {
   require every row in plan.updated + plan.inserted { row.id == plan.id }
   claim keeps_others(plan, plan.id, rows)
 
-  maps_go_by_entries()
-  prove every row in plan.updated { row.id == plan.id }
-  prove every row in plan.inserted { row.id == plan.id }
-  prove plan.updated.filter(row => row.id != plan.id).is_empty()
-  prove plan.inserted.filter(row => row.id != plan.id).is_empty()
-  prove every row in rows { row.id == plan.id or not plan.removes(row) }
   removes_one_id(plan, rows)
 }
 
@@ -335,6 +326,5 @@ proof fn removes_one_id(plan: Edit, rows: [Row]) {
     rows.filter(row => row.id != plan.id),
   )
 
-  maps_go_by_entries()
   if rows.size > 0 { removes_one_id(plan, rows[..rows.size - 1]) }
 }
