@@ -38,6 +38,27 @@ fn exercise(schema: Schema, kind_count: Size, record_count: Size) {
   if records.sum(record => schema.insert_sql(record, :postgres).size) != rows.size {
     panic("an insert is missing")
   }
+
+  for record in records[..kind_count] {
+    exercise_edits(schema, record, records[(record.id + 1) % kind_count])
+  }
+}
+
+// Changes a record to another's kind, deletes it and removes its id.
+fn exercise_edits(schema: Schema, record: Record, other: Record) {
+  changed = Record { ..other, id: record.id }
+  for dialect in Dialect.all {
+    for statements in [
+      schema.change_sql(record, changed, dialect),
+      schema.delete_sql(record, dialect),
+    ] {
+      compared = statements.count(statement => statement.if_empty is :stale)
+      if compared != schema.tables_of(record.kind).size { panic("a row isn't compared") }
+    }
+
+    deleted = schema.remove_sql(record.id, dialect).count(each => each.text.starts_with("delete"))
+    if deleted != schema.tables.size { panic("a row isn't removed") }
+  }
 }
 
 fn main() {

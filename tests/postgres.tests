@@ -623,3 +623,24 @@ test "Postgres edits records whose tables and fields have awkward names" {
   set_time_limit(120s)
   for name in sql_examples.awkward_names { sql_examples.check_edited_name(name) }
 }
+
+test "of several writers that all try each of a series of changes, just one saves each" {
+  set_time_limit(120s)
+  schema = edit_examples.stored_fleet()
+  versions = [daf] + List.filled_by(30, n => {
+    var next =
+      [man, daf_tanker, daf_yacht, Record { ..riva, id: 2 }, Record { ..fiat, id: 2 }][n % 5]
+    next.values["make"] = :text("make {n}")
+    next
+  })
+
+  changes = List.filled_by(30, n => edit_sql(versions[n], versions[n + 1]))
+  endings = tasks.map([1, 2, 3, 4], _ => changes.map(change => edit_in_transaction(change)))
+  for n in 0..changes.size { expect endings.count(own => own[n] is :saved) == 1 }
+  expect search(schema, "vehicle") == fleet_with(versions.last())
+}
+
+test "Postgres edits a record among hundreds of tables" {
+  set_time_limit(120s)
+  sql_examples.check_edits_among_many_tables()
+}

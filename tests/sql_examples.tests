@@ -226,3 +226,18 @@ pub fn check_edited_name(name: Text) {
   remove(schema, 1)
   store(schema, seven)
 }
+
+// The stale copy and the removal each look in every table.
+pub fn check_edits_among_many_tables() {
+  schema = Schema.new(List.filled_by(600, n => Kind {
+    name: "k{n}",
+    parent: if n == 0 { none } else { :separate("k0") },
+  }))
+
+  first = Record(1, "k0", [])
+  set_up(schema, [first])
+  expect change(schema, first, Record(1, "k599", [])) == :saved
+  expect delete(schema, first) == :stale
+  remove(schema, 1)
+  store(schema, first)
+}

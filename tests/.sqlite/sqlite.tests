@@ -439,3 +439,8 @@ test "SQLite edits a record in more tables than it can join" {
   expect change(schema, deepest, deepest) == :saved and delete(schema, deepest) == :saved
   expect contents(schema).all(rows => rows.is_empty())
 }
+
+test "SQLite edits a record among hundreds of tables" {
+  set_time_limit(120s)
+  sql_examples.check_edits_among_many_tables()
+}
