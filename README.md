@@ -1,5 +1,5 @@
 # subtypes
-Maps a hierarchy of record kinds onto shared, joined or separate tables, and identifies each record's kind again from the rows that come back. It gives you tables, checks, rows and search plans as data, or as SQL for SQLite and Postgres, and never connects to a database itself.
+Maps a hierarchy of record kinds onto shared, joined or separate tables, and identifies each record's kind again from the rows that come back. It gives you tables, checks, rows, search plans and edits as data, or as SQL for SQLite and Postgres, and never connects to a database itself.
 
 Add it to a program with `stet add DIR acme/subtypes`, where DIR is this folder.
 
@@ -58,6 +58,8 @@ A name that either database keeps for itself is refused, such as a field `xmin`,
 | `add_id_table_sql(dialect)` | The statements that give an existing database its id table. See "One id, one record". |
 | `insert_sql(record, dialect)` | The inserts and their parameters. Run them in one transaction. For Postgres it refuses text with a NUL in it. |
 | `select_sql(kind)` | The plan as queries. Each has its `text`, and `rows(cells)` to read a result. For a condition, `column(name)` gives the SQL name of `"id"`, `"kind"` or a field of that kind. |
+| `change_sql(original, changed, dialect)`, `delete_sql(original, dialect)`, `remove_sql(id, dialect)` | The statements that change a record, delete it, or remove an id. See "Changing and deleting records". |
+| `plan_change(original, changed)`, `plan_delete(original)`, `plan_remove(id)` | The same as data. An `Edit` has the rows to expect, the tables to delete from, and the rows to update and insert, in that order. |
 | `is_a(kind, ancestor)`, `has_kind(kind)`, `is_concrete(kind)`, `tables_of(kind)` | Facts about a kind. |
 
 To search a database, run each query and read all of their rows together. **Run them in one transaction,** which on Postgres has to be `repeatable read`, or a record whose kind changes between two queries can be missed. Here `query` is your driver's call, which takes SQL and parameters, and returns each result's cells in order. For Postgres, write `$1` in place of `?`.
@@ -78,11 +80,84 @@ fn find_fiats(schema: Schema, query: fn(Str, [Value]) -> List<List<Value?>>) -> 
 }
 ```
 
-No constraint stops a joined row from being deleted alone. The record is then rejected when it's read.
+No constraint stops a joined row from being deleted alone. The record is then rejected when it's read, and `remove_sql` clears it away.
 
 SQLite has to be 3.37 or later. **Run `pragma foreign_keys = on` on every connection that writes to it,** since that's off by default. For a connection that doesn't, `create_sql` adds triggers, which refuse a write that would leave a joined row without its parent row or under one of another kind. There a record's rows have to be deleted last first. They make an insert take two or three times as long if up to 20 tables extend its own, and about 11 times if 200 do.
 
 Those triggers miss a row that's removed by a `replace` on a unique index of your own, or that was damaged before they were created. A search misses it too, since it starts from a record's first row and only reads the tables of that row's kind. So it says nothing of a truck row whose vehicle row is gone, and returns a truck that also has a row in `bus`. `pragma foreign_key_check` lists both.
+
+## Changing and deleting records
+A change or a delete starts from a *copy*, which is the record as you read it. A change also takes the whole record as it should be, which may be of any concrete kind. The package refuses, and says why, if the ids differ or if either record couldn't be stored.
+
+The copy is *stale* unless the database holds exactly that record, with the same kind and equal values in every field. Run the statements in order, in one transaction, and **do as each one's `if_empty` says if it returns no row,** as `apply` does here. A stale copy is found before any row is written, and is never a database error.
+
+This edit reads a vehicle, changes its make, and starts again if someone else saved first. An app with a form would show the newer record instead.
+
+```stet
+import acme/subtypes { Record, Row, Schema, Statement, Value }
+
+// Returns false if the copy is stale, which means that you should roll back.
+fn apply(statements: [Statement], query: fn(Str, [Value]) -> List<List<Value?>>) -> Bool {
+  for statement in statements {
+    if not query(statement.text, statement.values).is_empty() { continue }
+    match statement.if_empty {
+      :go_on => {}
+      :stale => return false
+      :run(text) => _ = query(text, [])
+    }
+  }
+
+  true
+}
+
+// Returns false if there's no such vehicle.
+fn set_make(
+  schema: Schema,
+  id: Int,
+  make: Str,
+  query: fn(Str, [Value]) -> List<List<Value?>>,
+) -> Bool {
+  loop {
+    original = find_vehicle(schema, id, query) else return false
+    var changed = copy original
+    changed.values["make"] = :text(make)
+    statements = schema.change_sql(original, changed, :sqlite)
+
+    _ = query("begin", [])
+    is_saved = apply(statements, query)
+    _ = query(if is_saved { "commit" } else { "rollback" }, [])
+    if is_saved { return true }
+  }
+}
+
+fn find_vehicle(schema: Schema, id: Int, query: fn(Str, [Value]) -> List<List<Value?>>) -> Record? {
+  var rows = List<Row>()
+  _ = query("begin", [])  // On Postgres, add `isolation level repeatable read`.
+  for select in schema.select_sql("vehicle") {
+    column = select.column("id") else panic("every record has an id")
+    for cells in query(select.text_where("{column} = ?"), [:int(id)]) {
+      rows.append(select.rows(cells))
+    }
+  }
+
+  _ = query("commit", [])
+  schema.to_records(rows).first()
+}
+```
+
+| If a change | Changed in place | Deleted and stored again |
+|-|-|-|
+| keeps the kind | Every row | None |
+| is to a kind that begins in the same table | The first row | Every joined row, even in a table that both kinds use, as from a truck to a tanker |
+| is to a kind that begins in another table | None | Every row |
+
+Your own rows that refer to the `id` of a row that's changed in place survive, and don't block the change. For a row that's deleted, your key's `on delete` applies, so it may delete your rows or refuse the change. A changed record's id stays taken throughout. A database that lacks its id table still lets a record in another table take it, and an edit from a copy leaves that other record alone.
+
+**Removing an id** needs no copy, so it works on a record that can't be read. It deletes the id's row from every table, and an id that nothing has is no error. It also frees an id that was left taken, which on Postgres needs `select` and `delete` rights to the id table, and is skipped without them. Use it too for a record with a stray joined row that no search sees, since SQLite's triggers refuse to change or delete that.
+
+**When two transactions edit one record** on Postgres at `read committed`, the second waits for the first, and is judged by what that left. At a stricter level it may get a serialization failure instead. The locks need `select` and `update` rights to the record's tables, and to every table that a record can begin in for a removal or if the first row has gone. A row that a security policy keeps you from updating counts as stale. Transactions can still deadlock over several edits, so edit several records in order of id, and move a record to another table only once in a transaction.
+
+On SQLite, an edit's first statement takes the write lock. If the transaction hasn't read anything yet, it waits for that as long as your `busy_timeout` says.
 
 ## One id, one record
 The database refuses any insert or change of id that would give one id to two records, as it refuses any repeated key. On Postgres, the second of two transactions that store one id waits for the first, and fails if that commits. Deleting a record, emptying its table or changing its id frees the id at once.
@@ -98,7 +173,7 @@ If records can begin in more than one table, `create_sql` adds an *id table* for
 - On Postgres, a `truncate` at `repeatable read` or `serializable` removes a record that was stored after its transaction's snapshot.
 - Its table is dropped, or it's deleted while the triggers are off.
 
-To free the ids that a table `boats` has left, run `delete from "boats.ids" where first_table = 'boats' and id not in (select id from boats)`. If you dropped the table, leave out the second condition.
+`remove_sql` frees one such id. To free all that a table `boats` has left, run `delete from "boats.ids" where first_table = 'boats' and id not in (select id from boats)`. If you dropped the table, leave out the second condition.
 
 **An existing database** works as before, and can still take one id twice. A search that finds both records then fails, and one that finds just one returns it. To gain the rule, run the statements from `add_id_table_sql` once, in one transaction, which on Postgres has to be `read committed`. One of them fails if an id is already used twice. Then roll back, change or delete one of the two, and try again. A search for the root kind names such an id.
 
@@ -109,23 +184,28 @@ The package accepts a description that's over these limits, and leaves them for 
 - Postgres can fail to create dozens of tables whose long names begin alike. Version 15 refused 90 that shared their first 61 bytes.
 - Each database also limits a table's columns, to 1,600 on Postgres and usually 2,000 on SQLite, and the size of a row or a value.
 
-Text with a NUL in it is valid, but Postgres can't store it, so `insert_sql` refuses it there.
+Text with a NUL in it is valid, but Postgres can't store it, so `insert_sql`, `change_sql` and `delete_sql` refuse it there.
 
 ## What's proved
-These hold for every schema, and for every call that doesn't panic. They're in proved.stet, and on `Schema.new`, `to_rows`, `to_record`, `to_records`, `plan` and `checks`.
+These hold for every schema, and for every call that doesn't panic. They're in proved.stet, and on `Schema.new`, `to_rows`, `to_record`, `to_records`, `plan`, `checks`, `plan_change` and `plan_delete`.
 - Each kind gets the tables that "Describing kinds" gives it. It has its own fields and all of its ancestors', with their types, and no others, and each is kept in the table that's described there.
 - Every valid record converts to rows, parents first, and returns from them, in any order, with an equal id, kind and values. No other record converts.
 - Any number of valid records with different ids return from `to_records`, each once, however their rows are mixed. No other record does.
 - `to_record` only accepts exactly the rows of one valid record, and `to_records` only those of valid records, with none left over. So both reject rows with one id that name two kinds, that are in a table which their kind doesn't use, or that lack a row in one which it does. When `to_records` fails, the id that it names is that of rows which no valid record has.
 - A plan matches a stored record exactly when it's of the wanted kind or a descendant, and then by just one scan and one row. That scan names exactly the record's tables, parents first, and no scan is without a kind. "Descendant" follows the parents in your description.
 - A table's columns and checks, apart from its keys, take every row of a valid record. They take no row whose kind doesn't use the table, that has a value which doesn't suit a field that its kind keeps there, or that lacks a required one.
+- A change is planned exactly when the ids are the same and both records are valid, and a delete exactly when its copy is valid.
+- If an id's rows are those of one valid record, they include the rows that a change or a delete expects exactly when its copy equals that record. They never do if the record is gone, or has lost a row.
+- If an id has just its copy's rows, a change leaves it with exactly the new record's, and a delete with none. A removal leaves it with none in the hierarchy's tables, whatever it had. In each case the rows with other ids stay as they were.
+- A change that keeps the kind deletes and inserts no row. One between kinds that begin in the same table updates that first row.
 
-The proofs stop at the data: rows, `Scan.matches` and `Check`. They say nothing of SQL or a database, or of rows that weren't passed in. They're about the descriptions that are accepted, and don't say which those are.
+The proofs stop at the data: rows, `Scan.matches`, `Check` and `Edit`. They say nothing of SQL or a database, or of rows that weren't passed in. They're about the descriptions that are accepted, and don't say which those are.
 
 ## What's only tested
 - The SQL, and reading its results with `Select.rows`. The same tests run on a real SQLite and a real Postgres, with generated hierarchies of up to 7 kinds, and compare the answers with a plain model. They also join a chain of 64 tables on SQLite, and of 12 on Postgres.
 - The keys and SQLite's triggers, which refuse a second kind or a row with no parent. That includes which table extends which, and the order in which they're created.
 - That no two records get one id, that a free id is accepted, and that a refused write changes nothing. Generated writes are compared with a model on both databases, and two transactions race on Postgres. That a Postgres writer needs no rights to the id table is only checked in the catalog, and not with a second role.
+- The SQL for changes, deletes and removals, so that a database really does as an `Edit` says, and keeps or frees the id. Generated edits from current and stale copies are compared with a model on both databases, and on SQLite with its keys on and off. Waiting, and the absence of deadlocks, are tested by racing transactions on Postgres.
 - That no table is made which no record could use, and the order of the records from `to_records`.
 - Which descriptions are accepted or refused, and which reason a failure gives. The names that Postgres keeps for itself are checked against its own catalog.
 
