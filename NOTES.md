@@ -1,7 +1,7 @@
 # Notes
 
 ## Open questions
-None.
+- Should a plain insert be able to leave out a column that has a default, if the row's kind doesn't have that field? Say `van` and `car` share a table, and only `van` has `seats`, with a default. A database gives that default to a car's row too, and rule 6 refuses the row. So for now such an insert has to set `seats` to null. A trigger can't tell a default from a value that was given, so clearing it would break rule 5.
 
 ## Rules that must always hold
 1. A record comes back from its rows with the same id, kind and values, in whatever order the rows arrive.
@@ -16,6 +16,8 @@ None.
 10. A stale copy never overwrites, deletes or brings back a record, and a copy that isn't stale is never taken for stale.
 11. After a change, the record's rows are exactly those that storing the new record would give. After a delete, or the removal of its id, there are none.
 12. No change, delete or removal touches a record with another id.
+13. A default comes back from either database as exactly the value that the description gave, from every table that holds its field.
+14. A description with no defaults gives the same tables and the same SQL as it did before there were defaults.
 
 ## Other rules
 - The package chooses the `id` and `kind` columns, so it can't be pointed at existing tables of another shape. An id is a whole number that the caller chooses.
@@ -27,9 +29,11 @@ None.
 - No field is named `id` or `kind`, in any case, or has the name of a field that it inherits.
 - A name that one database refuses is refused for both. So no field is named `xmin`, `xmax`, `cmin`, `cmax`, `ctid` or `tableoid`. No table begins with `pg_`, or with `sqlite_` in any case, or ends in `_pkey` or `_kind_id_key`, with or without a number. A kind may, if it shares a table or names another.
 - Two tables, or two columns of a table, can't differ only in ASCII case.
-- Kinds in one table share a column if their fields have the same name and type. If the types differ, the description is refused.
+- Kinds in one table share a column if their fields have the same name and type. If the types differ, or the defaults aren't equal, or only some have one, the description is refused.
+- A default has exactly its field's type, and isn't NaN or text with a NUL. That holds for both databases, and even for a field that no record could use.
+- Only the database fills in a default, for a plain insert that leaves its column out. The package never does: it refuses a record that lacks a required field, and writes a null for an optional one.
 - A value has exactly its field's type, so an int isn't taken for a float. But a query's result may give a bool as 0 or 1, as SQLite does.
-- NaN is refused, since SQLite would store a null. -0.0 is accepted, though SQLite returns 0.0, since the two are equal.
+- NaN is refused, since SQLite would store a null. -0.0 is accepted, though SQLite returns 0.0, since the two are equal. That goes for a default too, so fields whose defaults are 0.0 and -0.0 can share a column, which has one of the two.
 - A repeated row is rejected, even if the two are the same. One bad record fails all of `to_records`, which names its id.
 - Deleting a row in the database deletes the joined rows that extend it. With SQLite's keys off, the delete is refused until those are gone.
 - SQLite's triggers are always made, even for a caller who turns its keys on.
