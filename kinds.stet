@@ -20,7 +20,13 @@ pub type Parent =
   | joined(Text)    // Its fields go in a new table, whose rows extend its parent's.
   | separate(Text)  // It stands alone, in a new table that has its inherited fields too.
 
-pub data Field { name: Text, holds: ValueType, is_optional: Bool = false }
+pub data Field {
+  name: Text,
+  holds: ValueType,
+  is_optional: Bool = false,
+  // What the database stores if an insert leaves the column out. The package never fills it in.
+  default: Value? = none,
+}
 
 pub type ValueType = bool | int | float | text | bytes
 
@@ -45,10 +51,14 @@ pub type SchemaError =
   | reserved_field(kind: Text, field: Text)
   | system_column(kind: Text, field: Text)
   | repeated_field(kind: Text, field: Text)
+  | wrong_default_type(kind: Text, field: Text, expected: ValueType)
+  | nan_default(kind: Text, field: Text)
+  | nul_in_default(kind: Text, field: Text)
   | shared_kind_names_table(kind: Text)
   | reserved_table(kind: Text, table: Text)
   | repeated_table(table: Text)
   | column_clash(table: Text, column: Text)
+  | default_clash(table: Text, column: Text)
 
 SchemaError is Shown {
   fn text(self) -> Text {
@@ -65,12 +75,19 @@ SchemaError is Shown {
       :system_column(kind, field) =>
         "{kind} can't have a field {field}, since Postgres has a column of that name in every table"
       :repeated_field(kind, field) => "{kind} already has a field {field}"
+      :wrong_default_type(kind, field, expected) =>
+        "the default of {field} in {kind} must be of type {expected.name}"
+      :nan_default(kind, field) => "the default of {field} in {kind} can't be NaN"
+      :nul_in_default(kind, field) =>
+        "Postgres can't store the NUL character in the default of {field} in {kind}"
       :shared_kind_names_table(kind) => "{kind} shares its parent's table, so it can't name one"
       :reserved_table(kind, table) =>
         "a database keeps names like {table} for itself, so give {kind} another `table`"
       :repeated_table(table) => "two tables are named {table}"
       :column_clash(table, column) =>
         "fields that differ in type or case both need {table}.{column}"
+      :default_clash(table, column) =>
+        "the fields that share {table}.{column} must have equal defaults, or all have none"
     }
   }
 }
@@ -87,7 +104,15 @@ fn check_name(name: Str) fails SchemaError {
 // Postgres adds these to every table. It tells cases apart in a quoted name, so `xMin` is free.
 const system_columns: List<Text> = ["cmax", "cmin", "ctid", "tableoid", "xmax", "xmin"]
 
-// Checks the names and the root, and returns the kinds by name.
+// A description serves both databases, so a default has to be a value that both can store.
+fn Field.check_default(self, kind: Str) fails SchemaError {
+  value = @default else return
+  if value.value_type() != @holds { fail :wrong_default_type(kind, @name, @holds) }
+  if value is :float(number) and number.is_nan() { fail :nan_default(kind, @name) }
+  if value is :text(text) and text.has(0) { fail :nul_in_default(kind, @name) }
+}
+
+// Checks the names, the defaults and the root, and returns the kinds by name.
 fn index_kinds(kinds: [Kind]) -> Map<Text, Kind> fails SchemaError {
   claim if succeeds {
     every kind in kinds { result.get(kind.name) == kind }
@@ -109,6 +134,7 @@ fn index_kinds(kinds: [Kind]) -> Map<Text, Kind> fails SchemaError {
       }
 
       if system_columns.has(field.name) { fail :system_column(kind.name, field.name) }
+      field.check_default(kind.name)
     }
 
     if by_name.has(kind.name) { fail :repeated_kind(kind.name) }

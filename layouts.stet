@@ -14,7 +14,7 @@ type Layout {
   claim not @tables.is_empty()
   claim every _, field in @fields { @tables.has(field.table) }
 
-type StoredField { table: Text, holds: ValueType, is_optional: Bool }
+type StoredField { table: Text, holds: ValueType, is_optional: Bool, default: Value? }
 
 fn lay_out_kinds(by_name: Map<Text, Kind>) -> Map<Text, Layout> fails SchemaError {
   proved require every name, kind in by_name { kind.name == name }
@@ -152,7 +152,8 @@ fn layout_of(take lineage: List<Text>, by_name: Map<Text, Kind>) -> Layout fails
       }
 
       if fields.has(field.name) { fail :repeated_field(kind.name, field.name) }
-      fields[field.name] = StoredField { table, holds: field.holds, is_optional: field.is_optional }
+      Field { holds, is_optional, default, .. } = field
+      fields[field.name] = StoredField { table, holds, is_optional, default }
     }
   }
 

@@ -24,6 +24,8 @@ pub data Column {
   // The kinds that may have a value here, and those of them that must.
   used_by: List<Text> = [],
   required_by: List<Text> = [],
+  // A row of any kind gets this if its insert leaves the column out, so write each null.
+  default: Value? = none,
 }
 
 // Only concrete kinds count, so there's no table or column that no record could use.
@@ -91,8 +93,9 @@ fn add_kind(edit tables: Map<Text, Table>, kind: Text, layout: Layout) fails Sch
 
 // Kinds in one table share a column if their fields have the same name and type.
 fn Table.add_field(edit self, kind: Str, name: Str, field: StoredField) fails SchemaError {
-  edit column = @columns.get_or_insert(name, Column { holds: field.holds })
+  edit column = @columns.get_or_insert(name, Column { holds: field.holds, default: field.default })
   if column.holds != field.holds { fail :column_clash(field.table, name) }
+  if column.default != field.default { fail :default_clash(field.table, name) }
   column.used_by.push(kind)
   if not field.is_optional { column.required_by.push(kind) }
 }
@@ -212,7 +215,8 @@ spec fn has_row(tables: Map<Text, Table>, table: Text, kind: Text) -> Bool {
 spec fn use_of(tables: Map<Text, Table>, table: Text, name: Text, kind: Text) -> StoredField? {
   column = try (try tables.get(table)).columns.get(name)
   if not column.used_by.has(kind) { return none }
-  StoredField { table, holds: column.holds, is_optional: not column.required_by.has(kind) }
+  is_optional = not column.required_by.has(kind)
+  StoredField { table, holds: column.holds, is_optional, default: column.default }
 }
 
 spec fn Layout.field_in(self, table: Text, name: Text) -> StoredField? {

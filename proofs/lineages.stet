@@ -24,7 +24,7 @@ spec fn tables_along(by_name: Map<Text, Kind>, lineage: [Text]) -> [Text] {
 }
 
 spec fn stored_in(table: Text, field: Field) -> StoredField {
-  StoredField { table, holds: field.holds, is_optional: field.is_optional }
+  StoredField { table, holds: field.holds, is_optional: field.is_optional, default: field.default }
 }
 
 spec fn field_along(by_name: Map<Text, Kind>, lineage: [Text], name: Text) -> StoredField? {

@@ -1,0 +1,105 @@
+import json
+import subtypes { Field, Kind, Record, Schema, Value }
+import ./default_examples { fleet_kinds, with_seats }
+
+test "a column shows its default, in every table that holds the field" {
+  tables = Schema.new(fleet_kinds()).tables
+  expect tables[each("vehicle", "boat")].columns["make"].default == Value.text("unknown")
+  expect tables["truck"].columns["tons"].default == Value.float(3.5)
+  expect tables["vehicle"].columns["doors"].default is none
+}
+
+test "a description in JSON can give defaults" {
+  text = "["
+    + `{"name": "vehicle", "is_abstract": true, "fields": [`
+    + `  {"name": "make", "holds": "text", "default": {"text": "unknown"}}]},`
+    + `{"name": "car", "parent": {"shared": "vehicle"}, "fields": [`
+    + `  {"name": "doors", "holds": "int", "is_optional": true}]},`
+    + `{"name": "truck", "parent": {"joined": "vehicle"}, "fields": [`
+    + `  {"name": "tons", "holds": "float", "default": {"float": 3.5}}]},`
+    + `{"name": "boat", "parent": {"separate": "vehicle"}}]`
+
+  kinds = json.decode_strict<List<Kind>>(text)
+  expect kinds == fleet_kinds()
+  expect Schema.new(kinds).tables == Schema.new(fleet_kinds()).tables
+}
+
+test "any default returns from JSON" (default: Value) {
+  kind = Kind { name: "a", fields: [Field { name: "f", holds: default.value_type(), default }] }
+  returned = json.decode_strict<Kind>(json.encode(kind))
+  if default is :float(number) and number.is_nan() {
+    expect Schema.new([returned]) fails :nan_default("a", "f")
+  } else {
+    expect returned == kind
+  }
+}
+
+fn reason_for(kinds: [Kind]) -> Text {
+  _ = Schema.new(kinds) catch reason { return "{reason}" }
+  panic("the description was accepted")
+}
+
+test "a default has exactly its field's type" {
+  kinds = fleet_kinds(tons: each(Value.int(3), Value.text("3.5")))
+  expect Schema.new(kinds) fails :wrong_default_type("truck", "tons", :float)
+  expect reason_for(kinds) == "the default of tons in truck must be of type float"
+}
+
+test "a default can't be NaN" {
+  kinds = fleet_kinds(tons: :float(F64.nan()))
+  expect Schema.new(kinds) fails :nan_default("truck", "tons")
+  expect reason_for(kinds) == "the default of tons in truck can't be NaN"
+}
+
+test "a default can't be text with a NUL" {
+  kinds = fleet_kinds(make: :text(each("\0", "un\0known")))
+  expect Schema.new(kinds) fails :nul_in_default("vehicle", "make")
+  expect reason_for(kinds)
+    == "Postgres can't store the NUL character in the default of make in vehicle"
+}
+
+test "a default is checked even if no record could use its field" {
+  unused = Kind { ..with_seats("van", :bool(true)), is_abstract: true }
+  expect Schema.new(fleet_kinds() + [unused]) fails :wrong_default_type("van", "seats", :int)
+}
+
+test "fields that share a column have equal defaults, or none" {
+  van = with_seats("van", :int(2))
+  bus = with_seats("bus", each(some(Value.int(40)), none))
+  kinds = fleet_kinds() + if each(true, false) { [van, bus] } else { [bus, van] }
+  expect Schema.new(kinds) fails :default_clash("vehicle", "seats")
+  expect reason_for(kinds)
+    == "the fields that share vehicle.seats must have equal defaults, or all have none"
+
+  schema = Schema.new(fleet_kinds() + [van, with_seats("bus", :int(2))])
+  expect schema.tables["vehicle"].columns["seats"].default == Value.int(2)
+}
+
+test "fields in different tables may have different defaults" {
+  bus = Kind {
+    ..with_seats("bus", :int(40)),
+    parent: each(:joined("vehicle"), :separate("vehicle")),
+  }
+
+  tables = Schema.new(fleet_kinds() + [with_seats("van", :int(2)), bus]).tables
+  expect tables["vehicle"].columns["seats"].default == Value.int(2)
+  expect tables["bus"].columns["seats"].default == Value.int(40)
+}
+
+test "0.0 and -0.0 are equal defaults" {
+  kinds = [("van", 0.0), ("bus", -0.0)].map(((name, zero)) => Kind {
+    name,
+    parent: :shared("vehicle"),
+    fields: [Field { name: "load", holds: :float, default: :float(zero) }],
+  })
+
+  expect Schema.new(fleet_kinds() + kinds) succeeds
+}
+
+test "the package fills in no default" {
+  schema = Schema.new(fleet_kinds())
+  var rows = schema.to_rows(Record(4, "truck", [("make", :text("MAN")), ("tons", :float(12.0))]))
+  rows[1].values.clear()
+  expect schema.to_record(rows) fails :missing_value("tons")
+  expect schema.to_rows(Record(4, "truck", [("make", :text("MAN"))])) fails :missing_value("tons")
+}
