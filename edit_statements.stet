@@ -47,7 +47,7 @@ fn Schema.edit_sql(self, plan: Edit, dialect: Dialect) -> List<Statement> {
   compares = plan.expected.map(row => @tables[row.table].compare_sql(row, plan.row_lock(), dialect))
   var deletes = plan.deleted.map(table => delete_row_sql(table, plan.id, dialect))
   updates = plan.updated.map(row => @tables[row.table].update_sql(row, dialect))
-  var inserts = plan.inserted.map(row => insert_row_sql(row, dialect))
+  var inserts = plan.inserted.map(row => @tables[row.table].insert_row_sql(row, dialect))
 
   // The last delete and the first insert are then those of the two kinds' first rows.
   if dialect is :postgres and updates.is_empty() and plan.inserted.first() is some(row) {
@@ -116,8 +116,8 @@ fn Table.update_sql(self, row: Row, dialect: Dialect) -> Statement {
   Statement { text, values: parameters.values }
 }
 
-fn insert_row_sql(row: Row, dialect: Dialect) -> Statement {
-  Insert { text, values } = row.insert_sql(dialect)
+fn Table.insert_row_sql(self, row: Row, dialect: Dialect) -> Statement {
+  Insert { text, values } = @insert_sql(row, dialect)
   Statement { text, values }
 }
 

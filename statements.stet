@@ -21,7 +21,7 @@ pub fn Schema.create_sql(self, dialect: Dialect) -> List<Text> {
 pub fn Schema.insert_sql(self, record: Record, dialect: Dialect) -> List<Insert> fails Problem {
   rows = @to_rows(record)
   if dialect is :postgres { check_no_nul(record.values) }
-  rows.map(row => row.insert_sql(dialect))
+  rows.map(row => @tables[row.table].insert_sql(row, dialect))
 }
 
 // Postgres has no text with a NUL in it, and a driver that passes C strings would cut it short.
@@ -82,16 +82,25 @@ fn Check.sql(self) -> Text {
   }
 }
 
-fn Row.insert_sql(self, dialect: Dialect) -> Insert {
+fn Table.insert_sql(self, row: Row, dialect: Dialect) -> Insert {
   var columns: List<Text> = [quoted(id_column), quoted(kind_column)]
-  var values: List<Value> = [:int(@id), :text(@kind)]
-  for name, value in @values {
+  var values: List<Value> = [:int(row.id), :text(row.kind)]
+  for name, value in row.values {
     columns.push(quoted(name))
     values.push(value)
   }
 
-  placeholders = List.filled_by(values.size, at => placeholder(at + 1, dialect)).join(", ")
-  text = "insert into {quoted(@table)} ({columns.join(", ")}) values ({placeholders})"
+  var cells = List.filled_by(values.size, at => placeholder(at + 1, dialect))
+
+  // Left out, these would get a value that the record doesn't have, or that its kind can't.
+  for name, column in @columns {
+    if column.default is not none and not row.values.has(name) {
+      columns.push(quoted(name))
+      cells.push("null")
+    }
+  }
+
+  text = "insert into {quoted(@name)} ({columns.join(", ")}) values ({cells.join(", ")})"
   Insert { text, values }
 }
 

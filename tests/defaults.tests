@@ -1,5 +1,5 @@
 import json
-import subtypes { Field, Kind, Record, Schema, Value }
+import subtypes { Field, Insert, Kind, Record, Schema, Value }
 import ./default_examples { fleet_kinds, with_seats }
 
 test "a column shows its default, in every table that holds the field" {
@@ -102,4 +102,16 @@ test "the package fills in no default" {
   rows[1].values.clear()
   expect schema.to_record(rows) fails :missing_value("tons")
   expect schema.to_rows(Record(4, "truck", [("make", :text("MAN"))])) fails :missing_value("tons")
+}
+
+test "an insert writes a null just where a default would take its place" {
+  schema = Schema.new(fleet_kinds() + [with_seats("van", :int(2))])
+  car = Record(1, "car", [("make", :text("Fiat"))])
+  insert = Insert {
+    text: `insert into "vehicle" ("id", "kind", "make", "seats") values (?, ?, ?, null)`,
+    values: [:int(1), :text("car"), :text("Fiat")],
+  }
+
+  expect schema.insert_sql(car, :sqlite) == [insert]
+  expect schema.change_sql(Record { ..car, kind: "boat" }, car, :sqlite).last()?.text == insert.text
 }
