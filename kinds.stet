@@ -96,9 +96,12 @@ SchemaError is Shown {
 const max_name_size = 63
 
 // Other punctuation is refused because drivers take characters such as % and ? for placeholders.
+fn is_plain(c: u8) -> Bool {
+  c.is_letter() or c.is_digit() or c is '_' | '-' | ' ' or c >= 128
+}
+
 fn check_name(name: Str) fails SchemaError {
-  is_plain = name.bytes.all(c => c.is_letter() or c.is_digit() or c is '_' | '-' | ' ' or c >= 128)
-  if not (is_plain and 1 <= name.size <= max_name_size) { fail :bad_name(name) }
+  if not (name.bytes.all(is_plain) and 1 <= name.size <= max_name_size) { fail :bad_name(name) }
 }
 
 // Postgres adds these to every table. It tells cases apart in a quoted name, so `xMin` is free.

@@ -37,7 +37,12 @@ fn Table.create_sql(self, dialect: Dialect) -> Text {
     "{column_sql(kind_column, :text, dialect)} not null",
   ]
 
-  for name, column in @columns { lines.push(column_sql(name, column.holds, dialect)) }
+  for name, column in @columns {
+    var line = column_sql(name, column.holds, dialect)
+    if column.default is some(value) { line.add(" default {literal_sql(value, dialect)}") }
+    lines.push(line)
+  }
+
   for check in @checks() { lines.push(check.sql()) }
 
   // Unless a table is strict, SQLite lets any column hold any type.

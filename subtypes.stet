@@ -3,10 +3,11 @@
 
 pub module
 
-part checks, edit_statements, edits, ids, kinds, layouts, locks, records, rows, search, selects
-part statements, tables, triggers
+part checks, edit_statements, edits, ids, kinds, layouts, literals, locks, records, rows, search
+part selects, statements, tables, triggers
 part proofs/lineages
 
+import codec
 import fnv
 import json { Json }
 

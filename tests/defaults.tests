@@ -1,6 +1,6 @@
 import json
 import subtypes { Field, Insert, Kind, Record, Schema, Value }
-import ./default_examples { fleet_kinds, with_seats }
+import ./default_examples { fleet_kinds, note_schema, one_of_each_type, with_seats }
 
 test "a column shows its default, in every table that holds the field" {
   tables = Schema.new(fleet_kinds()).tables
@@ -114,4 +114,23 @@ test "an insert writes a null just where a default would take its place" {
 
   expect schema.insert_sql(car, :sqlite) == [insert]
   expect schema.change_sql(Record { ..car, kind: "boat" }, car, :sqlite).last()?.text == insert.text
+}
+
+test "a default of each type, as SQL" {
+  schema = note_schema(one_of_each_type)
+  expect schema.create_sql(:postgres)[0].lines()[3..8] == [
+    `  "f0" boolean default false,`,
+    `  "f1" bigint default -1,`,
+    `  "f2" double precision check ("f2" <> 'NaN') default '0.1',`,
+    `  "f3" text default E'O\x27Day',`,
+    `  "f4" bytea default E'\\x00ff',`,
+  ]
+
+  expect schema.create_sql(:sqlite)[0].lines()[3..8] == [
+    `  "f0" int check ("f0" in (0, 1)) default 0,`,
+    `  "f1" int default -1,`,
+    `  "f2" real default (cast(3602879701896397 as real) / 36028797018963968),`,
+    `  "f3" text default 'O''Day',`,
+    `  "f4" blob default x'00ff',`,
+  ]
 }

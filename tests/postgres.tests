@@ -10,6 +10,7 @@ import ./database {
   Cell, Database, Edits, Ending, Outcome, attempt, cell_of, follow, refusal, refusal_to_store,
   remove, run, search, set_up, set_up_tables,
 }
+import ./default_examples { awkward_defaults, filled_in, note_schema, one_of_each_type }
 import ./edit_examples { daf, fiat, riva }
 import ./edit_model { EditStep }
 import ./id_examples { boat, car, truck, vehicle }
@@ -643,4 +644,40 @@ test "of several writers that all try each of a series of changes, just one save
 test "Postgres edits a record among hundreds of tables" {
   set_time_limit(120s)
   sql_examples.check_edits_among_many_tables()
+}
+
+test "Postgres gives an inherited field its default in each table" {
+  default_examples.check_inherited_default()
+}
+
+test "Postgres fills in a joined row's default" { default_examples.check_joined_default() }
+
+test "on Postgres, a required field that has a default is still required" {
+  default_examples.check_still_required()
+}
+
+test "Postgres gives no default to a record that the package writes" {
+  default_examples.check_optional_default()
+}
+
+test "Postgres gives no record the default of a field that its kind lacks" {
+  default_examples.check_default_of_another_kind()
+}
+
+test "Postgres returns exactly the default that was given" {
+  default_examples.check_defaults_return(each(one_of_each_type, awkward_defaults()))
+}
+
+test "Postgres keeps the sign of a default of -0.0" {
+  schema = note_schema([:float(-0.0)])
+  set_up(schema)
+  expect filled_in(schema) is [:float(zero)] and zero.bits() == 1 << 63
+}
+
+test "a default is the same if Postgres takes a backslash for an escape" {
+  schema = note_schema(awkward_defaults())
+  :cleared = Database.clear() else panic("the database wasn't cleared")
+  setting: List<Text> = ["set local standard_conforming_strings = off"]
+  expect transaction(by_hand(setting + schema.create_sql(:postgres))) is none
+  expect filled_in(schema) == awkward_defaults()
 }

@@ -4,6 +4,7 @@ import /tests/database {
   Database, Edits, Refusal, attempt, change, delete, follow, refusal, refusal_to_store, remove, run,
   search, set_up, set_up_tables, store,
 }
+import /tests/default_examples { awkward_defaults, one_of_each_type }
 import /tests/edit_examples { daf, fiat }
 import /tests/edit_model { EditStep }
 import /tests/id_examples { boat, car, truck, vehicle }
@@ -443,4 +444,26 @@ test "SQLite edits a record in more tables than it can join" {
 test "SQLite edits a record among hundreds of tables" {
   set_time_limit(120s)
   sql_examples.check_edits_among_many_tables()
+}
+
+test "SQLite gives an inherited field its default in each table" {
+  default_examples.check_inherited_default()
+}
+
+test "SQLite fills in a joined row's default" { default_examples.check_joined_default() }
+
+test "on SQLite, a required field that has a default is still required" {
+  default_examples.check_still_required()
+}
+
+test "SQLite gives no default to a record that the package writes" {
+  default_examples.check_optional_default()
+}
+
+test "SQLite gives no record the default of a field that its kind lacks" {
+  default_examples.check_default_of_another_kind()
+}
+
+test "SQLite returns exactly the default that was given" {
+  default_examples.check_defaults_return(each(one_of_each_type, awkward_defaults()))
 }
