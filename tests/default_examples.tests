@@ -1,7 +1,9 @@
 // A fleet whose fields have defaults, and what any database has to do with defaults.
+import random
 import subtypes { Field, Kind, Record, Schema, Value }
 import ./database { Database, change, refusal, run, search, set_up, store }
 import ./edit_examples { vehicle }
+import ./trees { as_default }
 
 pub fn fleet_kinds(make: Value = :text("unknown"), tons: Value = :float(3.5)) -> List<Kind> {
   [
@@ -111,6 +113,18 @@ pub fn check_defaults_return(defaults: [Value]) {
   schema = note_schema(defaults)
   set_up(schema)
   expect filled_in(schema) == defaults
+}
+
+// Generated numbers tend to be round, so the floats come from a seed. Half have any bits at all,
+// and half are decimals such as a person would write.
+pub fn check_generated_defaults(values: [Value], seed: u64) {
+  var rng = random.new(seed), defaults = copy values
+  for _ in 0..50 {
+    defaults.push(:float(F64.from_bits(rng.next())))
+    defaults.push(:float(F64.from_decimal(rng.below(1_000_000_000), -rng.below(10))))
+  }
+
+  check_defaults_return(defaults.map(as_default))
 }
 
 pub const one_of_each_type: List<Value> = [

@@ -106,3 +106,14 @@ test "each table is used, and comes after the one that it extends" (tree: SmallT
     expect chain.filter_map(name => tables.position(name)).is_sorted()
   }
 }
+
+test "a column has its field's default" (tree: SmallTree) {
+  tables = tree.schema().tables
+  for node in tree.concrete() {
+    for owner in 0..tree.nodes.size {
+      if not tree.is_a(node, owner) { continue }
+      expect tables[tree.field_table(node, owner)].columns["f{owner}"].default
+        == tree.default(owner)
+    }
+  }
+}

@@ -2,7 +2,7 @@
 import error
 import fake_net
 import sql
-import subtypes { Dialect, Field, Insert, Kind, Record, Schema, Statement }
+import subtypes { Dialect, Field, Insert, Kind, Record, Schema, Statement, Value }
 import tasks
 import server/db
 import server/test_db
@@ -311,7 +311,7 @@ test "Postgres takes a row exactly when a valid record has it" (tree: SmallTree,
   sql_model.check_rows(without_nul(tree), present)
 }
 
-test "Postgres fills in no cell that a row lacks" (tree: SmallTree) {
+test "Postgres fills in no cell that has no default" (tree: SmallTree) {
   set_time_limit(120s)
   sql_model.check_missing_cells(without_nul(tree))
 }
@@ -680,4 +680,14 @@ test "a default is the same if Postgres takes a backslash for an escape" {
   setting: List<Text> = ["set local standard_conforming_strings = off"]
   expect transaction(by_hand(setting + schema.create_sql(:postgres))) is none
   expect filled_in(schema) == awkward_defaults()
+}
+
+test "Postgres returns any default exactly" (values: [Value; 8], seed: u64) {
+  set_time_limit(120s)
+  default_examples.check_generated_defaults(values, seed)
+}
+
+test "Postgres fills in the model's defaults" (tree: SmallTree, present: u8) {
+  set_time_limit(120s)
+  sql_model.check_defaults(without_nul(tree), present)
 }

@@ -1,7 +1,7 @@
 // What any database has to do with a generated hierarchy. sqlite.tests runs these.
 import subtypes { BadRecord, Record, Row, Schema, Value }
 import ./database { Database, Refusal, placeholder, refusal, refusal_to_store, run, search, set_up }
-import ./trees { Node, Tree, has_bit }
+import ./trees { Node, Tree, as_default, has_bit }
 
 // Each kind is joined to the one before it, which generated hierarchies only do for a few.
 pub fn joined_chain(size: Size) -> Tree {
@@ -11,6 +11,7 @@ pub fn joined_chain(size: Size) -> Tree {
       storage: :extends,
       is_abstract: false,
       is_optional: node % 2 == 1,
+      has_default: false,
       value: :int(node),
     }),
   }
@@ -49,17 +50,24 @@ fn cells_of(row: Row) -> List<(Text, Value)> {
   keys + row.values.map((name, value) => (name, value))
 }
 
-// Inserts any cells, where the package only inserts valid rows.
-fn refusal_of_cells(table: Str, cells: [(Text, Value)]) -> Refusal? {
-  columns = cells.map(((name, _)) => name)
-  placeholders = List.filled_by(columns.size, at => placeholder(at + 1))
+// Inserts any cells, where the package only inserts valid rows. The fields of `nulls` get a null.
+fn refusal_of_cells(table: Str, cells: [(Text, Value)], nulls: [Int]) -> Refusal? {
+  columns = cells.map(((name, _)) => name) + nulls.map(owner => "f{owner}")
+  placeholders = List.filled_by(cells.size, at => placeholder(at + 1)) + nulls.map(_ => "null")
   refusal(
     "insert into {table} ({columns.join(", ")}) values ({placeholders.join(", ")})",
     cells.map(((_, value)) => value),
   )
 }
 
-fn refusal_of(row: Row) -> Refusal? { refusal_of_cells(row.table, cells_of(row)) }
+// The row's nulls that an insert can't leave out.
+fn nulls_of(tree: Tree, row: Row) -> List<Int> {
+  tree.defaults_in(row.table).filter(owner => not row.values.has("f{owner}"))
+}
+
+fn refusal_of(tree: Tree, row: Row) -> Refusal? {
+  refusal_of_cells(row.table, cells_of(row), nulls_of(tree, row))
+}
 
 // Each row is tried with the parent rows that it would need, so only its own checks can refuse it.
 pub fn check_rows(tree: Tree, present: Int) {
@@ -69,26 +77,56 @@ pub fn check_rows(tree: Tree, present: Int) {
     valid_rows = if tree.nodes[node].is_abstract { List<Row>() } else { tree.rows(node, present) }
     for name, table in schema.tables {
       row = tree.row(node, name, owner => has_bit(present, owner) and table.columns.has("f{owner}"))
-      if not valid_rows.has(row) { expect refusal_of(row) == :check }
+      if not valid_rows.has(row) { expect refusal_of(tree, row) == :check }
       if valid_rows.first_where(each => each.table == name) is some(valid) {
-        expect refusal_of(valid) is none
+        expect refusal_of(tree, valid) is none
       }
     }
   }
 }
 
-// These rows have no optional value, so a table that takes one without a cell has made it up.
+// These rows have no optional value, so a table that takes one without a cell has made it up,
+// unless that cell has a default.
 pub fn check_missing_cells(tree: Tree) {
   set_up(tree.schema())
   for row in tree.concrete().flat_map(node => tree.rows(node, 0)) {
     cells = cells_of(row)
     for at, (name, _) in cells {
-      expect refusal_of_cells(row.table, cells[..at] + cells[at + 1..])
-        == if row.values.has(name) { :check } else { :not_null }
+      why = refusal_of_cells(row.table, cells[..at] + cells[at + 1..], nulls_of(tree, row))
+      if tree.defaults_in(row.table).any(owner => name == "f{owner}") {
+        expect why is none
+        _ = run("delete from {row.table} where id = {row.id}")
+      } else {
+        expect why == if row.values.has(name) { :check } else { :not_null }
+      }
     }
 
-    expect refusal_of(row) is none
+    expect refusal_of(tree, row) is none
   }
+}
+
+// Each kind's record is inserted without any of its fields that have a default.
+pub fn check_defaults(tree: Tree, present: Int) {
+  schema = tree.schema()
+  set_up(schema)
+  var expected = List<Record>()
+  for node in tree.concrete() {
+    var record = tree.record(node, present), rows = tree.rows(node, present)
+    for edit row in rows {
+      owners = tree.defaults_in(row.table)
+      for owner in owners.filter(each => tree.is_a(node, each)) {
+        _ = row.values.swap_remove("f{owner}")
+        record.values["f{owner}"] = as_default(tree.value(owner))
+      }
+
+      of_other_kinds = owners.filter(each => not tree.is_a(node, each))
+      expect refusal_of_cells(row.table, cells_of(row), of_other_kinds) is none
+    }
+
+    expected.push(record)
+  }
+
+  expect search(schema, "k0") == expected
 }
 
 // A record can't be given a second kind, and a joined row can't come before its parent.
@@ -97,14 +135,15 @@ pub fn check_keys(tree: Tree, present: Int) {
   for node in tree.concrete() {
     rows = tree.rows(node, present)
     for at, row in rows {
-      for early in rows[at + 1..] { expect refusal_of(early) == :foreign_key }
-      expect refusal_of(row) is none
+      for early in rows[at + 1..] { expect refusal_of(tree, early) == :foreign_key }
+      expect refusal_of(tree, row) is none
     }
 
     for other in tree.concrete().filter(each => tree.tables(each)[0] == rows[0].table) {
       for row in tree.rows(other, present) {
         is_taken = tree.tables(node).has(row.table)
-        expect refusal_of(Row { ..row, id: node }) == if is_taken { :unique } else { :foreign_key }
+        expect refusal_of(tree, Row { ..row, id: node })
+          == if is_taken { :unique } else { :foreign_key }
       }
     }
   }

@@ -10,6 +10,7 @@ pub data Node {
   storage: Storage,
   is_abstract: Bool,
   is_optional: Bool,
+  has_default: Bool,
   value: Value,
 }
 
@@ -51,6 +52,27 @@ pub fn Tree.value(self, owner: Int) -> Value {
 
   // A NaN is refused, as converting.tests shows.
   if value is :float(number) and number.is_nan() { :float(F64.infinity()) } else { value }
+}
+
+pub fn Tree.default(self, owner: Int) -> Value? {
+  if @nodes[owner].has_default { as_default(@value(owner)) } else { none }
+}
+
+// A description is refused if a default is NaN or has a NUL, as defaults.tests shows.
+pub fn as_default(value: Value) -> Value {
+  match value {
+    :float(number) if number.is_nan() => :float(F64.infinity())
+    :text(text) => :text(text.replace("\0", "0"))
+    else => value
+  }
+}
+
+// The nodes whose fields have a column with a default in this table.
+pub fn Tree.defaults_in(self, table: Str) -> List<Int> {
+  List.filled_by(@nodes.size, owner => owner).filter(owner => {
+    @nodes[owner].has_default
+      and @concrete().any(node => @is_a(node, owner) and @field_table(node, owner) == table)
+  })
 }
 
 // A record whose id is its node. Each bit of `present` says whether a field that's optional is set.
@@ -95,7 +117,7 @@ pub fn Tree.kind(self, node: Int) -> Kind {
     :stands_alone => Parent.separate("k{above}")
   })
 
-  field = Field { name: "f{node}", holds: value.value_type(), is_optional }
+  field = Field { name: "f{node}", holds: value.value_type(), is_optional, default: @default(node) }
   Kind { name: "k{node}", parent, is_abstract, fields: [field] }
 }
 

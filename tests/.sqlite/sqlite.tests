@@ -48,7 +48,7 @@ test "SQLite takes a row exactly when a valid record has it" (tree: SmallTree, p
   sql_model.check_rows(tree, present)
 }
 
-test "SQLite fills in no cell that a row lacks" (tree: SmallTree) {
+test "SQLite fills in no cell that has no default" (tree: SmallTree) {
   sql_model.check_missing_cells(tree)
 }
 
@@ -466,4 +466,12 @@ test "SQLite gives no record the default of a field that its kind lacks" {
 
 test "SQLite returns exactly the default that was given" {
   default_examples.check_defaults_return(each(one_of_each_type, awkward_defaults()))
+}
+
+test "SQLite returns any default exactly" (values: [Value; 8], seed: u64) {
+  default_examples.check_generated_defaults(values, seed)
+}
+
+test "SQLite fills in the model's defaults" (tree: SmallTree, present: u8) {
+  sql_model.check_defaults(tree, present)
 }
