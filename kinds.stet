@@ -109,16 +109,29 @@ const system_columns: List<Text> = ["cmax", "cmin", "ctid", "tableoid", "xmax", 
 
 // A description serves both databases, so a default has to be a value that both can store.
 fn Field.check_default(self, kind: Str) fails SchemaError {
+  claim succeeds == has_valid_default(self)
+
   value = @default else return
   if value.value_type() != @holds { fail :wrong_default_type(kind, @name, @holds) }
   if value is :float(number) and number.is_nan() { fail :nan_default(kind, @name) }
   if value is :text(text) and text.has(0) { fail :nul_in_default(kind, @name) }
 }
 
+spec fn has_valid_default(field: Field) -> Bool {
+  value = field.default else return true
+  suits(value, field.holds) and not (value is :text(text) and text.bytes.has(0))
+}
+
 // Checks the names, the defaults and the root, and returns the kinds by name.
 fn index_kinds(kinds: [Kind]) -> Map<Text, Kind> fails SchemaError {
   claim if succeeds {
-    every kind in kinds { result.get(kind.name) == kind }
+    every kind in kinds { identical(result.get(kind.name), some(kind)) }
+  }
+
+  claim if succeeds {
+    every kind in kinds {
+      every field in kind.fields { has_valid_default(field) }
+    }
   }
 
   claim if succeeds {

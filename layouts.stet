@@ -119,7 +119,7 @@ fn layout_of(take lineage: List<Text>, by_name: Map<Text, Kind>) -> Layout fails
     invariant tables.keys() == tables_along(by_name, lineage[..at])
     invariant at == 0 or tables.keys().last() == table
     invariant every each: Text {
-      fields.get(each) == field_along(by_name, lineage[..at], each)
+      identical(fields.get(each), field_along(by_name, lineage[..at], each))
     }
 
     invariant at == 0 or are_new(by_name, lineage[..at])
@@ -143,12 +143,12 @@ fn layout_of(take lineage: List<Text>, by_name: Map<Text, Kind>) -> Layout fails
     for done, field in kind.fields {
       invariant every i in 0..done {
         not inherited.has(kind.fields[i].name)
-          and fields.get(kind.fields[i].name) == stored_in(table, kind.fields[i])
+          and identical(fields.get(kind.fields[i].name), some(stored_in(table, kind.fields[i])))
       }
 
       invariant every each: Text {
         (any i in 0..done { kind.fields[i].name == each })
-          or fields.get(each) == inherited.get(each)
+          or identical(fields.get(each), inherited.get(each))
       }
 
       if fields.has(field.name) { fail :repeated_field(kind.name, field.name) }
@@ -183,12 +183,13 @@ spec fn has_its_fields(kind: Kind, layouts: Map<Text, Layout>) -> Bool {
     layout.fields.get(field.name) is some(stored)
       and stored.holds == field.holds
       and stored.is_optional == field.is_optional
+      and identical(stored.default, field.default)
       and layout.tables.keys().last() == stored.table
       and inherited_field(kind, layouts, field.name) is none
   })
     and every name: Text {
       (any field in kind.fields { field.name == name })
-        or layout.fields.get(name) == inherited_field(kind, layouts, name)
+        or identical(layout.fields.get(name), inherited_field(kind, layouts, name))
     }
 }
 
@@ -203,5 +204,6 @@ spec fn Layout.has_fields_of(self, kind: Kind) -> Bool {
     @fields.get(field.name) is some(stored)
       and stored.holds == field.holds
       and stored.is_optional == field.is_optional
+      and identical(stored.default, field.default)
   }
 }

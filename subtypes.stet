@@ -60,10 +60,38 @@ pub fn Schema.new(kinds: [Kind]) -> Schema fails SchemaError {
     }
   }
 
+  // Each default is a value of its field's type that both databases can store.
+  claim if succeeds {
+    every kind in kinds {
+      every field in kind.fields { has_valid_default(field) }
+    }
+  }
+
+  // No field loses its default, or gets another's, wherever a descendant keeps it.
+  claim if succeeds {
+    every kind in kinds {
+      every ancestor in kinds {
+        if not kind.is_abstract and result.is_a(kind.name, ancestor.name) {
+          every field in ancestor.fields { shows_default(result.tables, kind.name, field) }
+        }
+      }
+    }
+  }
+
   by_name = index_kinds(kinds)
   check_table_names(kinds)
   layouts = lay_out_kinds(by_name)
   tables = derive_tables(layouts)
+  prove every kind in kinds {
+    every ancestor in kinds {
+      if not kind.is_abstract and layouts[kind.name].lineage.has(ancestor.name) {
+        every field in ancestor.fields { shows_default(tables, kind.name, field) }
+      }
+    }
+  } by {
+    columns_show_defaults(tables, kind.name, layouts[kind.name], ancestor)
+  }
+
   Schema { layouts, tables }
 }
 

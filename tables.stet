@@ -91,7 +91,7 @@ fn add_kind(edit tables: Map<Text, Table>, kind: Text, layout: Layout) fails Sch
   }
 }
 
-// Kinds in one table share a column if their fields have the same name and type.
+// Kinds in one table share a column if their fields have the same name, type and default.
 fn Table.add_field(edit self, kind: Str, name: Str, field: StoredField) fails SchemaError {
   edit column = @columns.get_or_insert(name, Column { holds: field.holds, default: field.default })
   if column.holds != field.holds { fail :column_clash(field.table, name) }
@@ -183,6 +183,25 @@ spec fn tables_suit(tables: Map<Text, Table>, layouts: Map<Text, Layout>) -> Boo
   }
 }
 
+// The kind has a column for the field, and any such column has the field's default, or lack of one.
+spec fn shows_default(tables: Map<Text, Table>, kind: Text, field: Field) -> Bool {
+  (any table: Text { use_of(tables, table, field.name, kind) is not none }) and every table: Text {
+    if use_of(tables, table, field.name, kind) is some(used) { used.default == field.default }
+  }
+}
+
+proof fn columns_show_defaults(tables: Map<Text, Table>, kind: Text, layout: Layout, owner: Kind) {
+  claim if has_kind_in(tables, kind, layout) and layout.has_fields_of(owner) {
+    every field in owner.fields { shows_default(tables, kind, field) }
+  }
+
+  if has_kind_in(tables, kind, layout) and layout.has_fields_of(owner) {
+    prove every field in owner.fields { shows_default(tables, kind, field) } by {
+      prove use_of(tables, layout.fields[field.name].table, field.name, kind) is not none
+    }
+  }
+}
+
 spec fn has_kind_in(tables: Map<Text, Table>, kind: Text, layout: Layout) -> Bool {
   (every table: Text { has_row(tables, table, kind) == layout.tables.has(table) })
     and every table: Text {
@@ -202,7 +221,7 @@ spec fn is_unchanged(before: Map<Text, Table>, after: Map<Text, Table>, kind: Te
   (every table: Text { has_row(after, table, kind) == has_row(before, table, kind) })
     and every table: Text {
       every column: Text {
-        use_of(after, table, column, kind) == use_of(before, table, column, kind)
+        identical(use_of(after, table, column, kind), use_of(before, table, column, kind))
       }
     }
 }

@@ -5,7 +5,7 @@ part of subtypes
 spec fn is_laid_out(by_name: Map<Text, Kind>, layout: Layout) -> Bool {
   layout.tables.keys() == tables_along(by_name, layout.lineage)
     and (every name: Text {
-      layout.fields.get(name) == field_along(by_name, layout.lineage, name)
+      identical(layout.fields.get(name), field_along(by_name, layout.lineage, name))
     })
     and are_new(by_name, layout.lineage)
 }
@@ -57,7 +57,7 @@ spec fn are_new(by_name: Map<Text, Kind>, lineage: [Text]) -> Bool {
   table = tables_along(by_name, lineage).last() else return false
   every field in kind.fields {
     inherited_along(by_name, lineage, field.name) is none
-      and field_along(by_name, lineage, field.name) == stored_in(table, field)
+      and identical(field_along(by_name, lineage, field.name), some(stored_in(table, field)))
   }
 }
 
