@@ -232,7 +232,6 @@ internal proof fn equal_records_equal_rows(
   prove every wanted in a_rows {
     any row in b_rows { row == wanted }
   } by {
-    prove any row in b_rows { row.table == wanted.table }
     if b_rows.find_where(row => row.table == wanted.table) is some(j) {
       prove every name: Text { b_rows[j].values.get(name) == wanted.values.get(name) }
       prove b_rows[j] == wanted

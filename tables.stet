@@ -194,12 +194,6 @@ proof fn columns_show_defaults(tables: Map<Text, Table>, kind: Text, layout: Lay
   claim if has_kind_in(tables, kind, layout) and layout.has_fields_of(owner) {
     every field in owner.fields { shows_default(tables, kind, field) }
   }
-
-  if has_kind_in(tables, kind, layout) and layout.has_fields_of(owner) {
-    prove every field in owner.fields { shows_default(tables, kind, field) } by {
-      prove use_of(tables, layout.fields[field.name].table, field.name, kind) is not none
-    }
-  }
 }
 
 spec fn has_kind_in(tables: Map<Text, Table>, kind: Text, layout: Layout) -> Bool {

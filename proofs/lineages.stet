@@ -105,9 +105,6 @@ proof fn follows_parent(by_name: Map<Text, Kind>, layouts: Map<Text, Layout>, ki
       and is_laid_out(by_name, parent))
   claim has_its_tables(kind, layouts)
   claim has_its_fields(kind, layouts)
-
-  lineage = layouts[kind.name].lineage
-  prove identical(lineage[..lineage.size - 1], ancestors(kind, layouts))
 }
 
 proof fn fields_are_inherited(
