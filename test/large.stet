@@ -1,12 +1,12 @@
 // Puts a wide hierarchy, a deep one and many records through each of the package's calls.
-import subtypes { Dialect, Field, Kind, Parent, Record, Schema }
+import subtypes { Dialect, Field, Kind, Parent, Record, Schema, Value }
 
 // Kind n has the one field f{n}, and the kinds below the root have `parent_of` as their parent.
-fn hierarchy(size: Size, parent_of: fn(Int) -> Parent) -> Schema {
+fn hierarchy(size: Size, parent_of: fn(Int) -> Parent, default: Value? = none) -> Schema {
   Schema.new(List.filled_by(size, n => Kind {
     name: "k{n}",
     parent: if n == 0 { none } else { parent_of(n) },
-    fields: [Field { name: "f{n}", holds: :int, is_optional: true }],
+    fields: [Field { name: "f{n}", holds: :int, is_optional: true, default }],
   }))
 }
 
@@ -63,5 +63,6 @@ fn exercise_edits(schema: Schema, record: Record, other: Record) {
 
 fn main() {
   exercise(hierarchy(2000, mixed_parent), 2000, 100_000)
+  exercise(hierarchy(2000, mixed_parent, default: :int(-1)), 2000, 100_000)
   exercise(hierarchy(300, n => :joined("k{n - 1}")), 300, 600)
 }

@@ -186,3 +186,25 @@ pub fn awkward_defaults() -> List<Value> {
     + texts.map(text => Value.text(text))
     + others
 }
+
+// The table has as many columns as `width`, counting the id and the kind. The note that the package
+// stores needs a null for each default.
+pub fn check_wide_table(width: Size) {
+  fields = List.filled_by(width - 2, n => Field {
+    name: "f{n}",
+    holds: :bool,
+    is_optional: true,
+    default: :bool(n % 2 == 0),
+  })
+
+  schema = Schema.new([Kind { name: "note", fields }])
+  set_up(schema)
+  expect filled_in(schema) == fields.filter_map(field => field.default)
+  store(schema, Record(2, "note", []))
+  expect search(schema, "note").last() == Record(2, "note", [])
+}
+
+pub fn check_long_defaults() {
+  text = "é'\\?\n".repeat(200_000)
+  check_defaults_return([:text(text), :bytes(copy text.bytes)])
+}

@@ -475,3 +475,6 @@ test "SQLite returns any default exactly" (values: [Value; 8], seed: u64) {
 test "SQLite fills in the model's defaults" (tree: SmallTree, present: u8) {
   sql_model.check_defaults(tree, present)
 }
+
+test "SQLite fills in its widest table" { default_examples.check_wide_table(2000) }
+test "SQLite returns a default of over a megabyte" { default_examples.check_long_defaults() }
