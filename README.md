@@ -47,10 +47,29 @@ You can mix these at any depth. A field holds a `:bool`, `:int`, `:float`, `:tex
 
 A name that either database keeps for itself is refused, such as a field `xmin`, or a table `sqlite_job`, `pg_job` or `job_pkey`. Such a kind can keep its name if you give it another `table`.
 
+## Defaults
+A field may have a `default`, which the database stores when an insert of yours leaves its column out. Each table that holds the field has it.
+
+```stet
+import acme/subtypes { Field }
+
+const make = Field { name: "make", holds: :text, default: :text("unknown") }
+```
+
+In JSON that's `{"name": "make", "holds": "text", "default": {"text": "unknown"}}`. The other types look like `{"bool": false}`, `{"int": -1}`, `{"float": 3.5}` and, in base64, `{"bytes": "AP8="}`.
+
+A description is refused if a default isn't of exactly its field's type, is NaN, or is text with a NUL in it. Fields that share a column must have equal defaults, or all have none.
+
+- **Tables that already exist don't gain a default.** Only those that you create from `create_sql` have it. The package goes on working with the others.
+- **The package never fills one in.** A required field is still required, and a record that lacks an optional one comes back without it. If you write your own inserts from `to_rows` or an `Edit`, give a null for each column that the row leaves out.
+- **A default belongs to the whole column, whatever a row's kind.** If vans and cars share a table, and only vans have `seats`, with a default, a plain insert of a car has to set `seats` to null, or it's refused. To avoid that, make `van` joined or separate.
+
+SQLite misreads some decimals, so a float's default is written there as exact arithmetic, such as `(cast(7 as real) / 2)` for 3.5. Like any -0.0, a default of -0.0 comes back from SQLite as 0.0.
+
 ## Calls on a Schema
 | Call | What it gives |
 |-|-|
-| `tables`, and each one's `checks()` | The tables, with their columns and constraints. |
+| `tables`, and each one's `checks()` | The tables, with their columns, defaults and constraints. |
 | `to_rows(record)` | The record's rows, parents first. |
 | `to_record(rows)`, `to_records(rows)` | The record, or the records, that some rows hold. They fail, and say why, if the rows don't fit. |
 | `plan(kind)` | The tables and conditions for a search of that kind and its descendants. |
@@ -189,6 +208,7 @@ Text with a NUL in it is valid, but Postgres can't store it, so `insert_sql`, `c
 ## What's proved
 These hold for every schema, and for every call that doesn't panic. They're in proved.stet, and on `Schema.new`, `to_rows`, `to_record`, `to_records`, `plan`, `checks`, `plan_change` and `plan_delete`.
 - Each kind gets the tables that "Describing kinds" gives it. It has its own fields and all of its ancestors', with their types, and no others, and each is kept in the table that's described there.
+- In `tables`, each field of a concrete kind, its own or inherited, has a column whose default equals the field's, or that has none if the field has none. So a description is refused if fields with unequal defaults share a column. It's also refused if a default is of the wrong type, is NaN or has a NUL in its text.
 - Every valid record converts to rows, parents first, and returns from them, in any order, with an equal id, kind and values. No other record converts.
 - Any number of valid records with different ids return from `to_records`, each once, however their rows are mixed. No other record does.
 - `to_record` only accepts exactly the rows of one valid record, and `to_records` only those of valid records, with none left over. So both reject rows with one id that name two kinds, that are in a table which their kind doesn't use, or that lack a row in one which it does. When `to_records` fails, the id that it names is that of rows which no valid record has.
@@ -199,15 +219,16 @@ These hold for every schema, and for every call that doesn't panic. They're in p
 - If an id has just its copy's rows, a change leaves it with exactly the new record's, and a delete with none. A removal leaves it with none in the hierarchy's tables, whatever it had. In each case the rows with other ids stay as they were.
 - A change that keeps the kind deletes and inserts no row. One between kinds that begin in the same table updates that first row.
 
-The proofs stop at the data: rows, `Scan.matches`, `Check` and `Edit`. They say nothing of SQL or a database, or of rows that weren't passed in. They're about the descriptions that are accepted, and don't say which those are.
+The proofs stop at the data: rows, `Scan.matches`, `Check` and `Edit`. They say nothing of SQL or a database, or of rows that weren't passed in. They're about the descriptions that are accepted, and don't say that any given one is.
 
 ## What's only tested
 - The SQL, and reading its results with `Select.rows`. The same tests run on a real SQLite and a real Postgres, with generated hierarchies of up to 7 kinds, and compare the answers with a plain model. They also join a chain of 64 tables on SQLite, and of 12 on Postgres.
+- That a database stores exactly a column's default, and gives none to a record that the package writes. Both are tried with awkward and generated values, and in generated hierarchies. Reading a default from JSON is only tested too.
 - The keys and SQLite's triggers, which refuse a second kind or a row with no parent. That includes which table extends which, and the order in which they're created.
 - That no two records get one id, that a free id is accepted, and that a refused write changes nothing. Generated writes are compared with a model on both databases, and two transactions race on Postgres. That a Postgres writer needs no rights to the id table is only checked in the catalog, and not with a second role.
 - The SQL for changes, deletes and removals, so that a database really does as an `Edit` says, and keeps or frees the id. Generated edits from current and stale copies are compared with a model on both databases, and on SQLite with its keys on and off. Waiting, and the absence of deadlocks, are tested by racing transactions on Postgres.
 - That no table is made which no record could use, and the order of the records from `to_records`.
-- Which descriptions are accepted or refused, and which reason a failure gives. The names that Postgres keeps for itself are checked against its own catalog.
+- Which descriptions are accepted, which others are refused, and which reason a failure gives. The names that Postgres keeps for itself are checked against its own catalog.
 
 Indexes and lookups that the compiler can't prove safe are checked at run time.
 
