@@ -206,20 +206,34 @@ The package accepts a description that's over these limits, and leaves them for 
 Text with a NUL in it is valid, but Postgres can't store it, so `insert_sql`, `change_sql` and `delete_sql` refuse it there.
 
 ## What's proved
-These hold for every schema, and for every call that doesn't panic. They're in proved.stet, and on `Schema.new`, `to_rows`, `to_record`, `to_records`, `plan`, `checks`, `plan_change` and `plan_delete`.
-- Each kind gets the tables that "Describing kinds" gives it. It has its own fields and all of its ancestors', with their types, and no others, and each is kept in the table that's described there.
-- In `tables`, each field of a concrete kind, its own or inherited, has a column whose default equals the field's, or that has none if the field has none. So a description is refused if fields with unequal defaults share a column. It's also refused if a default is of the wrong type, is NaN or has a NUL in its text.
-- Every valid record converts to rows, parents first, and returns from them, in any order, with an equal id, kind and values. No other record converts.
-- Any number of valid records with different ids return from `to_records`, each once, however their rows are mixed. No other record does.
-- `to_record` only accepts exactly the rows of one valid record, and `to_records` only those of valid records, with none left over. So both reject rows with one id that name two kinds, that are in a table which their kind doesn't use, or that lack a row in one which it does. When `to_records` fails, the id that it names is that of rows which no valid record has.
-- A plan matches a stored record exactly when it's of the wanted kind or a descendant, and then by just one scan and one row. That scan names exactly the record's tables, parents first, and no scan is without a kind. "Descendant" follows the parents in your description.
-- A table's columns and checks, apart from its keys, take every row of a valid record. They take no row whose kind doesn't use the table, that has a value which doesn't suit a field that its kind keeps there, or that lacks a required one.
-- A change is planned exactly when the ids are the same and both records are valid, and a delete exactly when its copy is valid.
-- If an id's rows are those of one valid record, they include the rows that a change or a delete expects exactly when its copy equals that record. They never do if the record is gone, or has lost a row.
-- If an id has just its copy's rows, a change leaves it with exactly the new record's, and a delete with none. A removal leaves it with none in the hierarchy's tables, whatever it had. In each case the rows with other ids stay as they were.
-- A change that keeps the kind deletes and inserts no row. One between kinds that begin in the same table updates that first row.
+The proofs are about the package's data: its tables, checks, rows, plans and edits. **They say nothing of the SQL, or of what a database does with it.** They hold for every description that's accepted, and for every call that doesn't panic. They're in proved.stet, and on `Schema.new`, `to_rows`, `to_record`, `to_records`, `plan`, `checks`, `plan_change` and `plan_delete`.
 
-The proofs stop at the data: rows, `Scan.matches`, `Check` and `Edit`. They say nothing of SQL or a database, or of rows that weren't passed in. They're about the descriptions that are accepted, and don't say that any given one is.
+A record is *valid* if its kind is concrete, which means not abstract, and it has a value for each required field. Each of its values has to be for one of the kind's fields, be of that field's type, and not be NaN.
+
+**Tables**
+- Each kind has its own fields and its ancestors', with their types, and no others. Its tables, and the one that holds each field, are as "Describing kinds" says.
+- Each field of a concrete kind, even an inherited one, has a column with the same default, or with none if the field has none.
+- A description is refused if fields that share a column have different defaults, or if a default is of the wrong type, is NaN or has a NUL in its text.
+- A table's columns and checks accept every row of a valid record. They refuse a row whose kind doesn't use the table, that lacks a required value, or that has a value which its kind can't have there. The keys are only tested.
+
+**Records and rows**
+- A record converts to rows exactly when it's valid, and the rows come parents first.
+- Valid records with different ids come back from their rows, in whatever order those arrive. Each comes back once, with the same id, kind and values, and no other record does.
+- `to_record` and `to_records` reject any rows that aren't exactly those of valid records. That includes rows with one id that name two kinds, a row in a table that its kind doesn't use, and a record that lacks a row. They can only judge the rows that you pass in.
+- When `to_records` fails, the id that it names is one whose rows are wrong.
+
+**Searches**
+- A plan for a kind finds each record of that kind or a descendant exactly once, and no other record.
+- Each scan is for at least one kind, and names exactly the tables of each of its kinds, parents first.
+
+**Edits**
+- A change is planned exactly when both records are valid and have the same id. A delete is planned exactly when its copy is valid.
+- A copy that equals the stored record isn't stale, and any other is. So is a copy whose record is gone, or has lost a row.
+- If an id has just its copy's rows, a change leaves it with exactly the new record's rows, and a delete leaves it with none. A removal leaves it with none, whatever it had.
+- In each of those cases, the `Edit` touches no row with another id.
+- A change that keeps the kind deletes and inserts no row. A change between kinds that begin in the same table updates that first row in place.
+
+The proofs of edits cover which rows are left at the end. That an `Edit` lists its writes in an order that the keys allow is only tested.
 
 ## What's only tested
 - The SQL, and reading its results with `Select.rows`. The same tests run on a real SQLite and a real Postgres, with generated hierarchies of up to 7 kinds, and compare the answers with a plain model. They also join a chain of 64 tables on SQLite, and of 12 on Postgres.
