@@ -89,3 +89,15 @@ test "a table can't have a name that a database keeps for itself, though a kind 
   expect Schema.new([root, Kind { ..kind, table: "other" }]) succeeds
   expect Schema.new([root, Kind { ..kind, parent: :shared("root") }]) succeeds
 }
+
+fn reason_to_refuse(kinds: [Kind]) -> Text? {
+  _ = Schema.new(kinds) catch reason { return "{reason}" }
+  none
+}
+
+test "a joined table can't be named old, in any case" {
+  table = each("old", "OLD", "Old")
+  kind = each(Kind { name: table }, Kind { name: "used", table })
+  expect reason_to_refuse([root, Kind { ..kind, parent: :joined("root") }]) is some(reason)
+    and reason.contains(table)
+}

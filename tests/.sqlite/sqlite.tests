@@ -1,5 +1,5 @@
 // Runs the package's SQL on a real SQLite. test/sqlite.sh starts these tests.
-import subtypes { BadRecord, Insert, Kind, Record, Schema, Statement, Value }
+import subtypes { BadRecord, Field, Insert, Kind, Record, Schema, Statement, Value }
 import /tests/database {
   Database, Edits, Refusal, attempt, change, delete, follow, refusal, refusal_to_store, remove, run,
   search, set_up, set_up_tables, store,
@@ -419,6 +419,37 @@ test "SQLite edits a record in its widest table" { sql_examples.check_edited_wid
 test "SQLite edits records whose tables and fields have awkward names" {
   set_time_limit(120s)
   for name in sql_examples.awkward_names { sql_examples.check_edited_name(name) }
+}
+
+test "a kind named old keeps its records when another is deleted, unless it's refused" {
+  stock = Kind { name: "stock", fields: [Field { name: "title", holds: :text }] }
+  joined = Kind {
+    name: "old",
+    parent: :joined("stock"),
+    fields: [Field { name: "wear", holds: :int }],
+  }
+
+  kind = each(
+    joined,
+    Kind { ..joined, parent: :shared("stock") },
+    Kind { ..joined, parent: :separate("stock") },
+    Kind { ..joined, table: "used" },
+  )
+
+  schema = Schema.new([stock, kind]) catch _ {
+    expect kind == joined
+    return
+  }
+
+  kept = [
+    Record(1, "old", [("title", :text("a")), ("wear", :int(10))]),
+    Record(2, "old", [("title", :text("b")), ("wear", :int(20))]),
+  ]
+
+  third = Record(3, "stock", [("title", :text("c"))])
+  set_up(schema, kept + [third])
+  expect delete(schema, third) == :saved
+  expect search(schema, "stock") == kept
 }
 
 test "SQLite compares all of a text that has a NUL in it" {
