@@ -1,6 +1,8 @@
 // What any database has to do with one hierarchy. sqlite.tests runs these.
 import subtypes { BadRecord, Field, Kind, Record, Schema, Value }
-import ./database { change, delete, refusal, remove, run, search, set_up, set_up_tables, store }
+import ./database {
+  Database, change, delete, refusal, remove, run, search, set_up, set_up_tables, store,
+}
 
 fn fleet() -> Schema {
   Schema.new([
@@ -240,4 +242,55 @@ pub fn check_edits_among_many_tables() {
   expect delete(schema, first) == :stale
   remove(schema, 1)
   store(schema, first)
+}
+
+// Any of the words in the package's own SQL could be taken for a table of that name.
+pub fn words_of_the_sql() -> List<Text> {
+  schema = fleet()
+  dialect = Database.dialect()
+  edits = schema.change_sql(records[4], Record { ..records[7], id: 3 }, dialect)
+    + schema.delete_sql(records[4], dialect)
+    + schema.remove_sql(3, dialect)
+
+  texts = schema.create_sql(dialect)
+    + edits.map(statement => statement.text)
+    + edits.filter_map(statement => if statement.if_empty is :run(text) { text } else { none })
+
+  var words = Set<Text>()
+  for text in texts {
+    for word in text.split_in(between_words) {
+      if not word.is_empty() { words.add(word) }
+    }
+  }
+
+  words.keys()
+}
+
+const between_words = ascii_set_where(c => not (c.is_letter() or c == '_'))
+
+// Either the name is refused, or no edit touches another record. The named table is in the middle
+// of a chain of joined tables if `is_joined`, and otherwise begins one.
+pub fn check_other_records(name: Text, is_joined: Bool) {
+  schema = Schema.new([
+    Kind { name: "k0" },
+    Kind {
+      name: "k1",
+      parent: if is_joined { :joined("k0") } else { :separate("k0") },
+      table: name,
+    },
+    Kind { name: "k2", parent: :joined("k1") },
+    Kind { name: "k3", parent: :separate("k0") },
+  ]) catch _ {
+    return
+  }
+
+  others = [Record(1, "k1", []), Record(2, "k2", [])]
+  (first, last) = (Record(3, "k0", []), Record(3, "k2", []))
+  set_up(schema, others + [first])
+  expect change(schema, first, last) == :saved and delete(schema, last) == :saved
+  store(schema, last)
+  remove(schema, 3)
+  store(schema, first)
+  expect delete(schema, first) == :saved
+  expect search(schema, "k0") == others
 }

@@ -452,6 +452,12 @@ test "a kind named old keeps its records when another is deleted, unless it's re
   expect search(schema, "stock") == kept
 }
 
+test "on SQLite, no table's name lets an edit touch another record" {
+  set_time_limit(120s)
+  name = each(sql_examples.words_of_the_sql() + sql_examples.awkward_names)
+  sql_examples.check_other_records(each(name, name.upper_ascii()), each(true, false))
+}
+
 test "SQLite compares all of a text that has a NUL in it" {
   schema = fleet_to_edit()
   with_nul = edit_examples.vehicle("car", 1, "Fiat\0a", doors: 3)
