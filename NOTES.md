@@ -28,6 +28,7 @@
 - A name has 1 to 63 bytes, which is all that Postgres keeps. It may have letters, digits, spaces, `_`, `-` and non-ASCII characters.
 - No field is named `id` or `kind`, in any case, or has the name of a field that it inherits.
 - A name that one database refuses is refused for both. So no field is named `xmin`, `xmax`, `cmin`, `cmax`, `ctid` or `tableoid`. No table begins with `pg_`, or with `sqlite_` in any case, or ends in `_pkey` or `_kind_id_key`, with or without a number. A kind may, if it shares a table or names another.
+- A joined kind may have the table `old` if no record could use that table, since it's then never made.
 - Two tables, or two columns of a table, can't differ only in ASCII case.
 - Kinds in one table share a column if their fields have the same name and type. If the types differ, or the defaults aren't equal, or only some have one, the description is refused.
 - A default has exactly its field's type, and isn't NaN or text with a NUL. That holds for both databases, and even for a field that no record could use.

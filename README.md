@@ -47,6 +47,8 @@ You can mix these at any depth. A field holds a `:bool`, `:int`, `:float`, `:tex
 
 A name that either database keeps for itself is refused, such as a field `xmin`, or a table `sqlite_job`, `pg_job` or `job_pkey`. Such a kind can keep its name if you give it another `table`.
 
+So is a joined table named `old`, in capitals or not, since SQLite would empty it whenever a row of its parent table is deleted. **If a database already has one,** on SQLite or Postgres, run `alter table "old" rename to "used"` before you delete anything more, and give the kind `table: "used"`. Its rows, keys and triggers go on working. A record that has already lost its row fails a search, which names its id. Insert that row again from a backup, or clear the record away with `remove_sql`.
+
 ## Defaults
 A field may have a `default`, which the database stores when an insert of yours leaves its column out. Each table that holds the field has it.
 

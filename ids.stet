@@ -129,8 +129,9 @@ fn IdTable.free_sql(self, id: Int, dialect: Dialect) -> Statement {
         if_empty: :run("{delete} and {is_unused.join(" and ")}"),
       }
     }
+    // Without `temp`, a table that had the pragma's name would hide it.
     :sqlite => Statement {
-      text: "select 1 where not exists (select 1 from pragma_table_info('{@name}'))",
+      text: "select 1 where not exists (select 1 from temp.pragma_table_info('{@name}'))",
       if_empty: :run(delete),
     }
   }

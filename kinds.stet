@@ -56,6 +56,7 @@ pub type SchemaError =
   | nul_in_default(kind: Text, field: Text)
   | shared_kind_names_table(kind: Text)
   | reserved_table(kind: Text, table: Text)
+  | reserved_joined_table(table: Text)
   | repeated_table(table: Text)
   | column_clash(table: Text, column: Text)
   | default_clash(table: Text, column: Text)
@@ -83,6 +84,8 @@ SchemaError is Shown {
       :shared_kind_names_table(kind) => "{kind} shares its parent's table, so it can't name one"
       :reserved_table(kind, table) =>
         "a database keeps names like {table} for itself, so give {kind} another `table`"
+      :reserved_joined_table(table) =>
+        "SQLite can empty a joined table named {table} by mistake, so give its kind another `table`"
       :repeated_table(table) => "two tables are named {table}"
       :column_clash(table, column) =>
         "fields that differ in type or case both need {table}.{column}"

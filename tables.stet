@@ -47,6 +47,11 @@ fn derive_tables(layouts: Map<Text, Layout>) -> Map<Text, Table> fails SchemaErr
 
   for _, table in tables {
     if repeated_name(table.columns.keys()) is some(name) { fail :column_clash(table.name, name) }
+
+    // SQLite's cascade calls the deleted row `old`, so it would match every row of such a table.
+    if table.parent is not none and table.name.equals_no_case_ascii("old") {
+      fail :reserved_joined_table(table.name)
+    }
   }
 
   tables

@@ -101,3 +101,19 @@ test "a joined table can't be named old, in any case" {
   expect reason_to_refuse([root, Kind { ..kind, parent: :joined("root") }]) is some(reason)
     and reason.contains(table)
 }
+
+test "old is only refused as the name of a joined table that's made" {
+  joined = Kind { name: "old", parent: :joined("root") }
+  unused = Kind { ..joined, is_abstract: true }
+  for kinds in [
+    [root, Kind { ..joined, parent: each(:shared("root"), :separate("root")) }],
+    [root, Kind { ..joined, table: each("used", "older", "old ", "bold") }],
+    [Kind { name: "old" }, Kind { name: "a", parent: :joined("old") }],
+    [root, unused],
+  ] {
+    expect reason_to_refuse(kinds) is none
+  }
+
+  user = Kind { name: "a", parent: :shared("old") }
+  expect Schema.new([root, unused, user]) fails :reserved_joined_table("old")
+}

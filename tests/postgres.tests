@@ -339,7 +339,7 @@ test "Postgres joins a long chain of tables" {
 }
 
 test "Postgres takes the awkward names that a description may have" {
-  for name in sql_examples.awkward_names { sql_examples.check_name(name) }
+  for name in sql_examples.awkward_joined_names { sql_examples.check_name(name) }
 }
 
 fn names_from(query: Str) -> List<Text> {

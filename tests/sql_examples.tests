@@ -197,6 +197,8 @@ pub const awkward_names: List<Text> = [
   "é".repeat(31),
 ]
 
+pub const awkward_joined_names = awkward_names.filter(name => name != "old")
+
 // Uses the name for a kind, its table and its field, between two other joined tables.
 pub fn check_name(name: Text) {
   schema = Schema.new([

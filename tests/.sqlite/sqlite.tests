@@ -74,7 +74,7 @@ test "SQLite joins as many tables as it's able to" {
 }
 
 test "SQLite takes the awkward names that a description may have" {
-  for name in sql_examples.awkward_names {
+  for name in sql_examples.awkward_joined_names {
     sql_examples.check_name(name)
     _ = run("pragma foreign_keys = off")
     expect refusal("delete from \"{name}\" where id = 2") == :foreign_key
@@ -450,6 +450,22 @@ test "a kind named old keeps its records when another is deleted, unless it's re
   set_up(schema, kept + [third])
   expect delete(schema, third) == :saved
   expect search(schema, "stock") == kept
+}
+
+test "a joined table named old is safe once it's renamed, as README.md says" {
+  stock = Kind { name: "stock" }
+  used = Kind { name: "worn", parent: :joined("stock"), table: "used" }
+  schema = Schema.new([stock, used, Kind { name: "scrap", parent: :joined("worn") }])
+  :cleared = Database.clear() else panic("the database wasn't cleared")
+  for text in schema.create_sql(:sqlite) { _ = run(text.replace("used", "old")) }
+  _ = run(`alter table "old" rename to "used"`)
+  _ = run("pragma foreign_keys = {each(true, false)}")
+
+  records = [Record(1, "worn", []), Record(2, "scrap", []), Record(3, "scrap", [])]
+  for record in records { store(schema, record) }
+  expect delete(schema, records[2]) == :saved
+  expect search(schema, "stock") == records[..2]
+  expect refusal("insert into used values (9, 'worn')") == :foreign_key
 }
 
 test "on SQLite, no table's name lets an edit touch another record" {
