@@ -110,9 +110,12 @@ pub fn search(schema: Schema, kind: Str, having: (Text, Value)? = none) -> List<
 
 pub type Ending = saved | stale
 
-// Runs an edit's statements in one transaction, which is rolled back if the copy is stale.
+pub type EditOutcome = ended(Ending) | failed(Text)
+
+// Runs an edit's statements in one transaction, which is rolled back if the copy is stale or a
+// statement fails.
 pub port Edits {
-  apply(statements: [Statement]) within forever -> ended(Ending)
+  apply(statements: [Statement]) within forever -> ran(EditOutcome)
 }
 
 // Follows the statements as README.md does. `finds_row` runs one, and says whether it returned any.
@@ -130,10 +133,20 @@ pub fn follow<E>(statements: [Statement], finds_row: fn(Statement) -> Bool fails
   :saved
 }
 
-fn apply(statements: [Statement]) -> Ending {
-  :ended(ending) = Edits.apply(statements) else panic("the transaction didn't end")
-  ending
+pub fn attempt_edit(statements: [Statement]) -> EditOutcome {
+  :ran(outcome) = Edits.apply(statements) else panic("the transaction didn't end")
+  outcome
 }
+
+// This is for an edit in which no statement may fail.
+pub fn EditOutcome.ending(self) -> Ending {
+  match self {
+    :ended(ending) => ending
+    :failed(why) => panic("{why}")
+  }
+}
+
+fn apply(statements: [Statement]) -> Ending { attempt_edit(statements).ending() }
 
 pub fn change(schema: Schema, original: Record, changed: Record) -> Ending {
   apply(schema.change_sql(original, changed, Database.dialect()))

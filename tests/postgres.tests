@@ -7,13 +7,14 @@ import tasks
 import server/db
 import server/test_db
 import ./database {
-  Cell, Database, Edits, Ending, Outcome, attempt, cell_of, follow, refusal, refusal_to_store,
-  remove, run, search, set_up, set_up_tables,
+  Cell, Database, EditOutcome, Edits, Ending, Outcome, attempt, attempt_edit, cell_of, follow,
+  refusal, refusal_to_store, remove, run, search, set_up, set_up_tables,
 }
 import ./default_examples { awkward_defaults, filled_in, note_schema, one_of_each_type }
 import ./edit_examples { daf, fiat, riva }
 import ./edit_model { EditStep }
 import ./id_examples { boat, car, truck, vehicle }
+import ./obstacles { add_policy, forbid_deletes, see_every_row }
 import ./sql_examples
 import ./sql_model { IdStep }
 import ./trees { SmallTree, Tree }
@@ -39,17 +40,17 @@ Postgres is Database {
 }
 
 Postgres is Edits {
-  fn apply(self, statements: [Statement]) -> Edits.apply { :ended(edit_in_transaction(statements)) }
+  fn apply(self, statements: [Statement]) -> Edits.apply { :ran(try_in_transaction(statements)) }
 }
 
-// The transaction is at Postgres's default level, and no statement may fail. It stays open for a
-// time before it runs the `last` ones and ends.
-fn edit_in_transaction(
+// The transaction is at Postgres's default level. It stays open for a time before it runs the
+// `last` statements and ends.
+fn try_in_transaction(
   statements: [Statement],
   stays_open: Duration = 0s,
   last: [Statement] = [],
   commits: Bool = true,
-) -> Ending {
+) -> EditOutcome {
   level = db.all_read_committed()
   test_db.connect(level, connection => with db.Pool = db.new_pool(), db.Db = connection {
     db.transaction_no_retry(tx => {
@@ -60,11 +61,21 @@ fn edit_in_transaction(
       }
 
       if ending is :stale or not commits { tx.rollback() }
-      ending
+      EditOutcome.ended(ending)
     }) catch e {
-      panic("{e.code} {e.detail()}")
+      :failed("{e.code} {e.detail()}")
     }
   })
+}
+
+// The same, where no statement may fail.
+fn edit_in_transaction(
+  statements: [Statement],
+  stays_open: Duration = 0s,
+  last: [Statement] = [],
+  commits: Bool = true,
+) -> Ending {
+  try_in_transaction(statements, stays_open, last, commits).ending()
 }
 
 fn finds_row(edit tx: db.Tx, statement: Statement) -> Bool fails error.Error {
@@ -530,6 +541,36 @@ test "a row that a policy lets a writer see but not lock is stale, and isn't tri
   _ = run("alter table vehicle enable row level security, force row level security")
   _ = run("create policy only_reading on vehicle for select using (true)")
   expect edit_in_transaction(edit_sql(daf, man)) == :stale
+}
+
+test "a delete or a removal that a policy forbids fails, and leaves the record whole" {
+  schema = edit_examples.stored_fleet()
+  for table in ["vehicle", "truck", "boat"].first_items(each(1, 3)) { forbid_deletes(table) }
+  expect attempt_edit(each(edit_sql(daf, none), schema.remove_sql(2, :postgres))) is :failed(_)
+  see_every_row(schema)
+  expect search(schema, "vehicle") == fleet_with(daf)
+  expect refusal_to_store(schema, vehicle("boat", 2)) == :unique
+}
+
+test "a delete that the policies allow takes the record, and frees its id" {
+  schema = edit_examples.stored_fleet()
+
+  // A policy doesn't stop a cascade.
+  if each(true, false) { add_policy("vehicle", "make = 'DAF'") } else { forbid_deletes("truck") }
+  expect edit_in_transaction(edit_sql(daf, none)) == :saved
+  see_every_row(schema)
+  expect search(schema, "vehicle") == fleet_with(none)
+  expect refusal_to_store(schema, vehicle("boat", 2)) is none
+}
+
+test "a record that a policy hides from a removal stays whole, and keeps its id" {
+  schema = edit_examples.stored_fleet()
+  for table in ["vehicle", "boat"] { add_policy(table, "make = 'Fiat'") }
+  for id in [2, 3] { _ = attempt_edit(schema.remove_sql(id, :postgres)) }
+  see_every_row(schema)
+  expect search(schema, "vehicle") == fleet_with(daf)
+  expect refusal_to_store(schema, vehicle("boat", 2)) == :unique
+  expect refusal_to_store(schema, vehicle("car", 3)) == :unique
 }
 
 test "no other transaction can take a record's id, at any point in a change of its kind" {

@@ -1,8 +1,8 @@
 // Runs the package's SQL on a real SQLite. test/sqlite.sh starts these tests.
 import subtypes { BadRecord, Field, Insert, Kind, Record, Schema, Statement, Value }
 import /tests/database {
-  Database, Edits, Refusal, attempt, change, delete, follow, refusal, refusal_to_store, remove, run,
-  search, set_up, set_up_tables, store,
+  Database, EditOutcome, Edits, Refusal, attempt, attempt_edit, change, delete, follow, refusal,
+  refusal_to_store, remove, run, search, set_up, set_up_tables, store,
 }
 import /tests/default_examples { awkward_defaults, one_of_each_type }
 import /tests/edit_examples { daf, fiat }
@@ -20,9 +20,19 @@ type Sqlite {}
 Sqlite is Edits {
   fn apply(self, statements: [Statement]) -> Edits.apply {
     _ = run("begin")
-    ending = follow(statements, statement => not run(statement.text, statement.values).is_empty())
-    _ = run(if ending is :stale { "rollback" } else { "commit" })
-    :ended(ending)
+    outcome = EditOutcome.ended(follow(statements, finds_row)) catch e { :failed(e.why) }
+    _ = run(if outcome is :ended(:saved) { "commit" } else { "rollback" })
+    :ran(outcome)
+  }
+}
+
+type Failed { why: Text }
+
+fn finds_row(statement: Statement) -> Bool fails Failed {
+  match attempt(statement.text, statement.values) {
+    :results(results) => not results.is_empty()
+    :refused(why) => fail Failed { why: why.name }
+    :failed(why) => fail Failed { why }
   }
 }
 
