@@ -14,7 +14,7 @@ import ./default_examples { awkward_defaults, filled_in, note_schema, one_of_eac
 import ./edit_examples { daf, fiat, riva }
 import ./edit_model { EditStep }
 import ./id_examples { boat, car, truck, vehicle }
-import ./obstacles { add_policy, forbid_deletes, see_every_row }
+import ./obstacles { Obstacle, add_policy, forbid_deletes, see_every_row }
 import ./sql_examples
 import ./sql_model { IdStep }
 import ./trees { SmallTree, Tree }
@@ -571,6 +571,15 @@ test "a record that a policy hides from a removal stays whole, and keeps its id"
   expect search(schema, "vehicle") == fleet_with(daf)
   expect refusal_to_store(schema, vehicle("boat", 2)) == :unique
   expect refusal_to_store(schema, vehicle("car", 3)) == :unique
+}
+
+test "Postgres does all of an edit or none, whatever keeps a row from being deleted" (
+  tree: SmallTree,
+  in_the_way: [Obstacle; 7],
+) {
+  set_time_limit(120s)
+  set_up(tree.schema())
+  obstacles.check_all_or_none(without_nul(tree), in_the_way)
 }
 
 test "no other transaction can take a record's id, at any point in a change of its kind" {

@@ -8,6 +8,7 @@ import /tests/default_examples { awkward_defaults, one_of_each_type }
 import /tests/edit_examples { daf, fiat }
 import /tests/edit_model { EditStep }
 import /tests/id_examples { boat, car, truck, vehicle }
+import /tests/obstacles { SqliteObstacle }
 import /tests/sql_examples
 import /tests/sql_model { IdStep }
 import /tests/trees { SmallTree, Tree }
@@ -420,6 +421,17 @@ test "SQLite saves an edit exactly when its copy is the stored record" (
   set_up(tree.schema())
   _ = run("pragma foreign_keys = {has_keys}")
   edit_model.check_edits(tree, steps)
+}
+
+test "SQLite does all of an edit or none, whatever keeps a row from being deleted" (
+  tree: SmallTree,
+  has_keys: Bool,
+  in_the_way: [SqliteObstacle; 7],
+) {
+  set_time_limit(120s)
+  set_up(tree.schema())
+  _ = run("pragma foreign_keys = {has_keys}")
+  obstacles.check_all_or_none(tree, in_the_way.map(obstacle => obstacle))
 }
 
 test "SQLite edits records with extreme values and ids" { sql_examples.check_edited_extremes() }
