@@ -18,6 +18,8 @@
 12. No change, delete or removal touches a record with another id.
 13. A default comes back from either database as exactly the value that the description gave, from every table that holds its field.
 14. A description with no defaults gives the same tables and the same SQL as it did before there were defaults.
+15. A delete or a removal takes all of a record's rows or none. If it leaves one that the writer can see, it fails with an error.
+16. No removal frees a stored record's id, even if a policy hides that record.
 
 ## Other rules
 - The package chooses the `id` and `kind` columns, so it can't be pointed at existing tables of another shape. An id is a whole number that the caller chooses.
@@ -43,5 +45,6 @@
 - An id that's taken in another table is reported as a repeated key of the id table: by SQLSTATE 23505 on Postgres, and on SQLite as `UNIQUE constraint failed`, with a trigger's error code.
 - The id table's name, and those of its function and triggers, have a dot, which no name in a description has.
 - A copy is judged by its kind and values alone. So it isn't stale if the record was changed and changed back, or deleted and stored again, and -0.0 matches 0.0.
+- A delete or a change of kind fails if deleting a joined row makes a policy hide the record's first row.
 - A change that alters nothing still writes each row, so a user's own update triggers run.
 - A refused change gives the first reason of these: the ids differ, the copy isn't valid, the new record isn't valid, or one of them has a NUL for Postgres.

@@ -110,7 +110,7 @@ Those triggers miss a row that's removed by a `replace` on a unique index of you
 ## Changing and deleting records
 A change or a delete starts from a *copy*, which is the record as you read it. A change also takes the whole record as it should be, which may be of any concrete kind. The package refuses, and says why, if the ids differ or if either record couldn't be stored.
 
-The copy is *stale* unless the database holds exactly that record, with the same kind and equal values in every field. Run the statements in order, in one transaction, and **do as each one's `if_empty` says if it returns no row,** as `apply` does here. A stale copy is found before any row is written, and is never a database error.
+The copy is *stale* unless the database holds exactly that record, with the same kind and equal values in every field. Run the statements in order, in one transaction, and **do as each one's `if_empty` says if it returns no row,** as `apply` does here. A stale copy is found before any row is written, and is never a database error. **If a statement fails, roll back,** since SQLite doesn't do that for you.
 
 This edit reads a vehicle, changes its make, and starts again if someone else saved first. An app with a form would show the newer record instead.
 
@@ -174,7 +174,11 @@ fn find_vehicle(schema: Schema, id: Int, query: fn(Str, [Value]) -> List<List<Va
 
 Your own rows that refer to the `id` of a row that's changed in place survive, and don't block the change. For a row that's deleted, your key's `on delete` applies, so it may delete your rows or refuse the change. A changed record's id stays taken throughout. A database that lacks its id table still lets a record in another table take it, and an edit from a copy leaves that other record alone.
 
+**A delete or a removal takes all of a record's rows, or fails.** A database skips a row, with no error, if a security policy or a trigger of yours keeps it from being deleted. One of the later statements then fails with "a policy or a trigger kept a row of record 2", which has SQLSTATE P0001 on Postgres, and follows "no such function" on SQLite. A change of kind fails too if it can't delete an old row, though perhaps with a key's error. A policy on a joined table alone doesn't keep its row if the first row goes, since Postgres cascades regardless.
+
 **Removing an id** needs no copy, so it works on a record that can't be read. It deletes the id's row from every table, and an id that nothing has is no error. It also frees an id that was left taken, which on Postgres needs `select` and `delete` rights to the id table, and is skipped without them. Use it too for a record with a stray joined row that no search sees, since SQLite's triggers refuse to change or delete that.
+
+**On Postgres, a removal always fails if row level security binds the writer on any of the hierarchy's tables,** whatever the policies say and whether or not the id is stored, since it can't tell a hidden row from none. Delete the record from a copy instead, or remove its id as a role that the policies don't bind.
 
 **When two transactions edit one record** on Postgres at `read committed`, the second waits for the first, and is judged by what that left. At a stricter level it may get a serialization failure instead. The locks need `select` and `update` rights to the record's tables, and to every table that a record can begin in for a removal or if the first row has gone. A row that a security policy keeps you from updating counts as stale. Transactions can still deadlock over several edits, so edit several records in order of id, and move a record to another table only once in a transaction.
 

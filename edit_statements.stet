@@ -3,6 +3,7 @@
 part of subtypes
 
 // Run each statement in order, in one transaction, and do as `if_empty` says if it returns no row.
+// If one fails, roll back.
 pub data Statement { text: Text, values: List<Value> = [], if_empty: IfEmpty = :go_on }
 
 pub type IfEmpty =
@@ -36,9 +37,14 @@ pub fn Schema.delete_sql(self, original: Record, dialect: Dialect) -> List<State
 }
 
 // Returns the statements that remove every row that has an id, and free it. None of them is stale.
+// On Postgres, one fails if a security policy on any of the tables binds the writer.
 pub fn Schema.remove_sql(self, id: Int, dialect: Dialect) -> List<Statement> {
   if @tables.is_empty() { return [] }
-  var statements = @edit_sql(@plan_remove(id), dialect)
+  plan = @plan_remove(id)
+  var statements: List<Statement> = [@lock_sql(plan, dialect)]
+  for table in plan.deleted { statements.push(delete_row_sql(table, id, dialect)) }
+  if dialect is :postgres { statements.push(check_no_policy_sql(plan.deleted, id)) }
+  statements.push(@check_removed_sql(id, dialect))
   if @id_table() is some(ids) { statements.push(ids.free_sql(id, dialect)) }
   statements
 }
@@ -46,16 +52,30 @@ pub fn Schema.remove_sql(self, id: Int, dialect: Dialect) -> List<Statement> {
 fn Schema.edit_sql(self, plan: Edit, dialect: Dialect) -> List<Statement> {
   compares = plan.expected.map(row => @tables[row.table].compare_sql(row, plan.row_lock(), dialect))
   var deletes = plan.deleted.map(table => delete_row_sql(table, plan.id, dialect))
-  updates = plan.updated.map(row => @tables[row.table].update_sql(row, dialect))
+  var updates = plan.updated.map(row => @tables[row.table].update_sql(row, dialect))
   var inserts = plan.inserted.map(row => @tables[row.table].insert_row_sql(row, dialect))
 
-  // The last delete and the first insert are then those of the two kinds' first rows.
-  if dialect is :postgres and updates.is_empty() and plan.inserted.first() is some(row) {
-    _ = deletes.pop()
-    inserts[0] = @tables[row.table].move_sql(row, plan.expected[0].table)
+  // Deleting the joined rows may make a policy hide the first, so that its own write is skipped.
+  first = plan.expected[0].table
+  if not updates.is_empty() {
+    if not deletes.is_empty() {
+      updates[0] = updates[0].or_run(failure_sql(kept_a_row(plan.id), dialect))
+    }
+  } else if dialect is :postgres {
+    last = deletes.pop() else panic("the last delete is that of the first row")
+    if plan.inserted.first() is some(row) {
+      inserts[0] = @tables[row.table].move_sql(row, first)
+    } else {
+      deletes.push(last.or_run(fail_if_hidden_sql(first, plan.id)))
+    }
   }
 
-  [@lock_sql(plan, dialect)] + compares + deletes + updates + inserts
+  var statements = [@lock_sql(plan, dialect)] + compares + deletes + updates + inserts
+
+  // Where there's a new row, the primary key refuses it if the old one is left.
+  emptied = plan.deleted.filter(table => not plan.inserted.any(row => row.table == table))
+  if not emptied.is_empty() { statements.push(check_gone_sql(emptied, plan.id, dialect)) }
+  statements
 }
 
 // Gathers a statement's values as its text is written.

@@ -36,9 +36,8 @@ fn Schema.lock_sql(self, plan: Edit, dialect: Dialect) -> Statement {
 // A query that waits for a row finds nothing if that's deleted, though the transaction which it
 // waited for may have stored the record again, in any table. So this looks until it has locked a
 // row, or nothing has changed between two looks. A row's xmin is the transaction that wrote it.
-// A `do` takes no parameters, so the id is in the text.
 fn Schema.find_and_lock_sql(self, id: Int, lock: Str) -> Text {
-  rows = @first_tables().map(table => "from {quoted(table)} where {quoted(id_column)} = {id}")
+  rows = @first_tables().map(table => row_sql(table, id))
   """
     do $$
     declare earlier xid[]; latest xid[];

@@ -113,7 +113,8 @@ test "an insert writes a null just where a default would take its place" {
   }
 
   expect schema.insert_sql(car, :sqlite) == [insert]
-  expect schema.change_sql(Record { ..car, kind: "boat" }, car, :sqlite).last()?.text == insert.text
+  texts = schema.change_sql(Record { ..car, kind: "boat" }, car, :sqlite).map(step => step.text)
+  expect texts.filter(text => text.starts_with("insert")) == [insert.text]
 }
 
 test "a default of each type, as SQL" {

@@ -16,6 +16,10 @@ test "a delete sends its values as parameters" {
       if_empty: :stale,
     },
     Statement { text: `delete from "vehicle" where "id" = ?`, values: [:int(1)] },
+    Statement {
+      text: `select 1 where true not in (exists (select 1 from "vehicle" where "id" = 1))`,
+      if_empty: :run(`select "a policy or a trigger kept a row of record 1"()`),
+    },
   ]
 }
 

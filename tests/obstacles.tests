@@ -25,9 +25,8 @@ pub fn skip_deletes(table: Str) {
   if Database.dialect() is :sqlite {
     _ = run("{trigger} begin select raise(ignore); end")
   } else {
-    _ = run(
-      "create or replace function skip() returns trigger as 'begin return null; end' language plpgsql"
-    )
+    body = "begin return null; end"
+    _ = run("create or replace function skip() returns trigger as '{body}' language plpgsql")
     _ = run("{trigger} execute function skip()")
   }
 }

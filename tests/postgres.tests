@@ -546,7 +546,8 @@ test "a row that a policy lets a writer see but not lock is stale, and isn't tri
 test "a delete or a removal that a policy forbids fails, and leaves the record whole" {
   schema = edit_examples.stored_fleet()
   for table in ["vehicle", "truck", "boat"].first_items(each(1, 3)) { forbid_deletes(table) }
-  expect attempt_edit(each(edit_sql(daf, none), schema.remove_sql(2, :postgres))) is :failed(_)
+  expect attempt_edit(each(edit_sql(daf, none), schema.remove_sql(2, :postgres))) is :failed(why)
+    and why.starts_with("P0001")
   see_every_row(schema)
   expect search(schema, "vehicle") == fleet_with(daf)
   expect refusal_to_store(schema, vehicle("boat", 2)) == :unique
@@ -566,11 +567,55 @@ test "a delete that the policies allow takes the record, and frees its id" {
 test "a record that a policy hides from a removal stays whole, and keeps its id" {
   schema = edit_examples.stored_fleet()
   for table in ["vehicle", "boat"] { add_policy(table, "make = 'Fiat'") }
-  for id in [2, 3] { _ = attempt_edit(schema.remove_sql(id, :postgres)) }
+  for id in [2, 3] {
+    expect attempt_edit(schema.remove_sql(id, :postgres)) is :failed(why)
+      and why.starts_with("P0001")
+  }
+
   see_every_row(schema)
   expect search(schema, "vehicle") == fleet_with(daf)
   expect refusal_to_store(schema, vehicle("boat", 2)) == :unique
   expect refusal_to_store(schema, vehicle("car", 3)) == :unique
+}
+
+test "a removal fails if any table has a policy that binds the writer, and only then" {
+  schema = edit_examples.stored_fleet()
+  table = each(schema.tables.keys())
+  add_policy(table, "true")
+  expect attempt_edit(schema.remove_sql(each(2, 99), :postgres)) is :failed(why)
+    and why.starts_with("P0001")
+
+  _ = run("alter table {table} no force row level security")
+  remove(schema, 2)
+  expect search(schema, "vehicle") == fleet_with(none)
+}
+
+test "an edit fails if deleting a joined row makes a policy hide the first" {
+  schema = edit_examples.stored_fleet()
+  add_policy("vehicle", "id in (select id from truck)")
+  changed = each(some(Record { ..fiat, id: 2 }), daf_tanker, daf_yacht, none)
+  expect attempt_edit(edit_sql(daf, changed)) is :failed(_)
+  see_every_row(schema)
+  expect search(schema, "vehicle") == fleet_with(daf)
+}
+
+test "a change fails if a trigger keeps a row that's joined to a joined row" {
+  tree = sql_model.joined_chain(3)
+  (schema, deepest) = (tree.schema(), tree.record(2, 0))
+  set_up(schema, [deepest])
+  obstacles.skip_deletes("k2")
+  change = schema.change_sql(deepest, Record { ..tree.record(0, 0), id: 2 }, :postgres)
+  expect attempt_edit(change) is :failed(why) and why.starts_with("P0001")
+  expect search(schema, "k0") == [deepest]
+}
+
+test "a delete is saved if a trigger of the user's has already taken the first row" {
+  schema = edit_examples.stored_fleet()
+  body = "begin delete from vehicle where id = old.id; return null; end"
+  _ = run("create function tidy() returns trigger as '{body}' language plpgsql")
+  _ = run("create trigger tidy after delete on truck for each row execute function tidy()")
+  expect edit_in_transaction(each(edit_sql(daf, none), schema.remove_sql(2, :postgres))) == :saved
+  expect search(schema, "vehicle") == fleet_with(none)
 }
 
 test "Postgres does all of an edit or none, whatever keeps a row from being deleted" (

@@ -423,6 +423,14 @@ test "SQLite saves an edit exactly when its copy is the stored record" (
   edit_model.check_edits(tree, steps)
 }
 
+test "SQLite says why a delete or a removal that a trigger skips has failed" {
+  schema = fleet_to_edit()
+  obstacles.skip_deletes("vehicle")
+  expect attempt_edit(each(schema.delete_sql(daf, :sqlite), schema.remove_sql(2, :sqlite)))
+    == :failed("no such function: a policy or a trigger kept a row of record 2")
+  expect search(schema, "truck") == [daf]
+}
+
 test "SQLite does all of an edit or none, whatever keeps a row from being deleted" (
   tree: SmallTree,
   has_keys: Bool,
