@@ -6,6 +6,7 @@ import subtypes { Dialect, Field, Insert, Kind, Record, Schema, Statement, Value
 import tasks
 import server/db
 import server/test_db
+import ./copies
 import ./database {
   Cell, Database, EditOutcome, Edits, Ending, Outcome, attempt, attempt_edit, cell_of, follow,
   refusal, refusal_to_store, remove, run, search, set_up, set_up_tables,
@@ -665,6 +666,8 @@ test "Postgres edits and removes records where there's no id table" {
   set_up_tables(schema)
   edit_examples.check_id_used_twice(schema)
 }
+
+test "a removal leaves a later schema's id table alone" { copies.check_older_copy() }
 
 test "a removal and an edit take turns" {
   schema = edit_examples.stored_fleet()

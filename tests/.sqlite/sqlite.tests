@@ -1,5 +1,6 @@
 // Runs the package's SQL on a real SQLite. test/sqlite.sh starts these tests.
 import subtypes { BadRecord, Field, Insert, Kind, Record, Schema, Statement, Value }
+import /tests/copies
 import /tests/database {
   Database, EditOutcome, Edits, Refusal, attempt, attempt_edit, change, delete, follow, refusal,
   refusal_to_store, remove, run, search, set_up, set_up_tables, store,
@@ -394,6 +395,10 @@ test "SQLite edits and removes records where there's no id table" {
   set_up_tables(schema)
   _ = run("pragma foreign_keys = {each(true, false)}")
   edit_examples.check_id_used_twice(schema)
+}
+
+test "a removal leaves an attached database's id table alone" {
+  copies.check_older_copy(has_keys: each(true, false))
 }
 
 test "a removal clears rows that no search sees, which make an edit fail" {
