@@ -1,8 +1,9 @@
 // What any database has to do when one connection reaches two copies of a hierarchy. The later copy
 // is in an attached SQLite database, or in a Postgres schema that's later in the search path.
-import subtypes { Record, Schema, Statement }
+import subtypes { Record, Schema, Statement, Value }
 import ./database { Database, EditOutcome, attempt_edit, refusal_to_store, run, search, store }
-import ./edit_examples { fleet, riva, vehicle }
+import ./edit_examples { fleet, id_table_of, ids_in, riva, vehicle }
+import ./trees { Tree }
 
 fn create_sql(schema: Schema, has_id_table: Bool) -> List<Text> {
   texts = schema.create_sql(Database.dialect())
@@ -32,6 +33,9 @@ fn set_up_later(schema: Schema, has_id_table: Bool, records: [Record]) {
 
 fn add_earlier(schema: Schema, has_id_table: Bool, records: [Record]) {
   for text in create_sql(schema, has_id_table) { _ = run(text) }
+
+  // This makes SQLite forget its prepared inserts, which would still go to the later copy.
+  if Database.dialect() is :sqlite { _ = run("pragma foreign_keys = on") }
   for record in records { store(schema, record) }
 }
 
@@ -66,4 +70,55 @@ pub fn check_older_copy(has_keys: Bool = true) {
   drop_earlier()
   expect search(schema, "vehicle") == [riva]
   expect refusal_to_store(schema, vehicle("car", 3, "Fiat")) == :unique
+}
+
+// A copy or a description may date from before the tree's last kinds were added, so those two
+// fields pick how many it lacks. Each copy has one record, with id 0, whose kind is picked too.
+pub data Copies {
+  description_lacks: u8,
+  earlier_lacks: u8,
+  earlier_has_id_table: Bool,
+  later_has_id_table: Bool,
+  earlier_kind: u8,
+  later_kind: u8,
+}
+
+fn without_last(tree: Tree, pick: u8) -> Tree {
+  Tree { nodes: tree.nodes[..tree.nodes.size - Int(pick) % tree.nodes.size] }
+}
+
+fn record_in(tree: Tree, pick: u8) -> Record {
+  nodes = tree.concrete().reversed()
+  Record { ..tree.record(nodes[Int(pick) % nodes.size], 0), id: 0 }
+}
+
+fn later_contents(schema: Schema, has_id_table: Bool) -> List<List<List<Value?>>> {
+  var tables = schema.tables.keys()
+  if has_id_table and id_table_of(schema) is some(name) { tables.push(name) }
+  tables.map(table => run("select * from later.\"{table}\""))
+}
+
+// A removal from the earlier copy changes nothing in the later one. Its own record either goes and
+// frees its id, or stays whole and keeps it.
+pub fn check_copies(tree: Tree, copies: Copies) {
+  described = without_last(tree, copies.description_lacks)
+  earlier = without_last(tree, copies.earlier_lacks)
+  if described.concrete().is_empty() or earlier.concrete().is_empty() { return }
+  (schema, earlier_schema, later_schema) = (described.schema(), earlier.schema(), tree.schema())
+  record = record_in(earlier, copies.earlier_kind)
+  set_up_later(later_schema, copies.later_has_id_table, [record_in(tree, copies.later_kind)])
+  add_earlier(earlier_schema, copies.earlier_has_id_table, [record])
+
+  before = later_contents(later_schema, copies.later_has_id_table)
+  outcome = remove_with_both(schema, 0)
+  expect later_contents(later_schema, copies.later_has_id_table) == before
+
+  has_every_table = schema.tables.keys().all(table => earlier_schema.tables.has(table))
+  if has_every_table { expect outcome == :ended(:saved) } else { expect outcome is :failed(_) }
+  is_removed = has_every_table and schema.tables.has(earlier_schema.tables_of(record.kind)[0])
+  left: List<Record> = if is_removed { [] } else { [record] }
+  expect search(earlier_schema, "k0") == left
+  if copies.earlier_has_id_table and id_table_of(earlier_schema) is some(name) {
+    expect ids_in(name) == left.map(each => each.id)
+  }
 }

@@ -48,6 +48,12 @@ pub fn ids_in(table: Str) -> List<Int> {
     .map(cells => if cells[0] is some(:int(id)) { id } else { panic("not an id") })
 }
 
+// The name is that of README.md, for a hierarchy whose tables have short names.
+pub fn id_table_of(schema: Schema) -> Text? {
+  first_tables = schema.tables.keys().filter(table => schema.tables[table].parent is none).sorted()
+  if first_tables.size > 1 { "{first_tables[0]}.ids" } else { none }
+}
+
 // These run after `stored_fleet`, so that SQLite's keys can be turned off in between.
 pub fn check_deletes(schema: Schema) {
   expect delete(schema, daf) == :saved

@@ -1,7 +1,7 @@
 // The policies and triggers by which a user can keep a row from being deleted, with no error.
 import subtypes { Record, Schema }
 import ./database { Database, attempt_edit, run, search, store }
-import ./edit_examples { ids_in }
+import ./edit_examples { id_table_of, ids_in }
 import ./trees { Tree }
 
 // The policy binds the tests' own role, though that owns the table. Only Postgres has these.
@@ -109,6 +109,5 @@ fn check_holds(tree: Tree, schema: Schema, stored: Map<Int, Int>) {
     expect ids_in(table) == stored.keys().filter(id => tree.tables(stored[id]).has(table))
   }
 
-  first_tables = schema.tables.keys().filter(table => schema.tables[table].parent is none).sorted()
-  if first_tables.size > 1 { expect ids_in("{first_tables[0]}.ids") == stored.keys() }
+  if id_table_of(schema) is some(name) { expect ids_in(name) == stored.keys() }
 }

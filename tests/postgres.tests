@@ -6,7 +6,7 @@ import subtypes { Dialect, Field, Insert, Kind, Record, Schema, Statement, Value
 import tasks
 import server/db
 import server/test_db
-import ./copies
+import ./copies { Copies }
 import ./database {
   Cell, Database, EditOutcome, Edits, Ending, Outcome, attempt, attempt_edit, cell_of, follow,
   refusal, refusal_to_store, remove, run, search, set_up, set_up_tables,
@@ -668,6 +668,14 @@ test "Postgres edits and removes records where there's no id table" {
 }
 
 test "a removal leaves a later schema's id table alone" { copies.check_older_copy() }
+
+test "on Postgres, a removal touches no other copy, and frees no stored record's id" (
+  tree: SmallTree,
+  drawn: Copies,
+) {
+  set_time_limit(120s)
+  copies.check_copies(without_nul(tree), drawn)
+}
 
 test "a removal and an edit take turns" {
   schema = edit_examples.stored_fleet()

@@ -1,6 +1,6 @@
 // Runs the package's SQL on a real SQLite. test/sqlite.sh starts these tests.
 import subtypes { BadRecord, Field, Insert, Kind, Record, Schema, Statement, Value }
-import /tests/copies
+import /tests/copies { Copies }
 import /tests/database {
   Database, EditOutcome, Edits, Refusal, attempt, attempt_edit, change, delete, follow, refusal,
   refusal_to_store, remove, run, search, set_up, set_up_tables, store,
@@ -399,6 +399,13 @@ test "SQLite edits and removes records where there's no id table" {
 
 test "a removal leaves an attached database's id table alone" {
   copies.check_older_copy(has_keys: each(true, false))
+}
+
+test "on SQLite, a removal touches no other copy, and frees no stored record's id" (
+  tree: SmallTree,
+  drawn: Copies,
+) {
+  copies.check_copies(tree, drawn)
 }
 
 test "a removal clears rows that no search sees, which make an edit fail" {
