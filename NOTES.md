@@ -20,6 +20,7 @@
 14. A description with no defaults gives the same tables and the same SQL as it did before there were defaults.
 15. A delete or a removal takes all of a record's rows or none. If it leaves one that the writer can see, it fails with an error.
 16. No removal frees a stored record's id, even if a policy hides that record.
+17. A removal from one copy of a hierarchy leaves every other copy alone.
 
 ## Other rules
 - The package chooses the `id` and `kind` columns, so it can't be pointed at existing tables of another shape. An id is a whole number that the caller chooses.
@@ -46,5 +47,6 @@
 - The id table's name, and those of its function and triggers, have a dot, which no name in a description has.
 - A copy is judged by its kind and values alone. So it isn't stale if the record was changed and changed back, or deleted and stored again, and -0.0 matches 0.0.
 - A delete or a change of kind fails if deleting a joined row makes a policy hide the record's first row.
+- A removal leaves an id taken if the id table has it for a table that the description doesn't know, for as long as the connection can see a table of that name.
 - A change that alters nothing still writes each row, so a user's own update triggers run.
 - A refused change gives the first reason of these: the ids differ, the copy isn't valid, the new record isn't valid, or one of them has a NUL for Postgres.

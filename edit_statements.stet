@@ -42,6 +42,10 @@ pub fn Schema.remove_sql(self, id: Int, dialect: Dialect) -> List<Statement> {
   if @tables.is_empty() { return [] }
   plan = @plan_remove(id)
   var statements: List<Statement> = [@lock_sql(plan, dialect)]
+  if @tables.size > 1 {
+    statements.push(check_one_copy_sql(plan.deleted, id, dialect))
+  }
+
   for table in plan.deleted { statements.push(delete_row_sql(table, id, dialect)) }
   if dialect is :postgres { statements.push(check_no_policy_sql(plan.deleted, id)) }
   statements.push(@check_removed_sql(id, dialect))

@@ -110,29 +110,26 @@ fn IdTable.postgres_sql(self, table: Str) -> List<Text> {
   ]
 }
 
-// Frees an id that was left taken, which no trigger will do. The database may have no id table, and
-// a Postgres writer may have no rights to it, so the query returns a row if it has to be left
-// alone.
+// Frees an id that was left taken, which no trigger will do. This copy may have no id table, and a
+// Postgres writer may have no rights to it, so the query returns a row if it has to be left alone.
 fn IdTable.free_sql(self, id: Int, dialect: Dialect) -> Statement {
-  has_id = "where {quoted(id_column)} = {id}"
-  delete = "delete from {quoted(@name)} {has_id}"
-  match dialect {
-    :postgres => {
-      rights = ["select", "delete"].map(right => {
-        "has_table_privilege(to_regclass('{quoted(@name)}'), '{right}')"
-      })
+  var may_free: List<Text> = [are_together_sql(@name, @first_tables[0], dialect)]
 
-      // Another transaction may have stored a record since the rows were deleted.
-      is_unused = @first_tables.map(table => "not exists (select from {quoted(table)} {has_id})")
-      Statement {
-        text: "select 1 where ({rights.join(" and ")}) is not true",
-        if_empty: :run("{delete} and {is_unused.join(" and ")}"),
-      }
+  // A newer description may have added a table, whose record this one can't see.
+  is_known = "{table_column} in ({texts_sql(@first_tables)})"
+  var is_unused: List<Text> = ["({is_known} or not {names_a_table_sql(table_column, dialect)})"]
+
+  if dialect is :postgres {
+    for right in ["select", "delete"] {
+      may_free.push("has_table_privilege(to_regclass('{quoted(@name)}'), '{right}')")
     }
-    // Without `temp`, a table that had the pragma's name would hide it.
-    :sqlite => Statement {
-      text: "select 1 where not exists (select 1 from temp.pragma_table_info('{@name}'))",
-      if_empty: :run(delete),
-    }
+
+    // Another transaction may have stored a record since the rows were deleted.
+    for table in @first_tables { is_unused.push("not {exists_sql(table, id)}") }
+  }
+
+  Statement {
+    text: "select 1 where ({may_free.join(" and ")}) is not true",
+    if_empty: :run("delete {row_sql(@name, id)} and {is_unused.join(" and ")}"),
   }
 }

@@ -116,9 +116,9 @@ fn placeholder(number: Int, dialect: Dialect) -> Text {
   }
 }
 
-// Every name in a Schema has passed check_name, so these two have nothing to escape.
+// Every name in a Schema has passed check_name, so these have nothing to escape.
 fn quoted(name: Str) -> Text { "\"{name}\"" }
 
-fn kind_in_sql(kinds: [Text]) -> Text {
-  "{quoted(kind_column)} in ({kinds.map(kind => "'{kind}'").join(", ")})"
-}
+fn texts_sql(names: [Text]) -> Text { names.map(name => "'{name}'").join(", ") }
+
+fn kind_in_sql(kinds: [Text]) -> Text { "{quoted(kind_column)} in ({texts_sql(kinds)})" }

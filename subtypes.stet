@@ -3,8 +3,8 @@
 
 pub module
 
-part checks, edit_statements, edits, ids, kinds, layouts, leftovers, literals, locks, records, rows
-part search, selects, statements, tables, triggers
+part checks, edit_statements, edits, ids, kinds, layouts, leftovers, literals, locks, places
+part records, rows, search, selects, statements, tables, triggers
 part proofs/lineages
 
 import codec

@@ -1,7 +1,9 @@
 // What any database has to do when one connection reaches two copies of a hierarchy. The later copy
 // is in an attached SQLite database, or in a Postgres schema that's later in the search path.
-import subtypes { Record, Schema, Statement, Value }
-import ./database { Database, EditOutcome, attempt_edit, refusal_to_store, run, search, store }
+import subtypes { Kind, Record, Schema, Statement, Value }
+import ./database {
+  Database, EditOutcome, attempt_edit, refusal_to_store, remove, run, search, set_up, store,
+}
 import ./edit_examples { fleet, id_table_of, ids_in, riva, vehicle }
 import ./trees { Tree }
 
@@ -70,6 +72,39 @@ pub fn check_older_copy(has_keys: Bool = true) {
   drop_earlier()
   expect search(schema, "vehicle") == [riva]
   expect refusal_to_store(schema, vehicle("car", 3, "Fiat")) == :unique
+}
+
+// The connection's first place has none of the tables.
+pub fn check_only_later_copy() {
+  schema = fleet()
+  set_up_later(schema, true, [riva])
+  _ = run(`insert into later."boat.ids" values (7, 'plane')`)
+  for id in [3, 7] { expect remove_with_both(schema, id) == :ended(:saved) }
+  expect later_contents(schema, true).all(rows => rows.is_empty())
+}
+
+pub fn check_missing_table() {
+  schema = fleet()
+  set_up_later(schema, true, [vehicle("plane", 3, "Piper")])
+  add_earlier(schema, false, [riva])
+  _ = run("drop table plane")
+  before = later_contents(schema, true)
+  expect remove_with_both(schema, 3) is :failed(_)
+  expect later_contents(schema, true) == before and ids_in("boat") == [3]
+}
+
+// The description has no planes, though the database does until their table is dropped.
+pub fn check_older_description() {
+  older =
+    Schema.new([Kind { name: "vehicle" }, Kind { name: "boat", parent: :separate("vehicle") }])
+  set_up(fleet(), [vehicle("plane", 7, "Piper")])
+  remove(older, 7)
+  expect ids_in("plane") == [7] and ids_in("boat.ids") == [7]
+
+  _ = run("drop table plane")
+  expect ids_in("boat.ids") == [7]
+  remove(older, 7)
+  expect ids_in("boat.ids").is_empty()
 }
 
 // A copy or a description may date from before the tree's last kinds were added, so those two

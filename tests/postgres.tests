@@ -669,6 +669,23 @@ test "Postgres edits and removes records where there's no id table" {
 
 test "a removal leaves a later schema's id table alone" { copies.check_older_copy() }
 
+test "a removal works on tables that are only in a later schema" { copies.check_only_later_copy() }
+
+test "a removal fails if it would reach a later schema's table" { copies.check_missing_table() }
+
+test "on Postgres, a removal keeps the id of a record in a table that it doesn't know" {
+  copies.check_older_description()
+}
+
+test "a removal works on one copy whose tables are in two schemas" {
+  schema = edit_examples.stored_fleet()
+  _ = run("create schema later")
+  _ = run("alter table truck set schema later")
+  setting = Statement { text: "set local search_path = public, later" }
+  expect edit_in_transaction([setting] + schema.remove_sql(2, :postgres)) == :saved
+  expect edit_examples.ids_in("boat.ids") == [1, 3]
+}
+
 test "on Postgres, a removal touches no other copy, and frees no stored record's id" (
   tree: SmallTree,
   drawn: Copies,

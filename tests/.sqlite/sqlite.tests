@@ -401,6 +401,29 @@ test "a removal leaves an attached database's id table alone" {
   copies.check_older_copy(has_keys: each(true, false))
 }
 
+test "a removal works on tables that are only in an attached database" {
+  copies.check_only_later_copy()
+}
+
+test "a removal fails if it would reach an attached database's table" {
+  copies.check_missing_table()
+}
+
+test "on SQLite, a removal keeps the id of a record in a table that it doesn't know" {
+  copies.check_older_description()
+}
+
+test "a removal from a temporary copy leaves the main database's id table alone" {
+  schema = edit_examples.stored_fleet()
+  for text in schema.create_sql(:sqlite)[..schema.tables.size] {
+    _ = run(text.replace("create table", "create temp table").replace(`"boat"`, `"BOAT"`))
+  }
+
+  remove(schema, 3)
+  expect run("select id from main.boat") == [[some(:int(3))]]
+  expect edit_examples.ids_in("boat.ids") == [1, 2, 3]
+}
+
 test "on SQLite, a removal touches no other copy, and frees no stored record's id" (
   tree: SmallTree,
   drawn: Copies,
