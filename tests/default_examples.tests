@@ -2,7 +2,7 @@
 import random
 import subtypes { Field, Kind, Record, Schema, Value }
 import ./database { Database, change, refusal, run, search, set_up, store }
-import ./edit_examples { vehicle }
+import ./edit_examples { daf, riva, vehicle }
 import ./trees { as_default }
 
 pub fn fleet_kinds(make: Value = :text("unknown"), tons: Value = :float(3.5)) -> List<Kind> {
@@ -88,6 +88,29 @@ pub fn check_default_of_another_kind() {
   store(schema, vehicle("car", 3, "Fiat"))
   van = Record(2, "van", [("make", :text("unknown")), ("seats", :int(2))])
   expect search(schema, "vehicle") == [vehicle("car", 1, "unknown"), van, vehicle("car", 3, "Fiat")]
+}
+
+fn fleet_with_defaults(doors: Value?, seats: Value?) -> Schema {
+  var kinds = fleet_kinds() + [with_seats("van", seats)]
+  for edit kind in kinds {
+    for edit field in kind.fields {
+      if field.name != "seats" {
+        field.default = if field.name == "doors" { doors } else { none }
+      }
+    }
+  }
+
+  Schema.new(kinds)
+}
+
+// The tables keep the defaults that the description has since lost.
+pub fn check_dropped_defaults() {
+  set_up(fleet_with_defaults(:int(4), each(none, some(Value.int(2)))))
+  schema = fleet_with_defaults(none, none)
+  records = [vehicle("car", 1, "Fiat"), daf, riva]
+  for record in records { store(schema, record) }
+  expect change(schema, riva, vehicle("car", 3, "Riva")) == :saved
+  expect search(schema, "vehicle") == [records[0], daf, vehicle("car", 3, "Riva")]
 }
 
 // One kind, with a required field for each default.

@@ -582,6 +582,10 @@ test "SQLite gives no record the default of a field that its kind lacks" {
   default_examples.check_default_of_another_kind()
 }
 
+test "SQLite gives no record a default that the description has lost" {
+  default_examples.check_dropped_defaults()
+}
+
 test "SQLite returns exactly the default that was given" {
   default_examples.check_defaults_return(each(one_of_each_type, awkward_defaults()))
 }
