@@ -819,5 +819,13 @@ test "Postgres fills in the model's defaults" (tree: SmallTree, present: u8) {
   sql_model.check_defaults(without_nul(tree), present)
 }
 
+test "Postgres stores exactly the record, whatever defaults its tables have" (
+  tree: SmallTree,
+  present: u8,
+) {
+  set_time_limit(120s)
+  sql_model.check_other_defaults(without_nul(tree), present)
+}
+
 test "Postgres fills in its widest table" { default_examples.check_wide_table(1600) }
 test "Postgres returns a default of over a megabyte" { default_examples.check_long_defaults() }

@@ -1,6 +1,8 @@
 // What any database has to do with a generated hierarchy. sqlite.tests runs these.
 import subtypes { BadRecord, Record, Row, Schema, Value }
-import ./database { Database, Refusal, placeholder, refusal, refusal_to_store, run, search, set_up }
+import ./database {
+  Database, Refusal, change, placeholder, refusal, refusal_to_store, run, search, set_up,
+}
 import ./trees { Node, Tree, as_default, has_bit }
 
 // Each kind is joined to the one before it, which generated hierarchies only do for a few.
@@ -127,6 +129,24 @@ pub fn check_defaults(tree: Tree, present: Int) {
   }
 
   expect search(schema, "k0") == expected
+}
+
+// Every column has a default, whichever of them the description has. Each record is stored, and
+// then changed to the kind of the next.
+pub fn check_other_defaults(tree: Tree, present: Int) {
+  set_up(Tree { nodes: tree.nodes.map(node => Node { ..node, has_default: true }) }.schema())
+  schema = tree.schema()
+  records = records_of(tree, tree.concrete(), present)
+  for record in records { expect refusal_to_store(schema, record) is none }
+  expect search(schema, "k0") == records
+
+  var changed = List<Record>()
+  for at, record in records {
+    changed.push(Record { ..records[(at + 1) % records.size], id: record.id })
+    expect change(schema, record, changed[at]) == :saved
+  }
+
+  expect search(schema, "k0") == changed
 }
 
 // A record can't be given a second kind, and a joined row can't come before its parent.

@@ -598,5 +598,12 @@ test "SQLite fills in the model's defaults" (tree: SmallTree, present: u8) {
   sql_model.check_defaults(tree, present)
 }
 
+test "SQLite stores exactly the record, whatever defaults its tables have" (
+  tree: SmallTree,
+  present: u8,
+) {
+  sql_model.check_other_defaults(tree, present)
+}
+
 test "SQLite fills in its widest table" { default_examples.check_wide_table(2000) }
 test "SQLite returns a default of over a megabyte" { default_examples.check_long_defaults() }
