@@ -1,7 +1,7 @@
 # Notes
 
 ## Open questions
-- Should a plain insert be able to leave out a column that has a default, if the row's kind doesn't have that field? Say `van` and `car` share a table, and only `van` has `seats`, with a default. A database gives that default to a car's row too, and rule 6 refuses the row. So for now such an insert has to set `seats` to null. A trigger can't tell a default from a value that was given, so clearing it would break rule 5.
+None.
 
 ## Rules that must always hold
 1. A record comes back from its rows with the same id, kind and values, in whatever order the rows arrive.
@@ -17,10 +17,11 @@
 11. After a change, the record's rows are exactly those that storing the new record would give. After a delete, or the removal of its id, there are none.
 12. No change, delete or removal touches a record with another id.
 13. A default comes back from either database as exactly the value that the description gave, from every table that holds its field.
-14. A description with no defaults gives the same tables and the same SQL as it did before there were defaults.
+14. A description with no defaults gives the same tables and, apart from its writes, the same SQL as it did before there were defaults.
 15. A delete or a removal takes all of a record's rows or none. If it leaves one that the writer can see, it fails with an error.
 16. No removal frees a stored record's id, even if a policy hides that record.
 17. A removal from one copy of a hierarchy leaves every other copy alone.
+18. A record that the package writes comes back with exactly its own values, whatever defaults the tables' columns have.
 
 ## Other rules
 - The package chooses the `id` and `kind` columns, so it can't be pointed at existing tables of another shape. An id is a whole number that the caller chooses.

@@ -62,7 +62,7 @@ In JSON that's `{"name": "make", "holds": "text", "default": {"text": "unknown"}
 
 A description is refused if a default isn't of exactly its field's type, is NaN, or is text with a NUL in it. Fields that share a column must have equal defaults, or all have none.
 
-- **Tables that already exist don't gain a default.** Only those that you create from `create_sql` have it. The package goes on working with the others.
+- **Tables that already exist don't gain or lose a default.** They keep those that they were created with, for your own inserts. The package's writes name every column, so they store exactly the record either way.
 - **The package never fills one in.** A required field is still required, and a record that lacks an optional one comes back without it. If you write your own inserts from `to_rows` or an `Edit`, give a null for each column that the row leaves out.
 - **A default belongs to the whole column, whatever a row's kind.** If vans and cars share a table, and only vans have `seats`, with a default, a plain insert of a car has to set `seats` to null, or it's refused. To avoid that, make `van` joined or separate.
 

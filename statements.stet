@@ -97,9 +97,9 @@ fn Table.insert_sql(self, row: Row, dialect: Dialect) -> Insert {
 
   var cells = List.filled_by(values.size, at => placeholder(at + 1, dialect))
 
-  // Left out, these would get a value that the record doesn't have, or that its kind can't.
-  for name, column in @columns {
-    if column.default is not none and not row.values.has(name) {
+  // Left out, a column would get its table's default, even one that the description doesn't have.
+  for name, _ in @columns {
+    if not row.values.has(name) {
       columns.push(quoted(name))
       cells.push("null")
     }

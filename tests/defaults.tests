@@ -104,11 +104,11 @@ test "the package fills in no default" {
   expect schema.to_rows(Record(4, "truck", [("make", :text("MAN"))])) fails :missing_value("tons")
 }
 
-test "an insert writes a null just where a default would take its place" {
+test "an insert writes a null for each column that the row has no value for" {
   schema = Schema.new(fleet_kinds() + [with_seats("van", :int(2))])
   car = Record(1, "car", [("make", :text("Fiat"))])
   insert = Insert {
-    text: `insert into "vehicle" ("id", "kind", "make", "seats") values (?, ?, ?, null)`,
+    text: `insert into "vehicle" ("id", "kind", "make", "doors", "seats") values (?, ?, ?, null, null)`,
     values: [:int(1), :text("car"), :text("Fiat")],
   }
 

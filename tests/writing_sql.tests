@@ -52,14 +52,14 @@ test "a hierarchy whose records all begin in one table has no id table, and no t
 test "an insert sends its values as parameters" {
   expect fleet_schema().insert_sql(boat, :sqlite) == [
     Insert {
-      text: `insert into "boat" ("id", "kind", "make", "sails") values (?, ?, ?, ?)`,
+      text: `insert into "boat" ("id", "kind", "make", "sails", "photo") values (?, ?, ?, ?, null)`,
       values: [:int(5), :text("boat"), :text("O'Day"), :bool(true)],
     },
   ]
 
   expect fleet_schema().insert_sql(truck, :postgres).map(insert => insert.text) == [
-    `insert into "vehicle" ("id", "kind", "make") values ($1, $2, $3)`,
-    `insert into "truck" ("id", "kind", "tons") values ($1, $2, $3)`,
+    `insert into "vehicle" ("id", "kind", "make", "photo", "doors") values ($1, $2, $3, null, null)`,
+    `insert into "truck" ("id", "kind", "tons", "liters") values ($1, $2, $3, null)`,
   ]
 }
 
