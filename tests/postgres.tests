@@ -45,17 +45,26 @@ Postgres is Edits {
 }
 
 // The transaction is at Postgres's default level. It stays open for a time before it runs the
-// `last` statements and ends.
+// `last` statements and ends. It takes each of the `pauses` after sending that many of the first
+// ones, counting those from an `if_empty`, or at their end if there are fewer.
 fn try_in_transaction(
   statements: [Statement],
   stays_open: Duration = 0s,
   last: [Statement] = [],
   commits: Bool = true,
+  pauses: [(Int, Duration)] = [],
 ) -> EditOutcome {
   level = db.all_read_committed()
   test_db.connect(level, connection => with db.Pool = db.new_pool(), db.Db = connection {
     db.transaction_no_retry(tx => {
-      var ending = follow(statements, statement => finds_row(edit tx, statement))
+      var sent = 0
+      var ending = follow(statements, statement => {
+        pause_where(pauses, after => after == sent)
+        sent += 1
+        finds_row(edit tx, statement)
+      })
+
+      pause_where(pauses, after => after >= sent)
       _ = tasks.sleep(stays_open)
       if ending is :saved {
         ending = follow(last, statement => finds_row(edit tx, statement))
@@ -69,7 +78,13 @@ fn try_in_transaction(
   })
 }
 
-// The same, where no statement may fail.
+fn pause_where(pauses: [(Int, Duration)], is_due: fn(Int) -> Bool) {
+  for (after, duration) in pauses {
+    if is_due(after) { _ = tasks.sleep(duration) }
+  }
+}
+
+// Runs `try_in_transaction` where no statement may fail.
 fn edit_in_transaction(
   statements: [Statement],
   stays_open: Duration = 0s,
@@ -707,6 +722,35 @@ test "a removal and an edit take turns" {
 
   expect search(schema, "vehicle") == [fiat, riva]
   expect edit_examples.ids_in("boat.ids") == [1, 3]
+}
+
+test "a removal takes turns with a change of a record that's stored while it runs" {
+  set_time_limit(120s)
+  schema = Schema.new(default_examples.fleet_kinds())
+  set_up(schema)
+  removal = schema.remove_sql(2, :postgres)
+  most = removal.size + removal.count(statement => statement.if_empty is :run(_))
+  stores_after = each(1..most + 1)
+  changes_after = each(stores_after..most + 1)
+  (removed, changed) = tasks.all(
+    () => try_in_transaction(removal, pauses: [(stores_after, 1s), (changes_after, 1s)]),
+    () => {
+      _ = tasks.sleep(500ms)
+      expect transaction(schema.insert_sql(daf, :postgres), level: db.all_read_committed()) is none
+      _ = tasks.sleep(1s)
+      try_in_transaction(schema.change_sql(daf, man, :postgres))
+    },
+  )
+
+  expect removed == :ended(:saved) and changed is :ended(_)
+  found = search(schema, "vehicle")
+  if found.is_empty() {
+    expect edit_examples.ids_in("truck").is_empty()
+    expect refusal_to_store(schema, vehicle("boat", 2)) is none
+  } else {
+    expect found == [if changed is :ended(:saved) { man } else { daf }]
+    expect refusal_to_store(schema, vehicle("boat", 2)) == :unique
+  }
 }
 
 test "a removal doesn't free the id of a record that's stored while it runs" {
