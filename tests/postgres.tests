@@ -1,6 +1,7 @@
 // Runs the package's SQL on a real Postgres, which `stet test` starts.
 import error
 import fake_net
+import random
 import sql
 import subtypes { Dialect, Field, Insert, Kind, Record, Schema, Statement, Value }
 import tasks
@@ -806,6 +807,66 @@ test "of several writers that all try each of a series of changes, just one save
   endings = tasks.map([1, 2, 3, 4], _ => changes.map(change => edit_in_transaction(change)))
   for n in 0..changes.size { expect endings.count(own => own[n] is :saved) == 1 }
   expect search(schema, "vehicle") == fleet_with(versions.last())
+}
+
+// Its records have no values, so a copy is current whenever it has the right kind.
+fn chains() -> Schema {
+  Schema.new([
+    Kind { name: "a" },
+    Kind { name: "b", parent: :joined("a") },
+    Kind { name: "c", parent: :joined("b") },
+    Kind { name: "d", parent: :separate("a") },
+    Kind { name: "e", parent: :joined("d") },
+  ])
+}
+
+// Stores, changes, deletes or removes record 1, and pauses at random between the statements.
+fn write_at_random(schema: Schema, edit rng: random.Rng) {
+  kinds = ["b", "c", "e"]
+  record = Record(1, kinds[rng.below(3)], [])
+  action = rng.below(6)
+  if action < 2 {
+    inserts = schema.insert_sql(record, :postgres)
+    stays_open = Duration.from_ms(rng.below(20))
+    code = transaction(inserts[..1], stays_open, db.all_read_committed(), inserts[1..])
+    expect code is none or code == "23505"
+    return
+  }
+
+  statements = match action {
+    2 => schema.change_sql(record, Record(1, kinds[rng.below(3)], []), :postgres)
+    3 => schema.delete_sql(record, :postgres)
+    else => schema.remove_sql(1, :postgres)
+  }
+
+  pauses = List.filled_by(statements.size, sent => (sent, Duration.from_ms(rng.below(20))))
+  expect try_in_transaction(statements, pauses: pauses) is :ended(_)
+}
+
+// One query sees one moment. Each table has a row just if the stored kind uses it.
+fn check_whole(schema: Schema) {
+  cells = schema.tables.keys().map(table => "(select kind from {table})").join(", ")
+  [row] = run("select {cells}, (select first_table from \"a.ids\")") else panic("there's one row")
+  kind = if (row[0] else row[3]) is some(:text(name)) { name } else { "" }
+  tables = schema.tables_of(kind)
+  expect row
+    == schema.tables.keys()
+        .map(table => if tables.has(table) { some(Value.text(kind)) } else { none })
+      + [tables.first().map(table => Value.text(table))]
+}
+
+test "however writes to one id overlap, no edit fails, and the record is whole or gone" {
+  set_time_limit(120s)
+  schema = chains()
+  set_up(schema)
+  seed = each(0..4)
+  _ = tasks.map([0, 1, 2, 3], writer => {
+    var rng = random.new(u64(4 * seed + writer))
+    for _ in 0..40 {
+      write_at_random(schema, edit rng)
+      check_whole(schema)
+    }
+  })
 }
 
 test "Postgres edits a record among hundreds of tables" {
