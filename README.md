@@ -182,7 +182,7 @@ Your own rows that refer to the `id` of a row that's changed in place survive, a
 
 **A removal keeps to one copy of the tables,** if a connection reaches several, in attached SQLite databases or along a Postgres search path. That's the copy that the tables' names mean, and only an id table that's beside it is used. If that copy lacks a table, so that the name would mean another copy's, the removal fails. Searches, inserts and the other edits don't check for that.
 
-**When two transactions edit one record** on Postgres at `read committed`, the second waits for the first, and is judged by what that left. At a stricter level it may get a serialization failure instead. The locks need `select` and `update` rights to the record's tables, and to every table that a record can begin in for a removal or if the first row has gone. A row that a security policy keeps you from updating counts as stale. Transactions can still deadlock over several edits, so edit several records in order of id, and move a record to another table only once in a transaction.
+**When two transactions edit one record** on Postgres at `read committed`, the second waits for the first, and is judged by what that left. At a stricter level it may get a serialization failure instead. The locks need `select` and `update` rights to the record's tables, and to every table that a record can begin in for a removal or if the first row has gone. A row that a security policy keeps you from updating counts as stale. Transactions can still deadlock over several edits, so edit several records in order of id, and move a record to another table only once in a transaction. They can also deadlock over locks that your own statements took earlier, as when each inserts a row that refers to a record, and then deletes that record, changes its kind, or changes a value that has a unique index. Postgres then fails one of them, which you can retry. To avoid it, make the edit first.
 
 On SQLite, an edit's first statement takes the write lock. If the transaction hasn't read anything yet, it waits for that as long as your `busy_timeout` says.
 

@@ -46,7 +46,7 @@ pub fn Schema.remove_sql(self, id: Int, dialect: Dialect) -> List<Statement> {
     statements.push(check_one_copy_sql(plan.deleted, id, dialect))
   }
 
-  for table in plan.deleted { statements.push(delete_row_sql(table, id, dialect)) }
+  for table in plan.deleted { statements.push(@remove_row_sql(table, id, dialect)) }
   if dialect is :postgres { statements.push(check_no_policy_sql(plan.deleted, id)) }
   statements.push(@check_removed_sql(id, dialect))
   if @id_table() is some(ids) { statements.push(ids.free_sql(id, dialect)) }

@@ -673,6 +673,14 @@ test "Postgres removes a damaged record by its id" {
   edit_examples.check_removal(edit_examples.stored_fleet())
 }
 
+test "Postgres removes a joined row that has no first row" {
+  schema = edit_examples.stored_fleet()
+  _ = run("alter table truck drop constraint truck_kind_id_fkey")
+  _ = run("delete from vehicle where id = 2")
+  remove(schema, 2)
+  expect edit_examples.ids_in("truck").is_empty()
+}
+
 test "Postgres frees an id that was left taken when it's removed" {
   edit_examples.check_id_left_taken(edit_examples.stored_fleet())
 }
