@@ -110,7 +110,7 @@ Those triggers miss a row that's removed by a `replace` on a unique index of you
 ## Changing and deleting records
 A change or a delete starts from a *copy*, which is the record as you read it. A change also takes the whole record as it should be, which may be of any concrete kind. The package refuses, and says why, if the ids differ or if either record couldn't be stored.
 
-The copy is *stale* unless the database holds exactly that record, with the same kind and equal values in every field. Run the statements in order, in one transaction, and **do as each one's `if_empty` says if it returns no row,** as `apply` does here. A stale copy is found before any row is written, and is never a database error. **If a statement fails, roll back,** since SQLite doesn't do that for you.
+The copy is *stale* unless the database holds exactly that record, with the same kind and equal values in every field. Run the statements in order, in one transaction, and **do as each one's `if_empty` says if it returns no row,** as `apply` does here. A statement may return rows unless that's `:go_on`, even if it's a write. A stale copy is found before any row is written, and is never a database error. **If a statement fails, roll back,** since SQLite doesn't do that for you.
 
 This edit reads a vehicle, changes its make, and starts again if someone else saved first. An app with a form would show the newer record instead.
 
@@ -202,7 +202,7 @@ If records can begin in more than one table, `create_sql` adds an *id table* for
 
 `remove_sql` frees one such id. To free all that a table `boats` has left, run `delete from "boats.ids" where first_table = 'boats' and id not in (select id from boats)`. If you dropped the table, leave out the second condition.
 
-**An existing database** works as before, and can still take one id twice. A search that finds both records then fails, and one that finds just one returns it. To gain the rule, run the statements from `add_id_table_sql` once, in one transaction, which on Postgres has to be `read committed`. One of them fails if an id is already used twice. Then roll back, change or delete one of the two, and try again. A search for the root kind names such an id.
+**An existing database** works as before, and can still take one id twice. A search that finds both records then fails, and one that finds just one returns it. On Postgres, removing such an id can deadlock with a change that moves one of the two to the other's table. To gain the rule, run the statements from `add_id_table_sql` once, in one transaction, which on Postgres has to be `read committed`. One of them fails if an id is already used twice. Then roll back, change or delete one of the two, and try again. A search for the root kind names such an id.
 
 ## Limits
 The package accepts a description that's over these limits, and leaves them for the database to report:
@@ -245,12 +245,13 @@ The proofs of edits cover which rows are left at the end. That an `Edit` lists i
 
 ## What's only tested
 - The SQL, and reading its results with `Select.rows`. The same tests run on a real SQLite and a real Postgres, with generated hierarchies of up to 7 kinds, and compare the answers with a plain model. They also join a chain of 64 tables on SQLite, and of 12 on Postgres.
-- That a database stores exactly a column's default, and gives none to a record that the package writes. Both are tried with awkward and generated values, and in generated hierarchies. Reading a default from JSON is only tested too.
+- That a database stores exactly a column's default, and gives none to a record that the package writes, even one that the description doesn't have. Both are tried with awkward and generated values, and in generated hierarchies. Reading a default from JSON is only tested too.
 - The keys and SQLite's triggers, which refuse a second kind or a row with no parent. That includes which table extends which, and the order in which they're created.
 - That no two records get one id, that a free id is accepted, and that a refused write changes nothing. Generated writes are compared with a model on both databases, and two transactions race on Postgres. That a Postgres writer needs no rights to the id table is only checked in the catalog, and not with a second role.
 - The SQL for changes, deletes and removals, so that a database really does as an `Edit` says, and keeps or frees the id. Generated edits from current and stale copies are compared with a model on both databases, and on SQLite with its keys on and off. Waiting, and the absence of deadlocks, are tested by racing transactions on Postgres.
+- That a delete, a removal or a change does all of its work or none, with policies and triggers in its way, and that a removal touches no other copy and frees no stored record's id. Both are tried in generated hierarchies, on both databases. The proofs of edits take it that each delete in an `Edit` really happens, so check that if you write your own SQL from one.
 - That no table is made which no record could use, and the order of the records from `to_records`.
-- Which descriptions are accepted, which others are refused, and which reason a failure gives. The names that Postgres keeps for itself are checked against its own catalog.
+- Which descriptions are accepted, which others are refused, and which reason a failure gives. The names that Postgres keeps for itself are checked against its own catalog, and each word of the package's SQL for SQLite is tried as a table's name.
 
 Indexes and lookups that the compiler can't prove safe are checked at run time.
 

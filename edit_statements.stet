@@ -59,7 +59,8 @@ fn Schema.edit_sql(self, plan: Edit, dialect: Dialect) -> List<Statement> {
   var updates = plan.updated.map(row => @tables[row.table].update_sql(row, dialect))
   var inserts = plan.inserted.map(row => @tables[row.table].insert_row_sql(row, dialect))
 
-  // Deleting the joined rows may make a policy hide the first, so that its own write is skipped.
+  // Deleting the joined rows may make a policy hide the first, so its write has to show that it
+  // found the row. A move does that already, by inserting the id that it deleted.
   first = plan.expected[0].table
   if not updates.is_empty() {
     if not deletes.is_empty() {
