@@ -108,7 +108,8 @@ test "an insert writes a null for each column that the row has no value for" {
   schema = Schema.new(fleet_kinds() + [with_seats("van", :int(2))])
   car = Record(1, "car", [("make", :text("Fiat"))])
   insert = Insert {
-    text: `insert into "vehicle" ("id", "kind", "make", "doors", "seats") values (?, ?, ?, null, null)`,
+    text: `insert into "vehicle" ("id", "kind", "make", "doors", "seats")`
+      + " values (?, ?, ?, null, null)",
     values: [:int(1), :text("car"), :text("Fiat")],
   }
 

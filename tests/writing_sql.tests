@@ -58,7 +58,8 @@ test "an insert sends its values as parameters" {
   ]
 
   expect fleet_schema().insert_sql(truck, :postgres).map(insert => insert.text) == [
-    `insert into "vehicle" ("id", "kind", "make", "photo", "doors") values ($1, $2, $3, null, null)`,
+    `insert into "vehicle" ("id", "kind", "make", "photo", "doors")`
+      + " values ($1, $2, $3, null, null)",
     `insert into "truck" ("id", "kind", "tons", "liters") values ($1, $2, $3, null)`,
   ]
 }
