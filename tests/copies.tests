@@ -4,7 +4,8 @@ import subtypes { Kind, Record, Schema, Statement, Value }
 import ./database {
   Database, EditOutcome, attempt_edit, refusal_to_store, remove, run, search, set_up, store,
 }
-import ./edit_examples { fleet, id_table_of, ids_in, riva, vehicle }
+import ./edit_examples { id_table_of, ids_in }
+import ./fleet { fleet_schema, riva, vehicle }
 import ./trees { Tree }
 
 fn create_sql(schema: Schema, has_id_table: Bool) -> List<Text> {
@@ -62,7 +63,7 @@ fn remove_with_both(schema: Schema, id: Int) -> EditOutcome {
 }
 
 pub fn check_older_copy(has_keys: Bool = true) {
-  schema = fleet()
+  schema = fleet_schema()
   set_up_later(schema, true, [riva])
   add_earlier(schema, false, [vehicle("car", 3, "Fiat")])
   if not has_keys { _ = run("pragma foreign_keys = off") }
@@ -76,7 +77,7 @@ pub fn check_older_copy(has_keys: Bool = true) {
 
 // The connection's first place has none of the tables.
 pub fn check_only_later_copy() {
-  schema = fleet()
+  schema = fleet_schema()
   set_up_later(schema, true, [riva])
   _ = run(`insert into later."boat.ids" values (7, 'plane')`)
   for id in [3, 7] { expect remove_with_both(schema, id) == :ended(:saved) }
@@ -84,7 +85,7 @@ pub fn check_only_later_copy() {
 }
 
 pub fn check_missing_table() {
-  schema = fleet()
+  schema = fleet_schema()
   set_up_later(schema, true, [vehicle("plane", 3, "Piper")])
   add_earlier(schema, false, [riva])
   _ = run("drop table plane")
@@ -97,7 +98,7 @@ pub fn check_missing_table() {
 pub fn check_older_description() {
   older =
     Schema.new([Kind { name: "vehicle" }, Kind { name: "boat", parent: :separate("vehicle") }])
-  set_up(fleet(), [vehicle("plane", 7, "Piper")])
+  set_up(fleet_schema(), [vehicle("plane", 7, "Piper")])
   remove(older, 7)
   expect ids_in("plane") == [7] and ids_in("boat.ids") == [7]
 

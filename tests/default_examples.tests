@@ -2,7 +2,7 @@
 import random
 import subtypes { Field, Kind, Record, Schema, Value }
 import ./database { Database, change, refusal, run, search, set_up, store }
-import ./edit_examples { daf, riva, vehicle }
+import ./fleet { daf, riva, vehicle }
 import ./trees { as_default }
 
 pub fn fleet_kinds(make: Value = :text("unknown"), tons: Value = :float(3.5)) -> List<Kind> {

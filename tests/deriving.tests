@@ -34,12 +34,19 @@ test "a separate kind's table has all its fields, and an abstract parent then ne
 
 test "each branch has its own choice" {
   schema = fleet_schema()
-  expect outline(schema)
-    == ["vehicle(make photo doors)", "truck(tons liters)", "bus(doors)", "boat(make photo sails)"]
+  expect outline(schema) == [
+    "vehicle(make photo doors)",
+    "truck(tons liters)",
+    "bus(doors)",
+    "boat(make photo sails)",
+    "plane(make photo)",
+    "yacht()",
+  ]
+
   expect schema.tables["vehicle"].kinds == ["car", "truck", "tanker", "bus"]
   expect schema.tables["truck"].parent == "vehicle" and schema.tables["boat"].parent is none
   expect schema.tables_of("tanker") == ["vehicle", "truck"]
-  expect schema.tables_of(each("vehicle", "plane")).is_empty()
+  expect schema.tables_of(each("vehicle", "train")).is_empty()
 }
 
 test "a separate kind gathers fields from joined tables, and can be extended in turn" {

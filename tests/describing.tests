@@ -8,12 +8,12 @@ test "kinds may be listed in any order" {
   schema = Schema.new(each(fleet_kinds(), fleet_kinds().reversed()))
   expect ["tanker", "truck", "vehicle"].all(ancestor => schema.is_a("tanker", ancestor))
   expect not schema.is_a("truck", "tanker") and not schema.is_a("tanker", "car")
-  expect not schema.is_a("plane", "plane")
+  expect not schema.is_a("train", "train")
 }
 
 test "a description can be read from JSON" {
-  text = `{"name":"car","parent":{"shared":"vehicle"},"fields":[{"name":"doors","holds":"int"}]}`
-  expect json.decode_strict<Kind>(text) == fleet_kinds()[1]
+  text = `{"name":"bus","parent":{"joined":"vehicle"},"fields":[{"name":"doors","holds":"int"}]}`
+  expect json.decode_strict<Kind>(text) == fleet_kinds()[4]
 }
 
 test "a hierarchy has one root" {

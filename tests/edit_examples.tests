@@ -1,47 +1,7 @@
-// What any database has to do when the records of one fleet are edited.
-import subtypes { BadRecord, Field, Kind, Record, Schema, Value }
-import ./database { change, delete, refusal_to_store, remove, run, search, set_up, store }
-
-pub fn fleet() -> Schema {
-  doors = Field { name: "doors", holds: :int, is_optional: true }
-  tons = Field { name: "tons", holds: :float }
-  litres = Field { name: "litres", holds: :int }
-  Schema.new([
-    Kind { name: "vehicle", is_abstract: true, fields: [Field { name: "make", holds: :text }] },
-    Kind { name: "car", parent: :shared("vehicle"), fields: [doors] },
-    Kind { name: "truck", parent: :joined("vehicle"), fields: [tons] },
-    Kind { name: "tanker", parent: :shared("truck"), fields: [litres] },
-    Kind { name: "boat", parent: :separate("vehicle") },
-    Kind { name: "plane", parent: :separate("vehicle") },
-    Kind { name: "yacht", parent: :joined("boat") },
-  ])
-}
-
-pub fn vehicle(
-  kind: Str,
-  id: Int,
-  make: Str,
-  doors: Int? = none,
-  tons: F64? = none,
-  litres: Int? = none,
-) -> Record {
-  var record = Record(id, kind, [("make", :text(make))])
-  if doors is some(count) { record.values["doors"] = :int(count) }
-  if tons is some(weight) { record.values["tons"] = :float(weight) }
-  if litres is some(volume) { record.values["litres"] = :int(volume) }
-  record
-}
-
-pub const fiat = vehicle("car", 1, "Fiat", doors: 3)
-pub const daf = vehicle("truck", 2, "DAF", tons: 7.5)
-pub const riva = vehicle("boat", 3, "Riva")
-
-// Returns the schema of a database that now holds the three records above.
-pub fn stored_fleet() -> Schema {
-  schema = fleet()
-  set_up(schema, [fiat, daf, riva])
-  schema
-}
+// What any database has to do when the fleet's records are edited.
+import subtypes { BadRecord, Schema }
+import ./database { change, delete, refusal_to_store, remove, run, search, store }
+import ./fleet { daf, fiat, riva, vehicle }
 
 pub fn ids_in(table: Str) -> List<Int> {
   run("select id from \"{table}\" order by id")
@@ -68,7 +28,7 @@ pub fn check_stale_deletes(schema: Schema) {
     vehicle("car", 1, "fiat", doors: 3),
     vehicle("car", 2, "DAF"),
     vehicle("truck", 2, "DAF", tons: 9.0),
-    vehicle("tanker", 2, "DAF", tons: 7.5, litres: 900),
+    vehicle("tanker", 2, "DAF", tons: 7.5, liters: 900),
     vehicle("yacht", 3, "Riva"),
     vehicle("boat", 4, "Riva"),
   ] {
@@ -98,7 +58,7 @@ pub fn check_changed_kinds(schema: Schema) {
   var original = fiat
   for changed in [
     vehicle("truck", 1, "Fiat", tons: 2.0),
-    vehicle("tanker", 1, "Fiat", tons: 2.0, litres: 900),
+    vehicle("tanker", 1, "Fiat", tons: 2.0, liters: 900),
     vehicle("truck", 1, "Fiat", tons: 3.0),
     vehicle("yacht", 1, "Fiat"),
     vehicle("boat", 1, "Fiat"),
@@ -129,7 +89,7 @@ pub fn check_own_rows(schema: Schema) {
   expect ids_in("service") == [2] and ids_in("permit") == [2]
 
   // Even a tanker's row in `truck` is a new one, as README.md says.
-  changed = each(vehicle("car", 2, "DAF"), vehicle("tanker", 2, "DAF", tons: 9.0, litres: 900))
+  changed = each(vehicle("car", 2, "DAF"), vehicle("tanker", 2, "DAF", tons: 9.0, liters: 900))
   expect change(schema, heavier, changed) == :saved
   expect ids_in("service") == [2] and ids_in("permit").is_empty()
 }

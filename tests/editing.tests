@@ -1,17 +1,18 @@
 import subtypes { Dialect, Edit, Kind, Problem, Record, Schema, Statement }
-import ./edit_examples { daf, fiat, fleet, vehicle }
+import ./fleet { daf, fleet_schema, vehicle }
 
 test "a delete expects the copy's rows, and deletes them last first" {
-  schema = fleet()
+  schema = fleet_schema()
   expect schema.plan_delete(daf)
     == Edit { id: 2, expected: schema.to_rows(daf), deleted: ["truck", "vehicle"] }
 }
 
 test "a delete sends its values as parameters" {
-  expect fleet().delete_sql(vehicle("car", 1, "Fiat"), :sqlite) == [
+  expect fleet_schema().delete_sql(vehicle("car", 1, "Fiat"), :sqlite) == [
     Statement { text: `update "vehicle" set "kind" = "kind" where 0` },
     Statement {
-      text: `select 1 from "vehicle" where "id" = ? and ("kind", "make", "doors") is (?, ?, null)`,
+      text: `select 1 from "vehicle" where "id" = ?`
+        + ` and ("kind", "make", "photo", "doors") is (?, ?, null, null)`,
       values: [:int(1), :text("car"), :text("Fiat")],
       if_empty: :stale,
     },
@@ -24,7 +25,7 @@ test "a delete sends its values as parameters" {
 }
 
 test "a delete is refused if its copy couldn't be stored" {
-  schema = fleet()
+  schema = fleet_schema()
   no_tons = vehicle("truck", 2, "DAF")
   expect schema.plan_delete(no_tons) fails :missing_value("tons")
   expect schema.delete_sql(no_tons, each(Dialect.all)) fails :missing_value("tons")
@@ -33,16 +34,16 @@ test "a delete is refused if its copy couldn't be stored" {
 }
 
 test "a change that keeps the kind updates every row" {
-  schema = fleet()
+  schema = fleet_schema()
   man = vehicle("truck", 2, "MAN", tons: 12.0)
   expect schema.plan_change(daf, man)
     == Edit { id: 2, expected: schema.to_rows(daf), updated: schema.to_rows(man) }
 }
 
 test "a change of kind updates a first row that both kinds have, and replaces the others" {
-  schema = fleet()
+  schema = fleet_schema()
   expected = schema.to_rows(daf)
-  tanker = vehicle("tanker", 2, "DAF", tons: 7.5, litres: 900)
+  tanker = vehicle("tanker", 2, "DAF", tons: 7.5, liters: 900)
   rows = schema.to_rows(tanker)
   expect schema.plan_change(daf, tanker)
     == Edit { id: 2, expected, deleted: ["truck"], updated: [rows[0]], inserted: [rows[1]] }
@@ -53,7 +54,7 @@ test "a change of kind updates a first row that both kinds have, and replaces th
 }
 
 test "a change is refused if the ids differ, or if either record couldn't be stored" {
-  schema = fleet()
+  schema = fleet_schema()
   dialect = each(Dialect.all)
   expect schema.change_sql(daf, vehicle("truck", 5, "DAF", tons: 7.5), dialect) fails :changed_id(
     2,
@@ -62,7 +63,7 @@ test "a change is refused if the ids differ, or if either record couldn't be sto
   expect "{Problem.changed_id(2, 5)}" == "a change keeps its record's id, so 2 can't become 5"
 
   for (bad, problem) in [
-    (vehicle("tanker", 2, "DAF", tons: 7.5), Problem.missing_value("litres")),
+    (vehicle("tanker", 2, "DAF", tons: 7.5), Problem.missing_value("liters")),
     (vehicle("vehicle", 2, "DAF"), Problem.abstract_kind("vehicle")),
     (vehicle("car", 2, "DAF", tons: 7.5), Problem.unknown_field("tons")),
   ] {
@@ -79,13 +80,16 @@ test "a change with a NUL in either record is refused just for Postgres" {
 }
 
 fn refusal_to_change(original: Record, changed: Record, dialect: Dialect) -> Problem? {
-  _ = fleet().change_sql(original, changed, dialect) catch Problem(problem) { return problem }
+  _ = fleet_schema().change_sql(original, changed, dialect) catch Problem(problem) {
+    return problem
+  }
+
   none
 }
 
 test "a removal deletes from every table, parents last" {
-  expect fleet().plan_remove(7)
-    == Edit { id: 7, deleted: ["yacht", "plane", "boat", "truck", "vehicle"] }
+  expect fleet_schema().plan_remove(7)
+    == Edit { id: 7, deleted: ["yacht", "plane", "boat", "bus", "truck", "vehicle"] }
 }
 
 test "a removal has nothing to do in a hierarchy that has no tables" {

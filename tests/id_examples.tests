@@ -1,55 +1,28 @@
-// What any database has to do with the ids of a fleet whose records begin in three tables.
-import subtypes { Field, Insert, Kind, Record, Schema }
-import ./database { Database, refusal, refusal_to_store, run, search, set_up, set_up_tables, store }
-
-pub fn fleet() -> Schema {
-  Schema.new([
-    Kind { name: "vehicle", is_abstract: true, fields: [Field { name: "make", holds: :text }] },
-    Kind { name: "car", parent: :shared("vehicle") },
-    Kind {
-      name: "truck",
-      parent: :joined("vehicle"),
-      fields: [Field { name: "tons", holds: :float }],
-    },
-    Kind { name: "tanker", parent: :shared("truck") },
-    Kind { name: "boat", parent: :separate("vehicle") },
-    Kind { name: "plane", parent: :separate("vehicle") },
-    Kind { name: "yacht", parent: :joined("boat") },
-  ])
-}
-
-pub fn vehicle(kind: Str, id: Int, make: Str = "Acme") -> Record {
-  var record = Record(id, kind, [("make", :text(make))])
-  if kind == "truck" { record.values["tons"] = :float(7.5) }
-  record
-}
-
-pub const car = vehicle("car", 1, "Fiat")
-pub const truck = vehicle("truck", 2, "DAF")
-pub const boat = vehicle("boat", 3, "Riva")
-
-// Returns the schema of a database that now holds the three records above.
-pub fn stored_fleet() -> Schema {
-  schema = fleet()
-  set_up(schema, [car, truck, boat])
-  schema
-}
+// What any database has to do with the ids of the fleet, whose records begin in three tables.
+import subtypes { Insert, Kind, Record, Schema }
+import ./database { Database, refusal, refusal_to_store, run, search, set_up_tables, store }
+import ./fleet { daf, fiat, fleet_schema, riva, stored_fleet, vehicle }
 
 // These run after `stored_fleet`, so that SQLite's keys can be turned off in between.
 pub fn check_search_by_id_and_kind(schema: Schema) {
-  expect search(schema, "vehicle", having: ("id", :int(2))) == [truck]
-  expect search(schema, "vehicle", having: ("kind", :text("boat"))) == [boat]
+  expect search(schema, "vehicle", having: ("id", :int(2))) == [daf]
+  expect search(schema, "vehicle", having: ("kind", :text("boat"))) == [riva]
   expect schema.select_sql("vehicle").all(select => select.column("tons") is none)
 }
 
 pub fn check_taken_ids(schema: Schema) {
-  for (kind, id) in [("boat", 1), ("yacht", 2), ("plane", 3), ("truck", 3)] {
-    expect refusal_to_store(schema, vehicle(kind, id)) == :unique
-    expect search(schema, "vehicle") == [car, truck, boat]
+  for rival in [
+    vehicle("boat", 1),
+    vehicle("yacht", 2),
+    vehicle("plane", 3),
+    Record { ..daf, id: 3 },
+  ] {
+    expect refusal_to_store(schema, rival) == :unique
+    expect search(schema, "vehicle") == [fiat, daf, riva]
   }
 
   store(schema, vehicle("yacht", 4))
-  expect search(schema, "vehicle") == [car, truck, boat, vehicle("yacht", 4)]
+  expect search(schema, "vehicle") == [fiat, daf, riva, vehicle("yacht", 4)]
 }
 
 pub fn check_writes_by_hand(schema: Schema) {
@@ -58,15 +31,15 @@ pub fn check_writes_by_hand(schema: Schema) {
   _ = run("update boat set id = 9 where id = 3")
   store(schema, vehicle("plane", 3))
   expect refusal_to_store(schema, vehicle("car", 9)) == :unique
-  expect search(schema, "vehicle") == [car, truck, vehicle("plane", 3), Record { ..boat, id: 9 }]
+  expect search(schema, "vehicle") == [fiat, daf, vehicle("plane", 3), Record { ..riva, id: 9 }]
 }
 
 pub fn check_freed_id(schema: Schema, run_in_transaction: fn([Insert])) {
   kia = vehicle("car", 3, "Kia")
   delete = Insert { text: "delete from boat where id = 3", values: [] }
   run_in_transaction([delete] + schema.insert_sql(kia, Database.dialect()))
-  expect search(schema, "vehicle") == [car, truck, kia]
-  expect refusal_to_store(schema, boat) == :unique
+  expect search(schema, "vehicle") == [fiat, daf, kia]
+  expect refusal_to_store(schema, riva) == :unique
 }
 
 pub fn check_second_hierarchy() {
@@ -80,9 +53,9 @@ pub fn check_second_hierarchy() {
 
 // Returns the schema of a database that has the three records, and no id table.
 fn fleet_without_id_table() -> Schema {
-  schema = fleet()
+  schema = fleet_schema()
   set_up_tables(schema)
-  for record in [car, truck, boat] { store(schema, record) }
+  for record in [fiat, daf, riva] { store(schema, record) }
   schema
 }
 
@@ -105,8 +78,9 @@ pub fn check_adding_id_table_too_late() {
 
 pub fn check_several_rows() {
   schema = stored_fleet()
-  expect refusal("insert into plane values (4, 'plane', 'Acme'), (1, 'plane', 'Acme')") == :unique
-  expect search(schema, "vehicle") == [car, truck, boat]
+  rows = "(4, 'plane', 'Acme'), (1, 'plane', 'Acme')"
+  expect refusal("insert into plane (id, kind, make) values {rows}") == :unique
+  expect search(schema, "vehicle") == [fiat, daf, riva]
 
   // Boat 3 could move, but boat 4 can't, so neither does.
   store(schema, vehicle("boat", 4))

@@ -13,9 +13,10 @@ import ./database {
   refusal, refusal_to_store, remove, run, search, set_up, set_up_tables,
 }
 import ./default_examples { awkward_defaults, filled_in, note_schema, one_of_each_type }
-import ./edit_examples { daf, fiat, riva }
+import ./edit_examples
 import ./edit_model { EditStep }
-import ./id_examples { boat, car, truck, vehicle }
+import ./fleet { daf, fiat, fleet_schema, riva, stored_fleet, vehicle }
+import ./id_examples
 import ./obstacles { Obstacle, add_policy, forbid_deletes, see_every_row }
 import ./sql_examples
 import ./sql_model { IdStep }
@@ -180,7 +181,7 @@ test "a search of Postgres rejects what no constraint can" { sql_examples.check_
 test "a search of Postgres rejects an id that got in twice" { sql_examples.check_repeated_id() }
 
 test "a search of Postgres can ask for an id or a kind" {
-  id_examples.check_search_by_id_and_kind(id_examples.stored_fleet())
+  id_examples.check_search_by_id_and_kind(stored_fleet())
 }
 
 test "Postgres keeps NaN out of a float" {
@@ -194,22 +195,20 @@ test "Postgres can't store a NUL, which is why an insert refuses one" {
     and why.starts_with("22021")
 }
 
-test "Postgres refuses a record whose id is taken" {
-  id_examples.check_taken_ids(id_examples.stored_fleet())
-}
+test "Postgres refuses a record whose id is taken" { id_examples.check_taken_ids(stored_fleet()) }
 
 test "Postgres refuses a taken id that's written by hand" {
-  id_examples.check_writes_by_hand(id_examples.stored_fleet())
+  id_examples.check_writes_by_hand(stored_fleet())
 }
 
 test "Postgres frees a deleted record's id at once" {
-  id_examples.check_freed_id(id_examples.stored_fleet(), statements => {
+  id_examples.check_freed_id(stored_fleet(), statements => {
     expect transaction(statements) is none
   })
 }
 
 test "Postgres keeps each hierarchy's ids to itself" {
-  _ = id_examples.stored_fleet()
+  _ = stored_fleet()
   id_examples.check_second_hierarchy()
 }
 
@@ -255,7 +254,7 @@ fn send_all(edit tx: db.Tx, statements: [Insert]) fails error.Error {
 }
 
 test "of two open transactions that store one id, only the first commits" {
-  schema = id_examples.stored_fleet()
+  schema = stored_fleet()
   level = each(db.all_read_committed(), db.all_serializable())
   start = Clock.monotonic()
   (first, second) = tasks.all(
@@ -269,13 +268,13 @@ test "of two open transactions that store one id, only the first commits" {
   )
 
   expect first is none and second == "23505"
-  expect search(schema, "vehicle") == [car, truck, boat, vehicle("car", 7)]
+  expect search(schema, "vehicle") == [fiat, daf, riva, vehicle("car", 7)]
 }
 
 fn by_hand(texts: [Text]) -> List<Insert> { texts.map(text => Insert { text, values: [] }) }
 
 test "a writer's search path can't lead Postgres to another id table" {
-  schema = id_examples.stored_fleet()
+  schema = stored_fleet()
   _ = run("create schema if not exists elsewhere")
   decoy = `"boat.ids" (id bigint, first_table text)`
   detour = each(
@@ -288,24 +287,24 @@ test "a writer's search path can't lead Postgres to another id table" {
 
 // The tests may not create a second role, so this asks the catalog.
 test "the id table's function has its owner's rights, and nobody else may attach it" {
-  _ = id_examples.stored_fleet()
+  _ = stored_fleet()
   is_public = "has_function_privilege('public', oid, 'execute')"
   expect run("select prosecdef, {is_public} from pg_proc where proname = 'boat.ids'")
     == [[some(:bool(true)), some(:bool(false))]]
 
   // A writer needs no right to the function.
   _ = run(`revoke all on function "boat.ids"() from current_user`)
-  id_examples.check_taken_ids(id_examples.fleet())
+  id_examples.check_taken_ids(fleet_schema())
 }
 
 test "a hierarchy can be created again once its tables are dropped" {
-  schema = id_examples.stored_fleet()
-  _ = run(`drop table vehicle, truck, boat, plane, yacht, "boat.ids"`)
+  schema = stored_fleet()
+  _ = run(`drop table vehicle, truck, bus, boat, plane, yacht, "boat.ids"`)
   for text in schema.create_sql(:postgres) { _ = run(text) }
 }
 
 test "a truncate leaves taken the ids that were stored after its transaction's snapshot" {
-  schema = id_examples.stored_fleet()
+  schema = stored_fleet()
   _ = tasks.all(
     () => {
       expect transaction(by_hand(["select 1"]), 2s, last: by_hand(["truncate plane"])) is none
@@ -400,36 +399,34 @@ test "each name that Postgres has taken is refused" {
 }
 
 test "Postgres deletes a record's rows, and frees its id" {
-  edit_examples.check_deletes(edit_examples.stored_fleet())
+  edit_examples.check_deletes(stored_fleet())
 }
 
 test "Postgres deletes nothing from a stale copy" {
-  edit_examples.check_stale_deletes(edit_examples.stored_fleet())
+  edit_examples.check_stale_deletes(stored_fleet())
 }
 
-test "Postgres changes a record's values" {
-  edit_examples.check_changed_values(edit_examples.stored_fleet())
-}
+test "Postgres changes a record's values" { edit_examples.check_changed_values(stored_fleet()) }
 
 test "Postgres changes a record's kind, however the two are stored" {
-  edit_examples.check_changed_kinds(edit_examples.stored_fleet())
+  edit_examples.check_changed_kinds(stored_fleet())
 }
 
 test "Postgres keeps the user's rows that refer to a row that's changed in place" {
-  edit_examples.check_own_rows(edit_examples.stored_fleet())
+  edit_examples.check_own_rows(stored_fleet())
 }
 
 test "Postgres changes nothing from a stale copy" {
-  edit_examples.check_stale_changes(edit_examples.stored_fleet())
+  edit_examples.check_stale_changes(stored_fleet())
 }
 
 test "Postgres doesn't bring back a deleted record" {
-  edit_examples.check_deleted_record(edit_examples.stored_fleet())
+  edit_examples.check_deleted_record(stored_fleet())
 }
 
 // The statements that change a record of the fleet, or delete it if it's changed to none.
 fn edit_sql(original: Record, changed: Record?) -> List<Statement> {
-  schema = edit_examples.fleet()
+  schema = fleet_schema()
   record = changed else return schema.delete_sql(original, :postgres)
   schema.change_sql(original, record, :postgres)
 }
@@ -457,9 +454,9 @@ fn race(
   endings.1
 }
 
-const daf_tanker = edit_examples.vehicle("tanker", 2, "DAF", tons: 7.5, litres: 900)
-const daf_yacht = edit_examples.vehicle("yacht", 2, "DAF")
-const man = edit_examples.vehicle("truck", 2, "MAN", tons: 7.5)
+const daf_tanker = vehicle("tanker", 2, "DAF", tons: 7.5, liters: 900)
+const daf_yacht = vehicle("yacht", 2, "DAF")
+const man = vehicle("truck", 2, "MAN", tons: 7.5)
 
 // These update truck 2's rows, replace its joined row, replace them all, and delete them.
 const rewrites: List<Record?> = [man, daf_tanker, daf_yacht, none]
@@ -470,7 +467,7 @@ fn fleet_with(record: Record?) -> List<Record> {
 
 test "of two edits from one copy, the second waits, and is stale if the first commits" {
   set_time_limit(120s)
-  schema = edit_examples.stored_fleet()
+  schema = stored_fleet()
   first = each(rewrites)
   second = each(rewrites)
   commits = each(true, false)
@@ -480,7 +477,7 @@ test "of two edits from one copy, the second waits, and is stale if the first co
 }
 
 test "an edit waits for a record to become its copy, even in another table" {
-  schema = edit_examples.stored_fleet()
+  schema = stored_fleet()
   between = each(man, daf_tanker, daf_yacht)
   changed = each(rewrites)
   expect race(edit_sql(daf, between), edit_sql(between, changed)) == :saved
@@ -492,7 +489,7 @@ fn as_statements(inserts: [Insert]) -> List<Statement> {
 }
 
 test "a copy isn't stale if the transaction that it waited for put the record back" {
-  schema = edit_examples.stored_fleet()
+  schema = stored_fleet()
   between = each(rewrites)
   back = if between is some(record) {
     edit_sql(record, daf)
@@ -505,7 +502,7 @@ test "a copy isn't stale if the transaction that it waited for put the record ba
 }
 
 test "an edit that waits behind several that replace the record's rows isn't stale" {
-  schema = edit_examples.stored_fleet()
+  schema = stored_fleet()
   there_and_back = edit_sql(daf, daf_yacht) + edit_sql(daf_yacht, daf)
   endings = tasks.map([0ms, 100ms, 200ms, 300ms], delay => {
     _ = tasks.sleep(delay)
@@ -517,13 +514,13 @@ test "an edit that waits behind several that replace the record's rows isn't sta
 }
 
 test "an edit waits for a write by hand to a joined row" {
-  schema = edit_examples.stored_fleet()
+  schema = stored_fleet()
   expect race([Statement { text: "update truck set tons = 9" }], edit_sql(daf, man)) == :stale
-  expect search(schema, "truck") == [edit_examples.vehicle("truck", 2, "DAF", tons: 9.0)]
+  expect search(schema, "truck") == [vehicle("truck", 2, "DAF", tons: 9.0)]
 }
 
 test "two edits don't deadlock over rows of the user's that they've added" {
-  schema = edit_examples.stored_fleet()
+  schema = stored_fleet()
   edit_examples.refer_to("vehicle", "service", "cascade")
   service: List<Statement> = [Statement { text: "insert into service values (2)" }]
   if each(true, false) {
@@ -539,7 +536,7 @@ test "two edits don't deadlock over rows of the user's that they've added" {
 }
 
 test "a change that keeps the kind doesn't wait for another record, or for a row of the user's" {
-  _ = edit_examples.stored_fleet()
+  _ = stored_fleet()
   edit_examples.refer_to("vehicle", "service", "cascade")
   others = edit_sql(fiat, none) + [Statement { text: "insert into service values (2)" }]
   start = Clock.monotonic()
@@ -554,14 +551,14 @@ test "a change that keeps the kind doesn't wait for another record, or for a row
 }
 
 test "a row that a policy lets a writer see but not lock is stale, and isn't tried forever" {
-  _ = edit_examples.stored_fleet()
+  _ = stored_fleet()
   _ = run("alter table vehicle enable row level security, force row level security")
   _ = run("create policy only_reading on vehicle for select using (true)")
   expect edit_in_transaction(edit_sql(daf, man)) == :stale
 }
 
 test "a delete or a removal that a policy forbids fails, and leaves the record whole" {
-  schema = edit_examples.stored_fleet()
+  schema = stored_fleet()
   for table in ["vehicle", "truck", "boat"].first_items(each(1, 3)) { forbid_deletes(table) }
   expect attempt_edit(each(edit_sql(daf, none), schema.remove_sql(2, :postgres))) is :failed(why)
     and why.starts_with("P0001")
@@ -571,7 +568,7 @@ test "a delete or a removal that a policy forbids fails, and leaves the record w
 }
 
 test "a delete that the policies allow takes the record, and frees its id" {
-  schema = edit_examples.stored_fleet()
+  schema = stored_fleet()
 
   // A policy doesn't stop a cascade.
   if each(true, false) { add_policy("vehicle", "make = 'DAF'") } else { forbid_deletes("truck") }
@@ -582,7 +579,7 @@ test "a delete that the policies allow takes the record, and frees its id" {
 }
 
 test "a record that a policy hides from a removal stays whole, and keeps its id" {
-  schema = edit_examples.stored_fleet()
+  schema = stored_fleet()
   for table in ["vehicle", "boat"] { add_policy(table, "make = 'Fiat'") }
   for id in [2, 3] {
     expect attempt_edit(schema.remove_sql(id, :postgres)) is :failed(why)
@@ -596,7 +593,7 @@ test "a record that a policy hides from a removal stays whole, and keeps its id"
 }
 
 test "a removal fails if any table has a policy that binds the writer, and only then" {
-  schema = edit_examples.stored_fleet()
+  schema = stored_fleet()
   table = each(schema.tables.keys())
   add_policy(table, "true")
   expect attempt_edit(schema.remove_sql(each(2, 99), :postgres)) is :failed(why)
@@ -608,7 +605,7 @@ test "a removal fails if any table has a policy that binds the writer, and only 
 }
 
 test "an edit fails if deleting a joined row makes a policy hide the first" {
-  schema = edit_examples.stored_fleet()
+  schema = stored_fleet()
   add_policy("vehicle", "id in (select id from truck)")
   changed = each(some(Record { ..fiat, id: 2 }), daf_tanker, daf_yacht, none)
   expect attempt_edit(edit_sql(daf, changed)) is :failed(_)
@@ -627,7 +624,7 @@ test "a change fails if a trigger keeps a row that's joined to a joined row" {
 }
 
 test "a delete is saved if a trigger of the user's has already taken the first row" {
-  schema = edit_examples.stored_fleet()
+  schema = stored_fleet()
   body = "begin delete from vehicle where id = old.id; return null; end"
   _ = run("create function tidy() returns trigger as '{body}' language plpgsql")
   _ = run("create trigger tidy after delete on truck for each row execute function tidy()")
@@ -646,7 +643,7 @@ test "Postgres does all of an edit or none, whatever keeps a row from being dele
 
 test "no other transaction can take a record's id, at any point in a change of its kind" {
   set_time_limit(120s)
-  schema = edit_examples.stored_fleet()
+  schema = stored_fleet()
   changed = each(daf_tanker, daf_yacht)
   statements = edit_sql(daf, changed)
   pause = each(1..statements.size + 1)
@@ -664,17 +661,15 @@ test "no other transaction can take a record's id, at any point in a change of i
 }
 
 test "an edit from a copy that isn't stale reads no table that it doesn't write" {
-  _ = edit_examples.stored_fleet()
+  _ = stored_fleet()
   _ = run("drop table plane")
   expect edit_in_transaction(edit_sql(daf, each(rewrites))) == :saved
 }
 
-test "Postgres removes a damaged record by its id" {
-  edit_examples.check_removal(edit_examples.stored_fleet())
-}
+test "Postgres removes a damaged record by its id" { edit_examples.check_removal(stored_fleet()) }
 
 test "Postgres removes a joined row that has no first row" {
-  schema = edit_examples.stored_fleet()
+  schema = stored_fleet()
   _ = run("alter table truck drop constraint truck_kind_id_fkey")
   _ = run("delete from vehicle where id = 2")
   remove(schema, 2)
@@ -682,11 +677,11 @@ test "Postgres removes a joined row that has no first row" {
 }
 
 test "Postgres frees an id that was left taken when it's removed" {
-  edit_examples.check_id_left_taken(edit_examples.stored_fleet())
+  edit_examples.check_id_left_taken(stored_fleet())
 }
 
 test "Postgres edits and removes records where there's no id table" {
-  schema = edit_examples.fleet()
+  schema = fleet_schema()
   set_up_tables(schema)
   edit_examples.check_id_used_twice(schema)
 }
@@ -702,7 +697,7 @@ test "on Postgres, a removal keeps the id of a record in a table that it doesn't
 }
 
 test "a removal works on one copy whose tables are in two schemas" {
-  schema = edit_examples.stored_fleet()
+  schema = stored_fleet()
   _ = run("create schema later")
   _ = run("alter table truck set schema later")
   setting = Statement { text: "set local search_path = public, later" }
@@ -719,7 +714,7 @@ test "on Postgres, a removal touches no other copy, and frees no stored record's
 }
 
 test "a removal and an edit take turns" {
-  schema = edit_examples.stored_fleet()
+  schema = stored_fleet()
   edit_of_truck = edit_sql(daf, each(rewrites))
   removal = schema.remove_sql(2, :postgres)
   if each(true, false) {
@@ -763,7 +758,7 @@ test "a removal takes turns with a change of a record that's stored while it run
 }
 
 test "a removal doesn't free the id of a record that's stored while it runs" {
-  schema = edit_examples.stored_fleet()
+  schema = stored_fleet()
   removal = schema.remove_sql(7, :postgres)
   pause = removal.size - 1
   _ = tasks.all(
@@ -778,7 +773,7 @@ test "a removal doesn't free the id of a record that's stored while it runs" {
 }
 
 test "a removal leaves the id table to the triggers if it has no rights to it" {
-  schema = edit_examples.stored_fleet()
+  schema = stored_fleet()
   _ = run("revoke {each("select", "delete")} on \"boat.ids\" from current_user")
   remove(schema, 99)
 }
@@ -803,7 +798,7 @@ test "Postgres edits records whose tables and fields have awkward names" {
 
 test "of several writers that all try each of a series of changes, just one saves each" {
   set_time_limit(120s)
-  schema = edit_examples.stored_fleet()
+  schema = stored_fleet()
   versions = [daf] + List.filled_by(30, n => {
     var next =
       [man, daf_tanker, daf_yacht, Record { ..riva, id: 2 }, Record { ..fiat, id: 2 }][n % 5]

@@ -7,6 +7,8 @@ test "a search for the root reaches shared, joined and separate kinds" {
     Scan { tables: ["vehicle", "truck"], kinds: ["truck", "tanker"] },
     Scan { tables: ["vehicle", "bus"], kinds: ["bus"] },
     Scan { tables: ["boat"], kinds: ["boat"] },
+    Scan { tables: ["plane"], kinds: ["plane"] },
+    Scan { tables: ["boat", "yacht"], kinds: ["yacht"] },
   ]
 }
 
@@ -21,7 +23,7 @@ test "a search follows a descendant into a separate table" {
 }
 
 test "an abstract leaf has nothing to search, and an unknown kind is refused" {
-  plane = Kind { name: "plane", parent: :joined("vehicle"), is_abstract: true }
-  expect Schema.new(fleet_kinds() + [plane]).plan("plane").is_empty()
-  expect fleet_schema().plan("plane") fails :unknown_kind("plane")
+  train = Kind { name: "train", parent: :joined("vehicle"), is_abstract: true }
+  expect Schema.new(fleet_kinds() + [train]).plan("train").is_empty()
+  expect fleet_schema().plan("train") fails :unknown_kind("train")
 }

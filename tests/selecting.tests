@@ -1,5 +1,5 @@
 import subtypes { Select, Value }
-import ./fleet { boat, fleet_schema, truck }
+import ./fleet { daf, fleet_schema, sailboat }
 
 fn select_for(kind: Str) -> Select { fleet_schema().select_sql(kind)[0] }
 
@@ -29,7 +29,7 @@ test "a further condition can't widen the search by its `or`" {
 }
 
 test "a result is split into the rows that were stored" {
-  expect select_for("truck").rows(vehicle_cells + truck_cells) == fleet_schema().to_rows(truck)
+  expect select_for("truck").rows(vehicle_cells + truck_cells) == fleet_schema().to_rows(daf)
 }
 
 test "a record whose join found nothing is rejected" {
@@ -43,7 +43,7 @@ fn boat_cells(sails: Value) -> List<Value?> {
 
 test "a Bool may come back as 0 or 1, but as no other number" {
   select = select_for("boat")
-  expect fleet_schema().to_record(select.rows(boat_cells(each(:bool(true), :int(1))))) == boat
+  expect fleet_schema().to_record(select.rows(boat_cells(each(:bool(true), :int(1))))) == sailboat
   expect select.rows(boat_cells(:int(0)))[0].values["sails"] == :bool(false)
   rows = select.rows(boat_cells(:int(each(2, -1, Int.min_value()))))
   expect fleet_schema().to_record(rows) fails :wrong_type("sails", :bool)

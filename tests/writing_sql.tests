@@ -1,5 +1,5 @@
 import subtypes { Dialect, Insert, Kind, Record, Schema }
-import ./fleet { boat, bus, fleet_schema, truck }
+import ./fleet { bus, daf, fleet_schema, sailboat }
 
 test "a joined table for Postgres" {
   expect fleet_schema().create_sql(:postgres)[1] == """
@@ -29,9 +29,8 @@ test "a separate table for SQLite" {
       "sails" int check ("sails" in (0, 1)),
       primary key ("id"),
       unique ("kind", "id"),
-      check ("kind" in ('boat')),
-      check ("make" is not null),
-      check ("sails" is not null)
+      check ("kind" in ('boat', 'yacht')),
+      check ("make" is not null)
     ) strict
     """
 }
@@ -50,14 +49,14 @@ test "a hierarchy whose records all begin in one table has no id table, and no t
 }
 
 test "an insert sends its values as parameters" {
-  expect fleet_schema().insert_sql(boat, :sqlite) == [
+  expect fleet_schema().insert_sql(sailboat, :sqlite) == [
     Insert {
       text: `insert into "boat" ("id", "kind", "make", "sails", "photo") values (?, ?, ?, ?, null)`,
       values: [:int(5), :text("boat"), :text("O'Day"), :bool(true)],
     },
   ]
 
-  expect fleet_schema().insert_sql(truck, :postgres).map(insert => insert.text) == [
+  expect fleet_schema().insert_sql(daf, :postgres).map(insert => insert.text) == [
     `insert into "vehicle" ("id", "kind", "make", "photo", "doors")`
       + " values ($1, $2, $3, null, null)",
     `insert into "truck" ("id", "kind", "tons", "liters") values ($1, $2, $3, null)`,
@@ -71,7 +70,7 @@ test "a record can't put a name of its own in a statement" {
 
 test "text with a NUL is refused just for Postgres, which can't store it" {
   schema = fleet_schema()
-  var record = boat
+  var record = sailboat
   record.values["make"] = :text(each("\0", "a\0b"))
   expect schema.insert_sql(record, :postgres) fails :nul_in_text("make")
   expect schema.insert_sql(record, :sqlite)[0].values.has(record.values["make"])

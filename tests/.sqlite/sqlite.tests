@@ -6,9 +6,10 @@ import /tests/database {
   refusal_to_store, remove, run, search, set_up, set_up_tables, store,
 }
 import /tests/default_examples { awkward_defaults, one_of_each_type }
-import /tests/edit_examples { daf, fiat }
+import /tests/edit_examples
 import /tests/edit_model { EditStep }
-import /tests/id_examples { boat, car, truck, vehicle }
+import /tests/fleet { daf, fiat, fleet_schema, riva, stored_fleet, vehicle }
+import /tests/id_examples
 import /tests/obstacles { SqliteObstacle }
 import /tests/sql_examples
 import /tests/sql_model { IdStep }
@@ -115,8 +116,8 @@ test "with its keys off, SQLite still refuses a second kind, and a row with no p
 
 test "with its keys off, a joined row keeps its parent row's kind" {
   schema = fleet_with_keys(false)
-  expect refusal("update truck set kind = 'tanker' where id = 2") == :foreign_key
-  expect search(schema, "truck") == [truck]
+  expect refusal("update truck set kind = 'tanker', liters = 900 where id = 2") == :foreign_key
+  expect search(schema, "truck") == [daf]
 }
 
 test "a refused write undoes only itself" {
@@ -126,11 +127,11 @@ test "a refused write undoes only itself" {
   expect refusal("delete from vehicle where id = 2") == :foreign_key
   expect refusal_to_store(schema, vehicle("boat", 4)) == :unique
   _ = run("commit")  // This fails unless the transaction is still open.
-  expect search(schema, "vehicle") == [car, truck, boat, vehicle("car", 4)]
+  expect search(schema, "vehicle") == [fiat, daf, riva, vehicle("car", 4)]
 }
 
 fn fleet_with_keys(has_keys: Bool) -> Schema {
-  schema = id_examples.stored_fleet()
+  schema = stored_fleet()
   _ = run("pragma foreign_keys = {has_keys}")
   schema
 }
@@ -323,7 +324,7 @@ test "a replace by another unique index leaves an id taken, unless triggers are 
   is_recursive = each(true, false)
   _ = run("pragma recursive_triggers = {is_recursive}")
   _ = run("create unique index one_of_each_make on boat (make)")
-  _ = run("replace into boat values (9, 'boat', 'Riva')")
+  _ = run("replace into boat (id, kind, make) values (9, 'boat', 'Riva')")
   if not is_recursive {
     expect refusal_to_store(schema, vehicle("plane", 3)) == :unique
     _ = run(`delete from "boat.ids" where first_table = 'boat' and id not in (select id from boat)`)
@@ -336,14 +337,14 @@ test "a replace by another unique index leaves an id taken, unless triggers are 
 test "an id that's left taken can still be used in its own table" {
   schema = fleet_with_keys(true)
   _ = run("create unique index one_of_each_make on boat (make)")
-  _ = run("replace into boat values (9, 'boat', 'Riva')")
+  _ = run("replace into boat (id, kind, make) values (9, 'boat', 'Riva')")
   store(schema, vehicle("boat", 3))
   expect refusal_to_store(schema, vehicle("plane", 3)) == :unique
 }
 
 // The test runs once with the keys on, and once with them off.
 fn fleet_to_edit() -> Schema {
-  schema = edit_examples.stored_fleet()
+  schema = stored_fleet()
   _ = run("pragma foreign_keys = {each(true, false)}")
   schema
 }
@@ -363,7 +364,7 @@ test "SQLite changes a record's kind, however the two are stored" {
 }
 
 test "SQLite keeps the user's rows that refer to a row that's changed in place" {
-  edit_examples.check_own_rows(edit_examples.stored_fleet())
+  edit_examples.check_own_rows(stored_fleet())
 }
 
 test "SQLite changes nothing from a stale copy" {
@@ -391,7 +392,7 @@ test "SQLite frees an id that was left taken when it's removed" {
 }
 
 test "SQLite edits and removes records where there's no id table" {
-  schema = edit_examples.fleet()
+  schema = fleet_schema()
   set_up_tables(schema)
   _ = run("pragma foreign_keys = {each(true, false)}")
   edit_examples.check_id_used_twice(schema)
@@ -414,7 +415,7 @@ test "on SQLite, a removal keeps the id of a record in a table that it doesn't k
 }
 
 test "a removal from a temporary copy leaves the main database's id table alone" {
-  schema = edit_examples.stored_fleet()
+  schema = stored_fleet()
   for text in schema.create_sql(:sqlite)[..schema.tables.size] {
     _ = run(text.replace("create table", "create temp table").replace(`"boat"`, `"BOAT"`))
   }
@@ -541,10 +542,10 @@ test "on SQLite, no table's name lets an edit touch another record" {
 
 test "SQLite compares all of a text that has a NUL in it" {
   schema = fleet_to_edit()
-  with_nul = edit_examples.vehicle("car", 1, "Fiat\0a", doors: 3)
+  with_nul = vehicle("car", 1, "Fiat\0a", doors: 3)
   expect change(schema, fiat, with_nul) == :saved
   expect delete(schema, fiat) == :stale
-  expect delete(schema, edit_examples.vehicle("car", 1, "Fiat\0b", doors: 3)) == :stale
+  expect delete(schema, vehicle("car", 1, "Fiat\0b", doors: 3)) == :stale
   expect delete(schema, with_nul) == :saved
 }
 
