@@ -1,29 +1,12 @@
-// A fleet whose fields have defaults, and what any database has to do with defaults.
+// What any database has to do with defaults.
 import random
 import subtypes { Field, Kind, Record, Schema, Value }
 import ./database { Database, change, refusal, run, search, set_up, store }
-import ./fleet { daf, riva, vehicle }
+import ./fleet { daf, riva, small_fleet_kinds, vehicle }
 import ./trees { as_default }
 
-pub fn fleet_kinds(make: Value = :text("unknown"), tons: Value = :float(3.5)) -> List<Kind> {
-  [
-    Kind {
-      name: "vehicle",
-      is_abstract: true,
-      fields: [Field { name: "make", holds: :text, default: make }],
-    },
-    Kind {
-      name: "car",
-      parent: :shared("vehicle"),
-      fields: [Field { name: "doors", holds: :int, is_optional: true }],
-    },
-    Kind {
-      name: "truck",
-      parent: :joined("vehicle"),
-      fields: [Field { name: "tons", holds: :float, default: tons }],
-    },
-    Kind { name: "boat", parent: :separate("vehicle") },
-  ]
+pub fn small_fleet_with_defaults() -> List<Kind> {
+  small_fleet_kinds(make: :text("unknown"), tons: :float(3.5))
 }
 
 // A kind that shares the table `vehicle`, and has a required field `seats`.
@@ -31,28 +14,28 @@ pub fn with_seats(name: Text, default: Value?) -> Kind {
   Kind { name, parent: :shared("vehicle"), fields: [Field { name: "seats", holds: :int, default }] }
 }
 
-fn empty_fleet(more: [Kind] = []) -> Schema {
-  schema = Schema.new(fleet_kinds() + more)
+fn set_up_with_defaults(more: [Kind] = []) -> Schema {
+  schema = Schema.new(small_fleet_with_defaults() + more)
   set_up(schema)
   schema
 }
 
 pub fn check_inherited_default() {
-  schema = empty_fleet()
+  schema = set_up_with_defaults()
   _ = run("insert into vehicle (id, kind) values (1, 'car')")
   _ = run("insert into boat (id, kind) values (3, 'boat')")
   expect search(schema, "vehicle") == [vehicle("car", 1, "unknown"), vehicle("boat", 3, "unknown")]
 }
 
 pub fn check_joined_default() {
-  schema = empty_fleet()
+  schema = set_up_with_defaults()
   _ = run("insert into vehicle (id, kind, make) values (2, 'truck', 'DAF')")
   _ = run("insert into truck (id, kind) values (2, 'truck')")
   expect search(schema, "truck") == [vehicle("truck", 2, "DAF", tons: 3.5)]
 }
 
 pub fn check_still_required() {
-  schema = empty_fleet()
+  schema = set_up_with_defaults()
   expect refusal("insert into boat (id, kind, make) values (3, 'boat', null)") == :check
   without_tons = vehicle("truck", 4, "MAN")
   expect schema.insert_sql(without_tons, Database.dialect()) fails :missing_value("tons")
@@ -64,7 +47,7 @@ pub fn check_still_required() {
 // A record keeps its lack of a value when it's stored, and when a change inserts its rows again.
 pub fn check_optional_default() {
   color = Field { name: "color", holds: :text, is_optional: true, default: :text("red") }
-  schema = empty_fleet([
+  schema = set_up_with_defaults([
     Kind { name: "cart", parent: :shared("vehicle"), fields: [color] },
     Kind { name: "tram", parent: :joined("vehicle"), fields: [color] },
     Kind { name: "raft", parent: :separate("vehicle"), fields: [color] },
@@ -81,7 +64,7 @@ pub fn check_optional_default() {
 
 // No car has seats, so a row that would get them is refused.
 pub fn check_default_of_another_kind() {
-  schema = empty_fleet([with_seats("van", :int(2))])
+  schema = set_up_with_defaults([with_seats("van", :int(2))])
   expect refusal("insert into vehicle (id, kind) values (1, 'car')") == :check
   _ = run("insert into vehicle (id, kind, seats) values (1, 'car', null)")
   _ = run("insert into vehicle (id, kind) values (2, 'van')")
@@ -90,23 +73,11 @@ pub fn check_default_of_another_kind() {
   expect search(schema, "vehicle") == [vehicle("car", 1, "unknown"), van, vehicle("car", 3, "Fiat")]
 }
 
-fn fleet_with_defaults(doors: Value?, seats: Value?) -> Schema {
-  var kinds = fleet_kinds() + [with_seats("van", seats)]
-  for edit kind in kinds {
-    for edit field in kind.fields {
-      if field.name != "seats" {
-        field.default = if field.name == "doors" { doors } else { none }
-      }
-    }
-  }
-
-  Schema.new(kinds)
-}
-
 // The tables keep the defaults that the description has since lost.
 pub fn check_dropped_defaults() {
-  set_up(fleet_with_defaults(:int(4), each(none, some(Value.int(2)))))
-  schema = fleet_with_defaults(none, none)
+  van = with_seats("van", each(none, some(Value.int(2))))
+  set_up(Schema.new(small_fleet_kinds(doors: :int(4)) + [van]))
+  schema = Schema.new(small_fleet_kinds() + [with_seats("van", none)])
   records = [vehicle("car", 1, "Fiat"), daf, riva]
   for record in records { store(schema, record) }
   expect change(schema, riva, vehicle("car", 3, "Riva")) == :saved

@@ -1,9 +1,10 @@
 import json
 import subtypes { Field, Insert, Kind, Record, Schema, Value }
-import ./default_examples { fleet_kinds, note_schema, one_of_each_type, with_seats }
+import ./default_examples { note_schema, one_of_each_type, small_fleet_with_defaults, with_seats }
+import ./fleet { small_fleet_kinds }
 
 test "a column shows its default, in every table that holds the field" {
-  tables = Schema.new(fleet_kinds()).tables
+  tables = Schema.new(small_fleet_with_defaults()).tables
   expect tables[each("vehicle", "boat")].columns["make"].default == Value.text("unknown")
   expect tables["truck"].columns["tons"].default == Value.float(3.5)
   expect tables["vehicle"].columns["doors"].default is none
@@ -20,8 +21,8 @@ test "a description in JSON can give defaults" {
     + `{"name": "boat", "parent": {"separate": "vehicle"}}]`
 
   kinds = json.decode_strict<List<Kind>>(text)
-  expect kinds == fleet_kinds()
-  expect Schema.new(kinds).tables == Schema.new(fleet_kinds()).tables
+  expect kinds == small_fleet_with_defaults()
+  expect Schema.new(kinds).tables == Schema.new(small_fleet_with_defaults()).tables
 }
 
 test "any default returns from JSON" (default: Value) {
@@ -40,19 +41,19 @@ fn reason_for(kinds: [Kind]) -> Text {
 }
 
 test "a default has exactly its field's type" {
-  kinds = fleet_kinds(tons: each(Value.int(3), Value.text("3.5")))
+  kinds = small_fleet_kinds(tons: each(Value.int(3), Value.text("3.5")))
   expect Schema.new(kinds) fails :wrong_default_type("truck", "tons", :float)
   expect reason_for(kinds) == "the default of tons in truck must be of type float"
 }
 
 test "a default can't be NaN" {
-  kinds = fleet_kinds(tons: :float(F64.nan()))
+  kinds = small_fleet_kinds(tons: :float(F64.nan()))
   expect Schema.new(kinds) fails :nan_default("truck", "tons")
   expect reason_for(kinds) == "the default of tons in truck can't be NaN"
 }
 
 test "a default can't be text with a NUL" {
-  kinds = fleet_kinds(make: :text(each("\0", "un\0known")))
+  kinds = small_fleet_kinds(make: :text(each("\0", "un\0known")))
   expect Schema.new(kinds) fails :nul_in_default("vehicle", "make")
   expect reason_for(kinds)
     == "Postgres can't store the NUL character in the default of make in vehicle"
@@ -60,18 +61,19 @@ test "a default can't be text with a NUL" {
 
 test "a default is checked even if no record could use its field" {
   unused = Kind { ..with_seats("van", :bool(true)), is_abstract: true }
-  expect Schema.new(fleet_kinds() + [unused]) fails :wrong_default_type("van", "seats", :int)
+  kinds = small_fleet_with_defaults() + [unused]
+  expect Schema.new(kinds) fails :wrong_default_type("van", "seats", :int)
 }
 
 test "fields that share a column have equal defaults, or none" {
   van = with_seats("van", :int(2))
   bus = with_seats("bus", each(some(Value.int(40)), none))
-  kinds = fleet_kinds() + if each(true, false) { [van, bus] } else { [bus, van] }
+  kinds = small_fleet_with_defaults() + if each(true, false) { [van, bus] } else { [bus, van] }
   expect Schema.new(kinds) fails :default_clash("vehicle", "seats")
   expect reason_for(kinds)
     == "the fields that share vehicle.seats must have equal defaults, or all have none"
 
-  schema = Schema.new(fleet_kinds() + [van, with_seats("bus", :int(2))])
+  schema = Schema.new(small_fleet_with_defaults() + [van, with_seats("bus", :int(2))])
   expect schema.tables["vehicle"].columns["seats"].default == Value.int(2)
 }
 
@@ -81,7 +83,7 @@ test "fields in different tables may have different defaults" {
     parent: each(:joined("vehicle"), :separate("vehicle")),
   }
 
-  tables = Schema.new(fleet_kinds() + [with_seats("van", :int(2)), bus]).tables
+  tables = Schema.new(small_fleet_with_defaults() + [with_seats("van", :int(2)), bus]).tables
   expect tables["vehicle"].columns["seats"].default == Value.int(2)
   expect tables["bus"].columns["seats"].default == Value.int(40)
 }
@@ -93,11 +95,11 @@ test "0.0 and -0.0 are equal defaults" {
     fields: [Field { name: "load", holds: :float, default: :float(zero) }],
   })
 
-  expect Schema.new(fleet_kinds() + kinds) succeeds
+  expect Schema.new(small_fleet_with_defaults() + kinds) succeeds
 }
 
 test "the package fills in no default" {
-  schema = Schema.new(fleet_kinds())
+  schema = Schema.new(small_fleet_with_defaults())
   var rows = schema.to_rows(Record(4, "truck", [("make", :text("MAN")), ("tons", :float(12.0))]))
   rows[1].values.clear()
   expect schema.to_record(rows) fails :missing_value("tons")
@@ -105,7 +107,7 @@ test "the package fills in no default" {
 }
 
 test "an insert writes a null for each column that the row has no value for" {
-  schema = Schema.new(fleet_kinds() + [with_seats("van", :int(2))])
+  schema = Schema.new(small_fleet_with_defaults() + [with_seats("van", :int(2))])
   car = Record(1, "car", [("make", :text("Fiat"))])
   insert = Insert {
     text: `insert into "vehicle" ("id", "kind", "make", "doors", "seats")`

@@ -1,5 +1,5 @@
 // The hierarchy that the tests use unless they need another, and some of its records.
-import subtypes { Field, Kind, Record, Schema }
+import subtypes { Field, Kind, Record, Schema, Value }
 import ./database { set_up }
 
 // It mixes all three ways of storing a kind, and has a field of each type. Its records begin in
@@ -28,6 +28,35 @@ pub fn fleet_kinds() -> List<Kind> {
 }
 
 pub fn fleet_schema() -> Schema { Schema.new(fleet_kinds()) }
+
+// This has just one kind for each way of storing one, for a test that spells out the SQL or tries
+// every point in it. The arguments are its fields' defaults.
+pub fn small_fleet_kinds(
+  make: Value? = none,
+  doors: Value? = none,
+  tons: Value? = none,
+) -> List<Kind> {
+  [
+    Kind {
+      name: "vehicle",
+      is_abstract: true,
+      fields: [Field { name: "make", holds: :text, default: make }],
+    },
+    Kind {
+      name: "car",
+      parent: :shared("vehicle"),
+      fields: [Field { name: "doors", holds: :int, is_optional: true, default: doors }],
+    },
+    Kind {
+      name: "truck",
+      parent: :joined("vehicle"),
+      fields: [Field { name: "tons", holds: :float, default: tons }],
+    },
+    Kind { name: "boat", parent: :separate("vehicle") },
+  ]
+}
+
+pub fn small_fleet_schema() -> Schema { Schema.new(small_fleet_kinds()) }
 
 pub fn vehicle(
   kind: Str,

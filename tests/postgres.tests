@@ -7,6 +7,7 @@ import subtypes { Dialect, Field, Insert, Kind, Record, Schema, Statement, Value
 import tasks
 import server/db
 import server/test_db
+import ./awkward_fleet { stored_awkward_fleet }
 import ./copies { Copies }
 import ./database {
   Cell, Database, EditOutcome, Edits, Ending, Outcome, attempt, attempt_edit, cell_of, follow,
@@ -15,7 +16,7 @@ import ./database {
 import ./default_examples { awkward_defaults, filled_in, note_schema, one_of_each_type }
 import ./edit_examples
 import ./edit_model { EditStep }
-import ./fleet { daf, fiat, fleet_schema, riva, stored_fleet, vehicle }
+import ./fleet { daf, fiat, fleet_schema, riva, small_fleet_schema, stored_fleet, vehicle }
 import ./id_examples
 import ./obstacles { Obstacle, add_policy, forbid_deletes, see_every_row }
 import ./sql_examples
@@ -185,12 +186,12 @@ test "a search of Postgres can ask for an id or a kind" {
 }
 
 test "Postgres keeps NaN out of a float" {
-  _ = sql_examples.stored_fleet()
+  _ = stored_awkward_fleet()
   expect refusal("update truck set tons = 'NaN'") == :check
 }
 
 test "Postgres can't store a NUL, which is why an insert refuses one" {
-  _ = sql_examples.stored_fleet()
+  _ = stored_awkward_fleet()
   expect attempt(`update vehicle set "order" = $1`, [:text("\0")]) is :failed(why)
     and why.starts_with("22021")
 }
@@ -730,7 +731,7 @@ test "a removal and an edit take turns" {
 
 test "a removal takes turns with a change of a record that's stored while it runs" {
   set_time_limit(120s)
-  schema = Schema.new(default_examples.fleet_kinds())
+  schema = small_fleet_schema()
   set_up(schema)
   removal = schema.remove_sql(2, :postgres)
   most = removal.size + removal.count(statement => statement.if_empty is :run(_))

@@ -1,67 +1,15 @@
 // What any database has to do with one hierarchy. sqlite.tests runs these.
 import subtypes { BadRecord, Field, Kind, Record, Schema, Value }
+import ./awkward_fleet { awkward_fleet_schema, awkward_records, stored_awkward_fleet }
 import ./database {
   Database, change, delete, refusal, remove, run, search, set_up, set_up_tables, store,
 }
 
-fn fleet() -> Schema {
-  Schema.new([
-    Kind { name: "vehicle", fields: [Field { name: "order", holds: :text, is_optional: true }] },
-    Kind {
-      name: "car",
-      parent: :shared("vehicle"),
-      fields: [Field { name: "seats", holds: :int }],
-    },
-    Kind {
-      name: "bus",
-      parent: :joined("vehicle"),
-      fields: [Field { name: "seats", holds: :int }],
-    },
-    Kind {
-      name: "truck",
-      parent: :joined("vehicle"),
-      fields: [Field { name: "tons", holds: :float }],
-    },
-    Kind { name: "Fire Truck", parent: :joined("truck") },
-    Kind {
-      name: "boat",
-      parent: :separate("vehicle"),
-      fields: [Field { name: "sails", holds: :bool }],
-    },
-    Kind {
-      name: "canoë",
-      parent: :joined("boat"),
-      fields: [Field { name: "photo", holds: :bytes }],
-    },
-  ])
-}
-
-// These are in order of id.
-const records: List<Record> = [
-  Record(Int.min_value(), "vehicle", []),
-  Record(0, "vehicle", [("order", :text(""))]),
-  Record(1, "car", [("order", :text("007")), ("seats", :int(Int.max_value()))]),
-  Record(2, "bus", [("order", :text("'); drop table bus; -- \"é\"")), ("seats", :int(1))]),
-  Record(3, "truck", [("tons", :float(3.0))]),
-  Record(4, "Fire Truck", [("tons", :float(0.1 + 0.2))]),
-  Record(5, "Fire Truck", [("tons", :float(F64.infinity()))]),
-  Record(6, "boat", [("order", :text("007")), ("sails", :bool(true))]),
-  Record(7, "canoë", [("sails", :bool(false)), ("photo", :bytes([]))]),
-  Record(Int.max_value(), "canoë", [("sails", :bool(true)), ("photo", :bytes([0, 255]))]),
-]
-
-// Returns the schema of a database that now holds the records above.
-pub fn stored_fleet() -> Schema {
-  schema = fleet()
-  set_up(schema, records)
-  schema
-}
-
-fn records_at(positions: [Int]) -> List<Record> { positions.map(at => records[at]) }
+fn records_at(positions: [Int]) -> List<Record> { positions.map(at => awkward_records[at]) }
 
 pub fn check_searches() {
-  schema = stored_fleet()
-  expect search(schema, "vehicle") == records
+  schema = stored_awkward_fleet()
+  expect search(schema, "vehicle") == awkward_records
   expect search(schema, "car") == records_at([2])
   expect search(schema, "bus") == records_at([3])
   expect search(schema, "truck") == records_at([4, 5, 6])
@@ -76,7 +24,7 @@ pub fn check_searches() {
 }
 
 pub fn check_constraints() {
-  _ = stored_fleet()
+  _ = stored_awkward_fleet()
   expect refusal("insert into bus values (99, 'bus', 1)") == :foreign_key  // It has no parent row.
   expect refusal("insert into bus values (3, 'bus', 1)") == :foreign_key   // Its parent is a truck.
   expect refusal("insert into bus values (3, 'truck', 1)") == :check
@@ -94,7 +42,7 @@ pub fn check_constraints() {
 
 // No constraint can stop this, so the search has to.
 pub fn check_damage() {
-  schema = stored_fleet()
+  schema = stored_awkward_fleet()
   _ = run("delete from truck where id = 3")
   expect search(schema, "vehicle") fails BadRecord { id: 3, problem: :missing_row("truck") }
   for having in [("id", Value.int(3)), ("kind", Value.text("truck"))] {
@@ -104,10 +52,10 @@ pub fn check_damage() {
 
 // Each record becomes the next, so every extreme value and id is both compared and written.
 pub fn check_edited_extremes() {
-  schema = stored_fleet()
+  schema = stored_awkward_fleet()
   var changed = List<Record>()
-  for at, record in records {
-    changed.push(Record { ..records[(at + 1) % records.size], id: record.id })
+  for at, record in awkward_records {
+    changed.push(Record { ..awkward_records[(at + 1) % awkward_records.size], id: record.id })
     expect change(schema, record, changed[at]) == :saved
   }
 
@@ -122,7 +70,7 @@ pub fn check_edited_extremes() {
 
 // SQLite returns -0.0 as 0.0, so a copy may have either.
 pub fn check_edited_zero() {
-  schema = stored_fleet()
+  schema = stored_awkward_fleet()
   negative = Record(8, "truck", [("tons", :float(-0.0))])
   store(schema, negative)
   expect change(schema, Record(8, "truck", [("tons", :float(0.0))]), negative) == :saved
@@ -147,9 +95,9 @@ pub fn check_edited_wide_table(width: Size) {
 
 // A database that has only the tables can hold one id twice, and then the search has to reject it.
 pub fn check_repeated_id() {
-  schema = fleet()
+  schema = awkward_fleet_schema()
   set_up_tables(schema)
-  for record in records { store(schema, record) }
+  for record in awkward_records { store(schema, record) }
   _ = run("insert into boat values (1, 'boat', null, false)")
   expect search(schema, "vehicle") fails BadRecord { id: 1, problem: :two_kinds("car", "boat") }
 }
@@ -248,10 +196,10 @@ pub fn check_edits_among_many_tables() {
 
 // Any of the words in the package's own SQL could be taken for a table of that name.
 pub fn words_of_the_sql() -> List<Text> {
-  schema = fleet()
+  schema = awkward_fleet_schema()
   dialect = Database.dialect()
-  edits = schema.change_sql(records[4], Record { ..records[7], id: 3 }, dialect)
-    + schema.delete_sql(records[4], dialect)
+  edits = schema.change_sql(awkward_records[4], Record { ..awkward_records[7], id: 3 }, dialect)
+    + schema.delete_sql(awkward_records[4], dialect)
     + schema.remove_sql(3, dialect)
 
   texts = schema.create_sql(dialect)

@@ -1,5 +1,6 @@
 // Runs the package's SQL on a real SQLite. test/sqlite.sh starts these tests.
 import subtypes { BadRecord, Field, Insert, Kind, Record, Schema, Statement, Value }
+import /tests/awkward_fleet { stored_awkward_fleet }
 import /tests/copies { Copies }
 import /tests/database {
   Database, EditOutcome, Edits, Refusal, attempt, attempt_edit, change, delete, follow, refusal,
@@ -49,7 +50,7 @@ test "a search of SQLite can ask for an id or a kind" {
 }
 
 test "SQLite keeps a bool to 0 or 1" {
-  _ = sql_examples.stored_fleet()
+  _ = stored_awkward_fleet()
   expect refusal("update boat set sails = {each(2, -1)}") == :check
 }
 
@@ -97,7 +98,7 @@ test "SQLite takes the awkward names that a description may have" {
 }
 
 test "with its keys off, SQLite still refuses a second kind, and a row with no parent" {
-  _ = sql_examples.stored_fleet()
+  _ = stored_awkward_fleet()
   _ = run("pragma foreign_keys = off")
   statement = each(
     "insert into bus values (3, 'bus', 1)",
@@ -292,27 +293,27 @@ fn damage_unguarded(statement: Str) {
 fn tables_with_orphans() -> List<Value?> { run("pragma foreign_key_check").map(cells => cells[0]) }
 
 test "with no keys or triggers, a first row can be lost, which only foreign_key_check reports" {
-  schema = sql_examples.stored_fleet()
+  schema = stored_awkward_fleet()
   damage_unguarded("delete from vehicle where id = 3")
   expect search(schema, "truck").map(record => record.id) == [4, 5]
   expect tables_with_orphans() == [some(:text("truck"))]
 }
 
 test "with no keys or triggers, a sibling's row gets in, which only foreign_key_check reports" {
-  schema = sql_examples.stored_fleet()
+  schema = stored_awkward_fleet()
   damage_unguarded("insert into bus values (3, 'bus', 1)")
   expect search(schema, "truck").map(record => record.id) == [3, 4, 5]
   expect tables_with_orphans() == [some(:text("bus"))]
 }
 
 test "a search rejects a lost middle row, even with no keys or triggers" {
-  schema = sql_examples.stored_fleet()
+  schema = stored_awkward_fleet()
   damage_unguarded("delete from truck where id = 4")
   expect search(schema, "truck") fails BadRecord { id: 4, problem: :missing_row("truck") }
 }
 
 test "with its keys off, a replace by another unique index gets past SQLite's triggers" {
-  _ = sql_examples.stored_fleet()
+  _ = stored_awkward_fleet()
   _ = run("pragma foreign_keys = off")
   _ = run("create unique index one_truck on vehicle (kind) where kind = 'truck'")
   _ = run("replace into vehicle (id, kind) values (99, 'truck')")
