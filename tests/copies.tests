@@ -2,21 +2,15 @@
 // is in an attached SQLite database, or in a Postgres schema that's later in the search path.
 import subtypes { Kind, Record, Schema, Statement, Value }
 import ./database {
-  Database, EditOutcome, attempt_edit, refusal_to_store, remove, run, search, set_up, store,
+  Database, EditOutcome, attempt_edit, clear, create, create_sql, id_table_of, ids_in,
+  refusal_to_store, remove, run, search, set_up, store, texts_from,
 }
-import ./edit_examples { id_table_of, ids_in }
 import ./fleet { fleet_schema, riva, vehicle }
 import ./trees { Tree }
 
-fn create_sql(schema: Schema, has_id_table: Bool) -> List<Text> {
-  texts = schema.create_sql(Database.dialect())
-  for_ids = schema.add_id_table_sql(Database.dialect())
-  if has_id_table { texts } else { texts.filter(text => not for_ids.has(text)) }
-}
-
 // Leaves the database with just the later copy.
 fn set_up_later(schema: Schema, has_id_table: Bool, records: [Record]) {
-  :cleared = Database.clear() else panic("the database wasn't cleared")
+  clear()
   is_sqlite = Database.dialect() is :sqlite
   if is_sqlite { _ = run("attach ':memory:' as later") }
   for text in create_sql(schema, has_id_table) {
@@ -35,7 +29,7 @@ fn set_up_later(schema: Schema, has_id_table: Bool, records: [Record]) {
 }
 
 fn add_earlier(schema: Schema, has_id_table: Bool, records: [Record]) {
-  for text in create_sql(schema, has_id_table) { _ = run(text) }
+  create(schema, has_id_table: has_id_table)
 
   // This makes SQLite forget its prepared inserts, which would still go to the later copy.
   if Database.dialect() is :sqlite { _ = run("pragma foreign_keys = on") }
@@ -50,10 +44,8 @@ fn drop_earlier() {
     return
   }
 
-  for cells in run("select name from main.sqlite_schema where type = 'table' order by rowid desc") {
-    [some(:text(name))] = cells else panic("a table has a name")
-    _ = run("drop table main.\"{name}\"")
-  }
+  last_first = "select name from main.sqlite_schema where type = 'table' order by rowid desc"
+  for name in texts_from(last_first) { _ = run("drop table main.\"{name}\"") }
 }
 
 fn remove_with_both(schema: Schema, id: Int) -> EditOutcome {

@@ -59,17 +59,58 @@ pub fn refusal(text: Str, values: [Value] = []) -> Refusal? {
   }
 }
 
-// Leaves the database with just the schema's tables, and these records in them.
-pub fn set_up(schema: Schema, records: [Record] = []) {
+// Runs a query whose first column is text, and returns that column.
+pub fn texts_from(query: Str) -> List<Text> {
+  run(query).map(cells => if cells[0] is some(:text(text)) { text } else { panic("not text") })
+}
+
+pub fn ids_in(table: Str) -> List<Int> {
+  run("select id from \"{table}\" order by id")
+    .map(cells => if cells[0] is some(:int(id)) { id } else { panic("not an id") })
+}
+
+// The name is that of README.md, for a hierarchy whose tables have short names.
+pub fn id_table_of(schema: Schema) -> Text? {
+  first_tables = schema.tables.keys().filter(table => schema.tables[table].parent is none).sorted()
+  if first_tables.size > 1 { "{first_tables[0]}.ids" } else { none }
+}
+
+pub fn clear() {
   :cleared = Database.clear() else panic("the database wasn't cleared")
-  for text in schema.create_sql(Database.dialect()) { _ = run(text) }
+}
+
+// A database that was made before there were id tables lacks that table and its triggers.
+pub fn create_sql(schema: Schema, has_id_table: Bool = true) -> List<Text> {
+  texts = schema.create_sql(Database.dialect())
+  if has_id_table { return texts }
+  for_ids = schema.add_id_table_sql(Database.dialect())
+  texts.filter(text => not for_ids.has(text))
+}
+
+// Adds the schema's tables to the database, with these records in them.
+pub fn create(schema: Schema, records: [Record] = [], has_id_table: Bool = true) {
+  for text in create_sql(schema, has_id_table) { _ = run(text) }
   for record in records { store(schema, record) }
 }
 
-// Leaves the database with the description's tables, and nothing else that `create_sql` makes.
-pub fn set_up_tables(schema: Schema) {
-  :cleared = Database.clear() else panic("the database wasn't cleared")
-  for text in schema.create_sql(Database.dialect())[..schema.tables.size] { _ = run(text) }
+// Leaves the database with just the schema's tables, and these records in them.
+pub fn set_up(schema: Schema, records: [Record] = []) {
+  clear()
+  create(schema, records)
+}
+
+// Does the same for an older database, which has no id table. On SQLite that may have no triggers
+// at all, so there the test runs both ways.
+pub fn set_up_older(schema: Schema, records: [Record] = []) {
+  clear()
+  create(schema, records, has_id_table: false)
+  if Database.dialect() is :sqlite and each(true, false) { drop_sqlite_triggers() }
+}
+
+pub fn drop_sqlite_triggers() {
+  for name in texts_from("select name from sqlite_schema where type = 'trigger'") {
+    _ = run("drop trigger \"{name}\"")
+  }
 }
 
 pub fn store(schema: Schema, record: Record) {

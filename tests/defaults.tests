@@ -2,6 +2,7 @@ import json
 import subtypes { Field, Insert, Kind, Record, Schema, Value }
 import ./default_examples { note_schema, one_of_each_type, small_fleet_with_defaults, with_seats }
 import ./fleet { small_fleet_kinds }
+import ./reasons { reason_to_refuse }
 
 test "a column shows its default, in every table that holds the field" {
   tables = Schema.new(small_fleet_with_defaults()).tables
@@ -35,27 +36,22 @@ test "any default returns from JSON" (default: Value) {
   }
 }
 
-fn reason_for(kinds: [Kind]) -> Text {
-  _ = Schema.new(kinds) catch reason { return "{reason}" }
-  panic("the description was accepted")
-}
-
 test "a default has exactly its field's type" {
   kinds = small_fleet_kinds(tons: each(Value.int(3), Value.text("3.5")))
   expect Schema.new(kinds) fails :wrong_default_type("truck", "tons", :float)
-  expect reason_for(kinds) == "the default of tons in truck must be of type float"
+  expect reason_to_refuse(kinds) == "the default of tons in truck must be of type float"
 }
 
 test "a default can't be NaN" {
   kinds = small_fleet_kinds(tons: :float(F64.nan()))
   expect Schema.new(kinds) fails :nan_default("truck", "tons")
-  expect reason_for(kinds) == "the default of tons in truck can't be NaN"
+  expect reason_to_refuse(kinds) == "the default of tons in truck can't be NaN"
 }
 
 test "a default can't be text with a NUL" {
   kinds = small_fleet_kinds(make: :text(each("\0", "un\0known")))
   expect Schema.new(kinds) fails :nul_in_default("vehicle", "make")
-  expect reason_for(kinds)
+  expect reason_to_refuse(kinds)
     == "Postgres can't store the NUL character in the default of make in vehicle"
 }
 
@@ -70,7 +66,7 @@ test "fields that share a column have equal defaults, or none" {
   bus = with_seats("bus", each(some(Value.int(40)), none))
   kinds = small_fleet_with_defaults() + if each(true, false) { [van, bus] } else { [bus, van] }
   expect Schema.new(kinds) fails :default_clash("vehicle", "seats")
-  expect reason_for(kinds)
+  expect reason_to_refuse(kinds)
     == "the fields that share vehicle.seats must have equal defaults, or all have none"
 
   schema = Schema.new(small_fleet_with_defaults() + [van, with_seats("bus", :int(2))])

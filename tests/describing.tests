@@ -1,6 +1,7 @@
 import json
 import subtypes { Field, Kind, Schema }
 import ./fleet { fleet_kinds }
+import ./reasons { reason_to_refuse }
 
 const root = Kind { name: "root" }
 
@@ -88,11 +89,6 @@ test "a table can't have a name that a database keeps for itself, though a kind 
   expect Schema.new([Kind { ..root, table: name }]) fails :reserved_table("root", _)
   expect Schema.new([root, Kind { ..kind, table: "other" }]) succeeds
   expect Schema.new([root, Kind { ..kind, parent: :shared("root") }]) succeeds
-}
-
-fn reason_to_refuse(kinds: [Kind]) -> Text? {
-  _ = Schema.new(kinds) catch reason { return "{reason}" }
-  none
 }
 
 test "a joined table can't be named old, in any case" {

@@ -1,18 +1,7 @@
 // What any database has to do when the fleet's records are edited.
 import subtypes { BadRecord, Schema }
-import ./database { change, delete, refusal_to_store, remove, run, search, store }
+import ./database { change, delete, ids_in, refusal_to_store, remove, run, search, store }
 import ./fleet { daf, fiat, riva, vehicle }
-
-pub fn ids_in(table: Str) -> List<Int> {
-  run("select id from \"{table}\" order by id")
-    .map(cells => if cells[0] is some(:int(id)) { id } else { panic("not an id") })
-}
-
-// The name is that of README.md, for a hierarchy whose tables have short names.
-pub fn id_table_of(schema: Schema) -> Text? {
-  first_tables = schema.tables.keys().filter(table => schema.tables[table].parent is none).sorted()
-  if first_tables.size > 1 { "{first_tables[0]}.ids" } else { none }
-}
 
 // These run after `stored_fleet`, so that SQLite's keys can be turned off in between.
 pub fn check_deletes(schema: Schema) {

@@ -1,6 +1,6 @@
 // What any database has to do with the ids of the fleet, whose records begin in three tables.
 import subtypes { Insert, Kind, Record, Schema }
-import ./database { Database, refusal, refusal_to_store, run, search, set_up_tables, store }
+import ./database { Database, create, refusal, refusal_to_store, run, search, set_up_older, store }
 import ./fleet { daf, fiat, fleet_schema, riva, stored_fleet, vehicle }
 
 // These run after `stored_fleet`, so that SQLite's keys can be turned off in between.
@@ -46,16 +46,14 @@ pub fn check_second_hierarchy() {
   animals =
     Schema.new([Kind { name: "animal" }, Kind { name: "bird", parent: :separate("animal") }])
 
-  for text in animals.create_sql(Database.dialect()) { _ = run(text) }
-  store(animals, Record(1, "bird", []))
+  create(animals, [Record(1, "bird", [])])
   expect refusal_to_store(animals, Record(1, "animal", [])) == :unique
 }
 
 // Returns the schema of a database that has the three records, and no id table.
 fn fleet_without_id_table() -> Schema {
   schema = fleet_schema()
-  set_up_tables(schema)
-  for record in [fiat, daf, riva] { store(schema, record) }
+  set_up_older(schema, [fiat, daf, riva])
   schema
 }
 
@@ -101,8 +99,7 @@ pub fn check_names(names: [Text]) {
       Kind { name: "b", parent: :separate("item"), table: "🦀{at}" },
     ])
 
-    for text in schema.create_sql(Database.dialect()) { _ = run(text) }
-    store(schema, Record(1, "a", []))
+    create(schema, [Record(1, "a", [])])
     expect refusal_to_store(schema, Record(1, "b", [])) == :unique
     _ = run("update \"{name}\" set id = 2")
     store(schema, Record(1, "b", []))

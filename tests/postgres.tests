@@ -10,8 +10,9 @@ import server/test_db
 import ./awkward_fleet { stored_awkward_fleet }
 import ./copies { Copies }
 import ./database {
-  Cell, Database, EditOutcome, Edits, Ending, Outcome, attempt, attempt_edit, cell_of, follow,
-  refusal, refusal_to_store, remove, run, search, set_up, set_up_tables,
+  Cell, Database, EditOutcome, Edits, Ending, Outcome, attempt, attempt_edit, cell_of, clear,
+  create, follow, ids_in, refusal, refusal_to_store, remove, run, search, set_up, set_up_older,
+  texts_from,
 }
 import ./default_examples { awkward_defaults, filled_in, note_schema, one_of_each_type }
 import ./edit_examples
@@ -301,7 +302,7 @@ test "the id table's function has its owner's rights, and nobody else may attach
 test "a hierarchy can be created again once its tables are dropped" {
   schema = stored_fleet()
   _ = run(`drop table vehicle, truck, bus, boat, plane, yacht, "boat.ids"`)
-  for text in schema.create_sql(:postgres) { _ = run(text) }
+  create(schema)
 }
 
 test "a truncate leaves taken the ids that were stored after its transaction's snapshot" {
@@ -370,10 +371,6 @@ test "Postgres takes the awkward names that a description may have" {
   for name in sql_examples.awkward_joined_names { sql_examples.check_name(name) }
 }
 
-fn names_from(query: Str) -> List<Text> {
-  run(query).map(cells => if cells[0] is some(:text(name)) { name } else { panic("not a name") })
-}
-
 test "each name that Postgres has taken is refused" {
   // The indexes of two long names are cut short and numbered.
   long = "a".repeat(62)
@@ -384,7 +381,7 @@ test "each name that Postgres has taken is refused" {
   ])
 
   set_up(schema)
-  relations = names_from("select relname::text from pg_class where pg_table_is_visible(oid)")
+  relations = texts_from("select relname::text from pg_class where pg_table_is_visible(oid)")
   expect relations.has("pg_class") and relations.any(name => name.ends_with("_pkey1"))
 
   // The driver makes st_turn for itself.
@@ -392,7 +389,7 @@ test "each name that Postgres has taken is refused" {
     expect Schema.new([Kind { name }]) fails :reserved_table(_, _)
   }
 
-  columns = names_from("select attname::text from pg_attribute where attrelid = 'a'::regclass")
+  columns = texts_from("select attname::text from pg_attribute where attrelid = 'a'::regclass")
   expect columns.has("xmin")
   for name in columns {
     expect Schema.new([Kind { name: "a", fields: [Field { name, holds: :int }] }]) fails _
@@ -674,7 +671,7 @@ test "Postgres removes a joined row that has no first row" {
   _ = run("alter table truck drop constraint truck_kind_id_fkey")
   _ = run("delete from vehicle where id = 2")
   remove(schema, 2)
-  expect edit_examples.ids_in("truck").is_empty()
+  expect ids_in("truck").is_empty()
 }
 
 test "Postgres frees an id that was left taken when it's removed" {
@@ -683,7 +680,7 @@ test "Postgres frees an id that was left taken when it's removed" {
 
 test "Postgres edits and removes records where there's no id table" {
   schema = fleet_schema()
-  set_up_tables(schema)
+  set_up_older(schema)
   edit_examples.check_id_used_twice(schema)
 }
 
@@ -703,7 +700,7 @@ test "a removal works on one copy whose tables are in two schemas" {
   _ = run("alter table truck set schema later")
   setting = Statement { text: "set local search_path = public, later" }
   expect edit_in_transaction([setting] + schema.remove_sql(2, :postgres)) == :saved
-  expect edit_examples.ids_in("boat.ids") == [1, 3]
+  expect ids_in("boat.ids") == [1, 3]
 }
 
 test "on Postgres, a removal touches no other copy, and frees no stored record's id" (
@@ -726,7 +723,7 @@ test "a removal and an edit take turns" {
   }
 
   expect search(schema, "vehicle") == [fiat, riva]
-  expect edit_examples.ids_in("boat.ids") == [1, 3]
+  expect ids_in("boat.ids") == [1, 3]
 }
 
 test "a removal takes turns with a change of a record that's stored while it runs" {
@@ -750,7 +747,7 @@ test "a removal takes turns with a change of a record that's stored while it run
   expect removed == :ended(:saved) and changed is :ended(_)
   found = search(schema, "vehicle")
   if found.is_empty() {
-    expect edit_examples.ids_in("truck").is_empty()
+    expect ids_in("truck").is_empty()
     expect refusal_to_store(schema, vehicle("boat", 2)) is none
   } else {
     expect found == [if changed is :ended(:saved) { man } else { daf }]
@@ -912,7 +909,7 @@ test "Postgres keeps the sign of a default of -0.0" {
 
 test "a default is the same if Postgres takes a backslash for an escape" {
   schema = note_schema(awkward_defaults())
-  :cleared = Database.clear() else panic("the database wasn't cleared")
+  clear()
   setting: List<Text> = ["set local standard_conforming_strings = off"]
   expect transaction(by_hand(setting + schema.create_sql(:postgres))) is none
   expect filled_in(schema) == awkward_defaults()

@@ -2,7 +2,7 @@
 import subtypes { BadRecord, Field, Kind, Record, Schema, Value }
 import ./awkward_fleet { awkward_fleet_schema, awkward_records, stored_awkward_fleet }
 import ./database {
-  Database, change, delete, refusal, remove, run, search, set_up, set_up_tables, store,
+  Database, change, delete, refusal, remove, run, search, set_up, set_up_older, store,
 }
 
 fn records_at(positions: [Int]) -> List<Record> { positions.map(at => awkward_records[at]) }
@@ -93,11 +93,10 @@ pub fn check_edited_wide_table(width: Size) {
   expect search(schema, "a") == [moved]
 }
 
-// A database that has only the tables can hold one id twice, and then the search has to reject it.
+// A database that has no id table can hold one id twice, and then the search has to reject it.
 pub fn check_repeated_id() {
   schema = awkward_fleet_schema()
-  set_up_tables(schema)
-  for record in awkward_records { store(schema, record) }
+  set_up_older(schema, awkward_records)
   _ = run("insert into boat values (1, 'boat', null, false)")
   expect search(schema, "vehicle") fails BadRecord { id: 1, problem: :two_kinds("car", "boat") }
 }
@@ -179,13 +178,17 @@ pub fn check_edited_name(name: Text) {
   store(schema, seven)
 }
 
-// The stale copy and the removal each look in every table.
-pub fn check_edits_among_many_tables() {
-  schema = Schema.new(List.filled_by(600, n => Kind {
+// The kinds k0 to k599 each have a table of their own.
+pub fn many_tables() -> Schema {
+  Schema.new(List.filled_by(600, n => Kind {
     name: "k{n}",
     parent: if n == 0 { none } else { :separate("k0") },
   }))
+}
 
+// The stale copy and the removal each look in every table.
+pub fn check_edits_among_many_tables() {
+  schema = many_tables()
   first = Record(1, "k0", [])
   set_up(schema, [first])
   expect change(schema, first, Record(1, "k599", [])) == :saved

@@ -3,8 +3,9 @@ import subtypes { BadRecord, Field, Insert, Kind, Record, Schema, Statement, Val
 import /tests/awkward_fleet { stored_awkward_fleet }
 import /tests/copies { Copies }
 import /tests/database {
-  Database, EditOutcome, Edits, Refusal, attempt, attempt_edit, change, delete, follow, refusal,
-  refusal_to_store, remove, run, search, set_up, set_up_tables, store,
+  Database, EditOutcome, Edits, Refusal, attempt, attempt_edit, change, clear, create_sql, delete,
+  drop_sqlite_triggers, follow, ids_in, refusal, refusal_to_store, remove, run, search, set_up,
+  set_up_older, store,
 }
 import /tests/default_examples { awkward_defaults, one_of_each_type }
 import /tests/edit_examples
@@ -175,11 +176,7 @@ test "no two id tables have the same name on SQLite" {
 }
 
 test "SQLite keeps the ids of more tables than one of its queries could list" {
-  schema = Schema.new(List.filled_by(600, n => Kind {
-    name: "k{n}",
-    parent: if n == 0 { none } else { :separate("k0") },
-  }))
-
+  schema = sql_examples.many_tables()
   set_up(schema, [Record(1, "k599", [])])
   expect refusal_to_store(schema, Record(1, "k0", [])) == :unique
 }
@@ -223,13 +220,6 @@ fn with_verb(insert: Insert, verb: Str) -> Insert {
   Insert { ..insert, text: insert.text.replace("insert", verb) }
 }
 
-fn drop_triggers() {
-  for cells in run("select name from sqlite_schema where type = 'trigger'") {
-    [some(:text(name))] = cells else panic("a trigger has a name")
-    _ = run("drop trigger \"{name}\"")
-  }
-}
-
 fn contents(schema: Schema) -> List<List<List<Value?>>> {
   schema.tables.map((name, _) => run("select * from {name} order by id"))
 }
@@ -248,7 +238,7 @@ fn has_repeated_id(schema: Schema) -> Bool {
 fn right_outcome(schema: Schema, statement: Insert) -> (Refusal?, List<List<List<Value?>>>) {
   before = contents(schema)
   _ = run("savepoint trial")
-  drop_triggers()
+  drop_sqlite_triggers()
   why = refusal(statement.text, statement.values)
   has_orphan = not run("pragma foreign_key_check").is_empty()
   is_repeated = has_repeated_id(schema)
@@ -284,7 +274,7 @@ test "no write orphans a row or repeats an id, and any other is left alone" (
 // These show what README.md warns of, and that the check which it names finds the damage.
 fn damage_unguarded(statement: Str) {
   expect run("pragma foreign_key_check").is_empty()
-  drop_triggers()
+  drop_sqlite_triggers()
   _ = run("pragma foreign_keys = off")
   _ = run(statement)
   _ = run("pragma foreign_keys = on")
@@ -394,7 +384,7 @@ test "SQLite frees an id that was left taken when it's removed" {
 
 test "SQLite edits and removes records where there's no id table" {
   schema = fleet_schema()
-  set_up_tables(schema)
+  set_up_older(schema)
   _ = run("pragma foreign_keys = {each(true, false)}")
   edit_examples.check_id_used_twice(schema)
 }
@@ -417,13 +407,13 @@ test "on SQLite, a removal keeps the id of a record in a table that it doesn't k
 
 test "a removal from a temporary copy leaves the main database's id table alone" {
   schema = stored_fleet()
-  for text in schema.create_sql(:sqlite)[..schema.tables.size] {
+  for text in create_sql(schema, has_id_table: false) {
     _ = run(text.replace("create table", "create temp table").replace(`"boat"`, `"BOAT"`))
   }
 
   remove(schema, 3)
   expect run("select id from main.boat") == [[some(:int(3))]]
-  expect edit_examples.ids_in("boat.ids") == [1, 2, 3]
+  expect ids_in("boat.ids") == [1, 2, 3]
 }
 
 test "on SQLite, a removal touches no other copy, and frees no stored record's id" (
@@ -446,7 +436,7 @@ test "a removal clears rows that no search sees, which make an edit fail" {
   remove(schema, 1)
   remove(schema, 3)
   expect search(schema, "vehicle") == [daf]
-  expect edit_examples.ids_in("truck") == [2] and edit_examples.ids_in("boat.ids") == [2]
+  expect ids_in("truck") == [2] and ids_in("boat.ids") == [2]
 }
 
 test "SQLite saves an edit exactly when its copy is the stored record" (
@@ -523,7 +513,7 @@ test "a joined table named old is safe once it's renamed, as README.md says" {
   stock = Kind { name: "stock" }
   used = Kind { name: "worn", parent: :joined("stock"), table: "used" }
   schema = Schema.new([stock, used, Kind { name: "scrap", parent: :joined("worn") }])
-  :cleared = Database.clear() else panic("the database wasn't cleared")
+  clear()
   for text in schema.create_sql(:sqlite) { _ = run(text.replace("used", "old")) }
   _ = run(`alter table "old" rename to "used"`)
   _ = run("pragma foreign_keys = {each(true, false)}")
