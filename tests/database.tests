@@ -174,6 +174,14 @@ pub fn follow<E>(statements: [Statement], finds_row: fn(Statement) -> Bool fails
   :saved
 }
 
+pub fn by_hand(texts: [Text]) -> List<Statement> { texts.map(text => Statement { text }) }
+
+// A record's inserts, as statements for a transaction.
+pub fn store_sql(schema: Schema, record: Record) -> List<Statement> {
+  inserts = schema.insert_sql(record, Database.dialect())
+  inserts.map(insert => Statement { text: insert.text, values: insert.values })
+}
+
 pub fn attempt_edit(statements: [Statement]) -> EditOutcome {
   :ran(outcome) = Edits.apply(statements) else panic("the transaction didn't end")
   outcome
@@ -187,7 +195,7 @@ pub fn EditOutcome.ending(self) -> Ending {
   }
 }
 
-fn apply(statements: [Statement]) -> Ending { attempt_edit(statements).ending() }
+pub fn apply(statements: [Statement]) -> Ending { attempt_edit(statements).ending() }
 
 pub fn change(schema: Schema, original: Record, changed: Record) -> Ending {
   apply(schema.change_sql(original, changed, Database.dialect()))

@@ -1,6 +1,9 @@
 // What any database has to do with the ids of the fleet, whose records begin in three tables.
-import subtypes { Insert, Kind, Record, Schema }
-import ./database { Database, create, refusal, refusal_to_store, run, search, set_up_older, store }
+import subtypes { Kind, Record, Schema, Statement }
+import ./database {
+  Database, EditOutcome, by_hand, create, refusal, refusal_to_store, run, search, set_up_older,
+  store, store_sql,
+}
 import ./fleet { daf, fiat, fleet_schema, riva, stored_fleet, vehicle }
 
 // These run after `stored_fleet`, so that SQLite's keys can be turned off in between.
@@ -34,10 +37,10 @@ pub fn check_writes_by_hand(schema: Schema) {
   expect search(schema, "vehicle") == [fiat, daf, vehicle("plane", 3), Record { ..riva, id: 9 }]
 }
 
-pub fn check_freed_id(schema: Schema, run_in_transaction: fn([Insert])) {
+pub fn check_freed_id(schema: Schema, transaction: fn([Statement]) -> EditOutcome) {
   kia = vehicle("car", 3, "Kia")
-  delete = Insert { text: "delete from boat where id = 3", values: [] }
-  run_in_transaction([delete] + schema.insert_sql(kia, Database.dialect()))
+  statements = by_hand(["delete from boat where id = 3"]) + store_sql(schema, kia)
+  expect transaction(statements) == :ended(:saved)
   expect search(schema, "vehicle") == [fiat, daf, kia]
   expect refusal_to_store(schema, riva) == :unique
 }

@@ -3,16 +3,16 @@ import error
 import fake_net
 import random
 import sql
-import subtypes { Dialect, Field, Insert, Kind, Record, Schema, Statement, Value }
+import subtypes { Dialect, Field, Kind, Record, Schema, Statement, Value }
 import tasks
 import server/db
 import server/test_db
 import ./awkward_fleet { stored_awkward_fleet }
 import ./copies { Copies }
 import ./database {
-  Cell, Database, EditOutcome, Edits, Ending, Outcome, attempt, attempt_edit, cell_of, clear,
-  create, follow, ids_in, refusal, refusal_to_store, remove, run, search, set_up, set_up_older,
-  texts_from,
+  Cell, Database, EditOutcome, Edits, Ending, Outcome, apply, by_hand, store_sql, attempt,
+  attempt_edit, cell_of, clear, create, follow, ids_in, refusal, refusal_to_store, remove, run,
+  search, set_up, set_up_older, texts_from,
 }
 import ./default_examples { awkward_defaults, filled_in, note_schema, one_of_each_type }
 import ./edit_examples
@@ -45,35 +45,44 @@ Postgres is Database {
 }
 
 Postgres is Edits {
-  fn apply(self, statements: [Statement]) -> Edits.apply { :ran(try_in_transaction(statements)) }
+  fn apply(self, statements: [Statement]) -> Edits.apply { :ran(transaction(statements)) }
 }
 
-// The transaction is at Postgres's default level. It stays open for a time before it runs the
-// `last` statements and ends. It takes each of the `pauses` after sending that many of the first
-// ones, counting those from an `if_empty`, or at their end if there are fewer.
-fn try_in_transaction(
+type Level = read_committed | serializable
+
+// A transaction has a step for each statement, and another for each one that an `if_empty` may
+// run, whether or not it does.
+fn step_count(statements: [Statement]) -> Int {
+  statements.size + statements.count(statement => statement.if_empty is :run(_))
+}
+
+// A transaction stays open for this long after that many steps.
+data Pause { after: Int, lasts: Duration }
+
+fn pause_after(statements: [Statement], lasts: Duration) -> Pause {
+  Pause { after: step_count(statements), lasts }
+}
+
+// Follows the statements in one transaction, whose level is Postgres's default unless it's given.
+// If the copy is stale, it takes its remaining pauses before it rolls back.
+fn transaction(
   statements: [Statement],
-  stays_open: Duration = 0s,
-  last: [Statement] = [],
+  pauses: [Pause] = [],
+  level: Level = :read_committed,
   commits: Bool = true,
-  pauses: [(Int, Duration)] = [],
 ) -> EditOutcome {
-  level = db.all_read_committed()
-  test_db.connect(level, connection => with db.Pool = db.new_pool(), db.Db = connection {
+  isolation = if level is :serializable { db.all_serializable() } else { db.all_read_committed() }
+  test_db.connect(isolation, connection => with db.Pool = db.new_pool(), db.Db = connection {
     db.transaction_no_retry(tx => {
-      var sent = 0
-      var ending = follow(statements, statement => {
-        pause_where(pauses, after => after == sent)
-        sent += 1
-        finds_row(edit tx, statement)
+      var steps = 0, waiting = copy pauses
+      ending = follow(statements, statement => {
+        take_pauses(edit waiting, steps)
+        is_found = finds_row(edit tx, statement)
+        steps += if is_found { step_count([statement]) } else { 1 }
+        is_found
       })
 
-      pause_where(pauses, after => after >= sent)
-      _ = tasks.sleep(stays_open)
-      if ending is :saved {
-        ending = follow(last, statement => finds_row(edit tx, statement))
-      }
-
+      take_pauses(edit waiting, step_count(statements))
       if ending is :stale or not commits { tx.rollback() }
       EditOutcome.ended(ending)
     }) catch e {
@@ -82,20 +91,17 @@ fn try_in_transaction(
   })
 }
 
-fn pause_where(pauses: [(Int, Duration)], is_due: fn(Int) -> Bool) {
-  for (after, duration) in pauses {
-    if is_due(after) { _ = tasks.sleep(duration) }
+fn take_pauses(edit waiting: List<Pause>, steps: Int) {
+  for pause in waiting {
+    if pause.after <= steps { _ = tasks.sleep(pause.lasts) }
   }
+
+  waiting.retain(pause => pause.after > steps)
 }
 
-// Runs `try_in_transaction` where no statement may fail.
-fn edit_in_transaction(
-  statements: [Statement],
-  stays_open: Duration = 0s,
-  last: [Statement] = [],
-  commits: Bool = true,
-) -> Ending {
-  try_in_transaction(statements, stays_open, last, commits).ending()
+// Returns the SQLSTATE code of a transaction that failed.
+fn error_code(outcome: EditOutcome) -> Text? {
+  if outcome is :failed(why) { why.cut(' ').0 } else { none }
 }
 
 fn finds_row(edit tx: db.Tx, statement: Statement) -> Bool fails error.Error {
@@ -204,9 +210,10 @@ test "Postgres refuses a taken id that's written by hand" {
 }
 
 test "Postgres frees a deleted record's id at once" {
-  id_examples.check_freed_id(stored_fleet(), statements => {
-    expect transaction(statements) is none
-  })
+  id_examples.check_freed_id(
+    stored_fleet(),
+    statements => transaction(statements, level: each(Level.all)),
+  )
 }
 
 test "Postgres keeps each hierarchy's ids to itself" {
@@ -228,52 +235,24 @@ test "no two id tables have the same name on Postgres" {
   id_examples.check_names(sql_examples.awkward_names + id_examples.close_names)
 }
 
-// Runs the statements in a transaction, which then stays open for a time before it runs the `last`
-// ones and commits. Returns its SQLSTATE code if it fails.
-fn transaction(
-  statements: [Insert],
-  stays_open: Duration = 0s,
-  level: db.Isolation = db.all_serializable(),
-  last: [Insert] = [],
-) -> Text? {
-  test_db.connect(level, connection => with db.Pool = db.new_pool(), db.Db = connection {
-    db.transaction_no_retry(tx => {
-      send_all(edit tx, statements)
-      _ = tasks.sleep(stays_open)
-      send_all(edit tx, last)
-    }) catch e {
-      return some(copy e.code)
-    }
-
-    none
-  })
-}
-
-fn send_all(edit tx: db.Tx, statements: [Insert]) fails error.Error {
-  for Insert { text, values } in statements {
-    _ = tx.execute_and_count(db.unchecked(with_parameters(text, values.map(cell_of))))
-  }
-}
-
 test "of two open transactions that store one id, only the first commits" {
   schema = stored_fleet()
-  level = each(db.all_read_committed(), db.all_serializable())
+  level = each(Level.all)
+  car = store_sql(schema, vehicle("car", 7))
   start = Clock.monotonic()
   (first, second) = tasks.all(
-    () => transaction(schema.insert_sql(vehicle("car", 7), :postgres), 2s, level),
+    () => transaction(car, [pause_after(car, 2s)], level),
     () => {
       _ = tasks.sleep(1s)
-      code = transaction(schema.insert_sql(vehicle("boat", 7), :postgres), 0s, level)
+      outcome = transaction(store_sql(schema, vehicle("boat", 7)), level: level)
       expect Clock.monotonic() - start >= 2s  // It waited for the first.
-      code
+      outcome
     },
   )
 
-  expect first is none and second == "23505"
+  expect first == :ended(:saved) and error_code(second) == "23505"
   expect search(schema, "vehicle") == [fiat, daf, riva, vehicle("car", 7)]
 }
-
-fn by_hand(texts: [Text]) -> List<Insert> { texts.map(text => Insert { text, values: [] }) }
 
 test "a writer's search path can't lead Postgres to another id table" {
   schema = stored_fleet()
@@ -284,7 +263,8 @@ test "a writer's search path can't lead Postgres to another id table" {
     by_hand(["create temp table {decoy} on commit drop"]),
   )
 
-  expect transaction(detour + schema.insert_sql(vehicle("plane", 1), :postgres)) == "23505"
+  statements = detour + store_sql(schema, vehicle("plane", 1))
+  expect error_code(transaction(statements, level: each(Level.all))) == "23505"
 }
 
 // The tests may not create a second role, so this asks the catalog.
@@ -307,13 +287,16 @@ test "a hierarchy can be created again once its tables are dropped" {
 
 test "a truncate leaves taken the ids that were stored after its transaction's snapshot" {
   schema = stored_fleet()
+  level = each(Level.all)
   _ = tasks.all(
     () => {
-      expect transaction(by_hand(["select 1"]), 2s, last: by_hand(["truncate plane"])) is none
+      statements = by_hand(["select 1", "truncate plane"])
+      pause = pause_after(statements[..1], 2s)
+      expect transaction(statements, [pause], :serializable) == :ended(:saved)
     },
     () => {
       _ = tasks.sleep(1s)
-      expect transaction(schema.insert_sql(vehicle("plane", 7), :postgres)) is none
+      expect transaction(store_sql(schema, vehicle("plane", 7)), level: level) == :ended(:saved)
     },
   )
 
@@ -439,10 +422,10 @@ fn race(
 ) -> Ending {
   start = Clock.monotonic()
   endings = tasks.all(
-    () => edit_in_transaction(first, 2s, last, commits),
+    () => transaction(first + last, [pause_after(first, 2s)], commits: commits).ending(),
     () => {
       _ = tasks.sleep(1s)
-      ending = edit_in_transaction(second)
+      ending = apply(second)
       expect Clock.monotonic() - start >= 2s
       ending
     },
@@ -482,18 +465,10 @@ test "an edit waits for a record to become its copy, even in another table" {
   expect search(schema, "vehicle") == fleet_with(changed)
 }
 
-fn as_statements(inserts: [Insert]) -> List<Statement> {
-  inserts.map(insert => Statement { text: insert.text, values: insert.values })
-}
-
 test "a copy isn't stale if the transaction that it waited for put the record back" {
   schema = stored_fleet()
   between = each(rewrites)
-  back = if between is some(record) {
-    edit_sql(record, daf)
-  } else {
-    as_statements(schema.insert_sql(daf, :postgres))
-  }
+  back = if between is some(record) { edit_sql(record, daf) } else { store_sql(schema, daf) }
 
   expect race(edit_sql(daf, between), edit_sql(daf, man), last: back) == :saved
   expect search(schema, "vehicle") == fleet_with(man)
@@ -504,7 +479,7 @@ test "an edit that waits behind several that replace the record's rows isn't sta
   there_and_back = edit_sql(daf, daf_yacht) + edit_sql(daf_yacht, daf)
   endings = tasks.map([0ms, 100ms, 200ms, 300ms], delay => {
     _ = tasks.sleep(delay)
-    edit_in_transaction(there_and_back, 500ms)
+    transaction(there_and_back, [pause_after(there_and_back, 500ms)]).ending()
   })
 
   expect endings == [:saved, :saved, :saved, :saved]
@@ -539,10 +514,12 @@ test "a change that keeps the kind doesn't wait for another record, or for a row
   others = edit_sql(fiat, none) + [Statement { text: "insert into service values (2)" }]
   start = Clock.monotonic()
   _ = tasks.all(
-    () => { expect edit_in_transaction(others, 2s) == :saved },
+    () => {
+      expect transaction(others, [pause_after(others, 2s)]) == :ended(:saved)
+    },
     () => {
       _ = tasks.sleep(1s)
-      expect edit_in_transaction(edit_sql(daf, man)) == :saved
+      expect apply(edit_sql(daf, man)) == :saved
       expect Clock.monotonic() - start < 2s
     },
   )
@@ -552,14 +529,14 @@ test "a row that a policy lets a writer see but not lock is stale, and isn't tri
   _ = stored_fleet()
   _ = run("alter table vehicle enable row level security, force row level security")
   _ = run("create policy only_reading on vehicle for select using (true)")
-  expect edit_in_transaction(edit_sql(daf, man)) == :stale
+  expect apply(edit_sql(daf, man)) == :stale
 }
 
 test "a delete or a removal that a policy forbids fails, and leaves the record whole" {
   schema = stored_fleet()
   for table in ["vehicle", "truck", "boat"].first_items(each(1, 3)) { forbid_deletes(table) }
-  expect attempt_edit(each(edit_sql(daf, none), schema.remove_sql(2, :postgres))) is :failed(why)
-    and why.starts_with("P0001")
+  expect error_code(attempt_edit(each(edit_sql(daf, none), schema.remove_sql(2, :postgres))))
+    == "P0001"
   see_every_row(schema)
   expect search(schema, "vehicle") == fleet_with(daf)
   expect refusal_to_store(schema, vehicle("boat", 2)) == :unique
@@ -570,7 +547,7 @@ test "a delete that the policies allow takes the record, and frees its id" {
 
   // A policy doesn't stop a cascade.
   if each(true, false) { add_policy("vehicle", "make = 'DAF'") } else { forbid_deletes("truck") }
-  expect edit_in_transaction(edit_sql(daf, none)) == :saved
+  expect apply(edit_sql(daf, none)) == :saved
   see_every_row(schema)
   expect search(schema, "vehicle") == fleet_with(none)
   expect refusal_to_store(schema, vehicle("boat", 2)) is none
@@ -580,8 +557,7 @@ test "a record that a policy hides from a removal stays whole, and keeps its id"
   schema = stored_fleet()
   for table in ["vehicle", "boat"] { add_policy(table, "make = 'Fiat'") }
   for id in [2, 3] {
-    expect attempt_edit(schema.remove_sql(id, :postgres)) is :failed(why)
-      and why.starts_with("P0001")
+    expect error_code(attempt_edit(schema.remove_sql(id, :postgres))) == "P0001"
   }
 
   see_every_row(schema)
@@ -594,8 +570,7 @@ test "a removal fails if any table has a policy that binds the writer, and only 
   schema = stored_fleet()
   table = each(schema.tables.keys())
   add_policy(table, "true")
-  expect attempt_edit(schema.remove_sql(each(2, 99), :postgres)) is :failed(why)
-    and why.starts_with("P0001")
+  expect error_code(attempt_edit(schema.remove_sql(each(2, 99), :postgres))) == "P0001"
 
   _ = run("alter table {table} no force row level security")
   remove(schema, 2)
@@ -617,7 +592,7 @@ test "a change fails if a trigger keeps a row that's joined to a joined row" {
   set_up(schema, [deepest])
   obstacles.skip_deletes("k2")
   change = schema.change_sql(deepest, Record { ..tree.record(0, 0), id: 2 }, :postgres)
-  expect attempt_edit(change) is :failed(why) and why.starts_with("P0001")
+  expect error_code(attempt_edit(change)) == "P0001"
   expect search(schema, "k0") == [deepest]
 }
 
@@ -626,7 +601,7 @@ test "a delete is saved if a trigger of the user's has already taken the first r
   body = "begin delete from vehicle where id = old.id; return null; end"
   _ = run("create function tidy() returns trigger as '{body}' language plpgsql")
   _ = run("create trigger tidy after delete on truck for each row execute function tidy()")
-  expect edit_in_transaction(each(edit_sql(daf, none), schema.remove_sql(2, :postgres))) == :saved
+  expect apply(each(edit_sql(daf, none), schema.remove_sql(2, :postgres))) == :saved
   expect search(schema, "vehicle") == fleet_with(none)
 }
 
@@ -644,24 +619,24 @@ test "no other transaction can take a record's id, at any point in a change of i
   schema = stored_fleet()
   changed = each(daf_tanker, daf_yacht)
   statements = edit_sql(daf, changed)
-  pause = each(1..statements.size + 1)
-  rival = schema.insert_sql(vehicle(each("car", "boat", "plane"), 2), :postgres)
-  (ending, code) = tasks.all(
-    () => edit_in_transaction(statements[..pause], 2s, statements[pause..]),
+  pause = pause_after(statements[..each(1..statements.size + 1)], 2s)
+  rival = store_sql(schema, vehicle(each("car", "boat", "plane"), 2))
+  (own, other) = tasks.all(
+    () => transaction(statements, [pause]),
     () => {
       _ = tasks.sleep(1s)
-      transaction(rival, level: db.all_read_committed())
+      transaction(rival)
     },
   )
 
-  expect ending == :saved and code == "23505"
+  expect own == :ended(:saved) and error_code(other) == "23505"
   expect search(schema, "vehicle") == fleet_with(changed)
 }
 
 test "an edit from a copy that isn't stale reads no table that it doesn't write" {
   _ = stored_fleet()
   _ = run("drop table plane")
-  expect edit_in_transaction(edit_sql(daf, each(rewrites))) == :saved
+  expect apply(edit_sql(daf, each(rewrites))) == :saved
 }
 
 test "Postgres removes a damaged record by its id" { edit_examples.check_removal(stored_fleet()) }
@@ -699,7 +674,7 @@ test "a removal works on one copy whose tables are in two schemas" {
   _ = run("create schema later")
   _ = run("alter table truck set schema later")
   setting = Statement { text: "set local search_path = public, later" }
-  expect edit_in_transaction([setting] + schema.remove_sql(2, :postgres)) == :saved
+  expect apply([setting] + schema.remove_sql(2, :postgres)) == :saved
   expect ids_in("boat.ids") == [1, 3]
 }
 
@@ -731,16 +706,17 @@ test "a removal takes turns with a change of a record that's stored while it run
   schema = small_fleet_schema()
   set_up(schema)
   removal = schema.remove_sql(2, :postgres)
-  most = removal.size + removal.count(statement => statement.if_empty is :run(_))
+  most = step_count(removal)
   stores_after = each(1..most + 1)
   changes_after = each(stores_after..most + 1)
+  pauses = [stores_after, changes_after].map(after => Pause { after, lasts: 1s })
   (removed, changed) = tasks.all(
-    () => try_in_transaction(removal, pauses: [(stores_after, 1s), (changes_after, 1s)]),
+    () => transaction(removal, pauses),
     () => {
       _ = tasks.sleep(500ms)
-      expect transaction(schema.insert_sql(daf, :postgres), level: db.all_read_committed()) is none
+      expect transaction(store_sql(schema, daf)) == :ended(:saved)
       _ = tasks.sleep(1s)
-      try_in_transaction(schema.change_sql(daf, man, :postgres))
+      transaction(schema.change_sql(daf, man, :postgres))
     },
   )
 
@@ -758,12 +734,12 @@ test "a removal takes turns with a change of a record that's stored while it run
 test "a removal doesn't free the id of a record that's stored while it runs" {
   schema = stored_fleet()
   removal = schema.remove_sql(7, :postgres)
-  pause = removal.size - 1
+  level = each(Level.all)
   _ = tasks.all(
-    () => edit_in_transaction(removal[..pause], 2s, removal[pause..]),
+    () => transaction(removal, [pause_after(removal[..removal.size - 1], 2s)]).ending(),
     () => {
       _ = tasks.sleep(1s)
-      expect transaction(schema.insert_sql(vehicle("plane", 7), :postgres)) is none
+      expect transaction(store_sql(schema, vehicle("plane", 7)), level: level) == :ended(:saved)
     },
   )
 
@@ -805,7 +781,7 @@ test "of several writers that all try each of a series of changes, just one save
   })
 
   changes = List.filled_by(30, n => edit_sql(versions[n], versions[n + 1]))
-  endings = tasks.map([1, 2, 3, 4], _ => changes.map(change => edit_in_transaction(change)))
+  endings = tasks.map([1, 2, 3, 4], _ => changes.map(change => apply(change)))
   for n in 0..changes.size { expect endings.count(own => own[n] is :saved) == 1 }
   expect search(schema, "vehicle") == fleet_with(versions.last())
 }
@@ -827,10 +803,9 @@ fn write_at_random(schema: Schema, edit rng: random.Rng) {
   record = Record(1, kinds[rng.below(3)], [])
   action = rng.below(6)
   if action < 2 {
-    inserts = schema.insert_sql(record, :postgres)
-    stays_open = Duration.from_ms(rng.below(20))
-    code = transaction(inserts[..1], stays_open, db.all_read_committed(), inserts[1..])
-    expect code is none or code == "23505"
+    pause = Pause { after: 1, lasts: Duration.from_ms(rng.below(20)) }
+    outcome = transaction(store_sql(schema, record), [pause])
+    expect outcome == :ended(:saved) or error_code(outcome) == "23505"
     return
   }
 
@@ -840,8 +815,12 @@ fn write_at_random(schema: Schema, edit rng: random.Rng) {
     else => schema.remove_sql(1, :postgres)
   }
 
-  pauses = List.filled_by(statements.size, sent => (sent, Duration.from_ms(rng.below(20))))
-  expect try_in_transaction(statements, pauses: pauses) is :ended(_)
+  pauses = List.filled_by(step_count(statements), after => Pause {
+    after,
+    lasts: Duration.from_ms(rng.below(20)),
+  })
+
+  expect transaction(statements, pauses) is :ended(_)
 }
 
 // One query sees one moment. Each table has a row just if the stored kind uses it.
@@ -911,7 +890,8 @@ test "a default is the same if Postgres takes a backslash for an escape" {
   schema = note_schema(awkward_defaults())
   clear()
   setting: List<Text> = ["set local standard_conforming_strings = off"]
-  expect transaction(by_hand(setting + schema.create_sql(:postgres))) is none
+  statements = by_hand(setting + schema.create_sql(:postgres))
+  expect transaction(statements, level: each(Level.all)) == :ended(:saved)
   expect filled_in(schema) == awkward_defaults()
 }
 

@@ -138,12 +138,6 @@ fn fleet_with_keys(has_keys: Bool) -> Schema {
   schema
 }
 
-fn run_in_transaction(statements: [Insert]) {
-  _ = run("begin")
-  for statement in statements { _ = run(statement.text, statement.values) }
-  _ = run("commit")
-}
-
 test "SQLite refuses a record whose id is taken" {
   id_examples.check_taken_ids(fleet_with_keys(each(true, false)))
 }
@@ -153,7 +147,7 @@ test "SQLite refuses a taken id that's written by hand" {
 }
 
 test "SQLite frees a deleted record's id at once" {
-  id_examples.check_freed_id(fleet_with_keys(each(true, false)), run_in_transaction)
+  id_examples.check_freed_id(fleet_with_keys(each(true, false)), attempt_edit)
 }
 
 test "SQLite keeps each hierarchy's ids to itself" {
