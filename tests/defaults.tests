@@ -1,6 +1,8 @@
 import json
 import subtypes { Field, Insert, Kind, Record, Schema, Value }
-import ./default_examples { note_schema, one_of_each_type, small_fleet_with_defaults, with_seats }
+import ./any_database/default_examples {
+  note_schema, one_of_each_type, small_fleet_with_defaults, with_seats,
+}
 import ./fleet { small_fleet_kinds }
 import ./reasons { reason_to_refuse }
 

@@ -7,21 +7,26 @@ import subtypes { Dialect, Field, Kind, Record, Schema, Statement, Value }
 import tasks
 import server/db
 import server/test_db
-import ./awkward_fleet { stored_awkward_fleet }
-import ./copies { Copies }
-import ./database {
-  Cell, Database, EditOutcome, Edits, Ending, Outcome, apply, by_hand, store_sql, attempt,
-  attempt_edit, cell_of, clear, create, follow, ids_in, refusal, refusal_to_store, remove, run,
-  search, set_up, set_up_older, texts_from,
+import ./any_database/copies { Copies }
+import ./any_database/default_examples {
+  awkward_defaults, filled_in, note_schema, one_of_each_type,
 }
-import ./default_examples { awkward_defaults, filled_in, note_schema, one_of_each_type }
-import ./edit_examples
-import ./edit_model { EditStep }
+import ./any_database/edit_examples
+import ./any_database/edit_model { EditStep }
+import ./any_database/id_examples
+import ./any_database/name_examples
+import ./any_database/obstacles { Obstacle, add_policy, forbid_deletes, see_every_row }
+import ./any_database/search_examples
+import ./any_database/size_examples
+import ./any_database/sql_model { IdStep }
+import ./any_database/table_examples
+import ./awkward_fleet { stored_awkward_fleet }
+import ./database {
+  Cell, Database, EditOutcome, Edits, Ending, Outcome, apply, attempt, attempt_edit, by_hand,
+  cell_of, clear, create, follow, ids_in, refusal, refusal_to_store, remove, run, search, set_up,
+  set_up_older, store_sql, texts_from,
+}
 import ./fleet { daf, fiat, fleet_schema, riva, small_fleet_schema, stored_fleet, vehicle }
-import ./id_examples
-import ./obstacles { Obstacle, add_policy, forbid_deletes, see_every_row }
-import ./sql_examples
-import ./sql_model { IdStep }
 import ./trees { SmallTree, Tree }
 
 with fake_net.Network = test_db.network(),
@@ -183,13 +188,13 @@ fn cell_at(row: db.Row, at: Int) -> Cell fails error.Error {
   cell else panic("cell {at} has a type that the package doesn't use")
 }
 
-test "Postgres finds each kind's records" { sql_examples.check_searches() }
-test "Postgres refuses rows that no record has" { sql_examples.check_constraints() }
-test "a search of Postgres rejects what no constraint can" { sql_examples.check_damage() }
-test "a search of Postgres rejects an id that got in twice" { sql_examples.check_repeated_id() }
+test "Postgres finds each kind's records" { search_examples.check_searches() }
+test "Postgres refuses rows that no record has" { table_examples.check_constraints() }
+test "a search of Postgres rejects what no constraint can" { search_examples.check_damage() }
+test "a search of Postgres rejects an id that got in twice" { search_examples.check_repeated_id() }
 
 test "a search of Postgres can ask for an id or a kind" {
-  id_examples.check_search_by_id_and_kind(stored_fleet())
+  search_examples.check_search_by_id_and_kind(stored_fleet())
 }
 
 test "Postgres keeps NaN out of a float" {
@@ -232,7 +237,7 @@ test "Postgres undoes all of a write if one of its rows has a taken id" {
 }
 
 test "no two id tables have the same name on Postgres" {
-  id_examples.check_names(sql_examples.awkward_names + id_examples.close_names)
+  name_examples.check_id_table_names(name_examples.awkward_names + name_examples.close_names)
 }
 
 test "of two open transactions that store one id, only the first commits" {
@@ -351,7 +356,7 @@ test "Postgres joins a long chain of tables" {
 }
 
 test "Postgres takes the awkward names that a description may have" {
-  for name in sql_examples.awkward_joined_names { sql_examples.check_name(name) }
+  for name in name_examples.awkward_joined_names { name_examples.check_name(name) }
 }
 
 test "each name that Postgres has taken is refused" {
@@ -761,13 +766,13 @@ test "Postgres saves an edit exactly when its copy is the stored record" (
   edit_model.check_edits(without_nul(tree), steps)
 }
 
-test "Postgres edits records with extreme values and ids" { sql_examples.check_edited_extremes() }
-test "Postgres takes -0.0 and 0.0 for the same in a copy" { sql_examples.check_edited_zero() }
-test "Postgres edits a record in its widest table" { sql_examples.check_edited_wide_table(1600) }
+test "Postgres edits records with extreme values and ids" { edit_examples.check_edited_extremes() }
+test "Postgres takes -0.0 and 0.0 for the same in a copy" { edit_examples.check_edited_zero() }
+test "Postgres edits a record in its widest table" { size_examples.check_edited_wide_table(1600) }
 
 test "Postgres edits records whose tables and fields have awkward names" {
   set_time_limit(120s)
-  for name in sql_examples.awkward_names { sql_examples.check_edited_name(name) }
+  for name in name_examples.awkward_names { name_examples.check_edited_name(name) }
 }
 
 test "of several writers that all try each of a series of changes, just one saves each" {
@@ -851,7 +856,7 @@ test "however writes to one id overlap, no edit fails, and the record is whole o
 
 test "Postgres edits a record among hundreds of tables" {
   set_time_limit(120s)
-  sql_examples.check_edits_among_many_tables()
+  size_examples.check_edits_among_many_tables()
 }
 
 test "Postgres gives an inherited field its default in each table" {

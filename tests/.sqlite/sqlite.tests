@@ -1,20 +1,23 @@
 // Runs the package's SQL on a real SQLite. test/sqlite.sh starts these tests.
 import subtypes { BadRecord, Field, Insert, Kind, Record, Schema, Statement, Value }
+import /tests/any_database/copies { Copies }
+import /tests/any_database/default_examples { awkward_defaults, one_of_each_type }
+import /tests/any_database/edit_examples
+import /tests/any_database/edit_model { EditStep }
+import /tests/any_database/id_examples
+import /tests/any_database/name_examples
+import /tests/any_database/obstacles { SqliteObstacle }
+import /tests/any_database/search_examples
+import /tests/any_database/size_examples
+import /tests/any_database/sql_model { IdStep }
+import /tests/any_database/table_examples
 import /tests/awkward_fleet { stored_awkward_fleet }
-import /tests/copies { Copies }
 import /tests/database {
-  Database, EditOutcome, Edits, Refusal, attempt, attempt_edit, change, clear, create_sql, delete,
-  drop_sqlite_triggers, follow, ids_in, refusal, refusal_to_store, remove, run, search, set_up,
-  set_up_older, store,
+  Database, EditOutcome, Edits, Refusal, apply, attempt, attempt_edit, change, clear, create_sql,
+  delete, drop_sqlite_triggers, follow, ids_in, refusal, refusal_to_store, remove, run, search,
+  set_up, set_up_older, store,
 }
-import /tests/default_examples { awkward_defaults, one_of_each_type }
-import /tests/edit_examples
-import /tests/edit_model { EditStep }
 import /tests/fleet { daf, fiat, fleet_schema, riva, stored_fleet, vehicle }
-import /tests/id_examples
-import /tests/obstacles { SqliteObstacle }
-import /tests/sql_examples
-import /tests/sql_model { IdStep }
 import /tests/trees { SmallTree, Tree }
 
 with Database = process("run_sqlite.py")
@@ -41,13 +44,13 @@ fn finds_row(statement: Statement) -> Bool fails Failed {
   }
 }
 
-test "SQLite finds each kind's records" { sql_examples.check_searches() }
-test "SQLite refuses rows that no record has" { sql_examples.check_constraints() }
-test "a search of SQLite rejects what no constraint can" { sql_examples.check_damage() }
-test "a search of SQLite rejects an id that got in twice" { sql_examples.check_repeated_id() }
+test "SQLite finds each kind's records" { search_examples.check_searches() }
+test "SQLite refuses rows that no record has" { table_examples.check_constraints() }
+test "a search of SQLite rejects what no constraint can" { search_examples.check_damage() }
+test "a search of SQLite rejects an id that got in twice" { search_examples.check_repeated_id() }
 
 test "a search of SQLite can ask for an id or a kind" {
-  id_examples.check_search_by_id_and_kind(fleet_with_keys(each(true, false)))
+  search_examples.check_search_by_id_and_kind(fleet_with_keys(each(true, false)))
 }
 
 test "SQLite keeps a bool to 0 or 1" {
@@ -89,8 +92,8 @@ test "SQLite joins as many tables as it's able to" {
 }
 
 test "SQLite takes the awkward names that a description may have" {
-  for name in sql_examples.awkward_joined_names {
-    sql_examples.check_name(name)
+  for name in name_examples.awkward_joined_names {
+    name_examples.check_name(name)
     _ = run("pragma foreign_keys = off")
     expect refusal("delete from \"{name}\" where id = 2") == :foreign_key
     expect refusal("update \"{name}\" set id = 3 where id = 1") == :foreign_key
@@ -166,11 +169,11 @@ test "SQLite undoes all of a write if one of its rows has a taken id" {
 }
 
 test "no two id tables have the same name on SQLite" {
-  id_examples.check_names(sql_examples.awkward_names + id_examples.close_names)
+  name_examples.check_id_table_names(name_examples.awkward_names + name_examples.close_names)
 }
 
 test "SQLite keeps the ids of more tables than one of its queries could list" {
-  schema = sql_examples.many_tables()
+  schema = size_examples.many_tables()
   set_up(schema, [Record(1, "k599", [])])
   expect refusal_to_store(schema, Record(1, "k0", [])) == :unique
 }
@@ -463,13 +466,13 @@ test "SQLite does all of an edit or none, whatever keeps a row from being delete
   obstacles.check_all_or_none(tree, in_the_way.map(obstacle => obstacle))
 }
 
-test "SQLite edits records with extreme values and ids" { sql_examples.check_edited_extremes() }
-test "SQLite takes -0.0 and 0.0 for the same in a copy" { sql_examples.check_edited_zero() }
-test "SQLite edits a record in its widest table" { sql_examples.check_edited_wide_table(2000) }
+test "SQLite edits records with extreme values and ids" { edit_examples.check_edited_extremes() }
+test "SQLite takes -0.0 and 0.0 for the same in a copy" { edit_examples.check_edited_zero() }
+test "SQLite edits a record in its widest table" { size_examples.check_edited_wide_table(2000) }
 
 test "SQLite edits records whose tables and fields have awkward names" {
   set_time_limit(120s)
-  for name in sql_examples.awkward_names { sql_examples.check_edited_name(name) }
+  for name in name_examples.awkward_names { name_examples.check_edited_name(name) }
 }
 
 test "a kind named old keeps its records when another is deleted, unless it's refused" {
@@ -521,8 +524,8 @@ test "a joined table named old is safe once it's renamed, as README.md says" {
 
 test "on SQLite, no table's name lets an edit touch another record" {
   set_time_limit(120s)
-  name = each(sql_examples.words_of_the_sql() + sql_examples.awkward_names)
-  sql_examples.check_other_records(each(name, name.upper_ascii()), each(true, false))
+  name = each(name_examples.words_of_the_sql() + name_examples.awkward_names)
+  name_examples.check_other_records(each(name, name.upper_ascii()), each(true, false))
 }
 
 test "SQLite compares all of a text that has a NUL in it" {
@@ -547,7 +550,7 @@ test "SQLite edits a record in more tables than it can join" {
 
 test "SQLite edits a record among hundreds of tables" {
   set_time_limit(120s)
-  sql_examples.check_edits_among_many_tables()
+  size_examples.check_edits_among_many_tables()
 }
 
 test "SQLite gives an inherited field its default in each table" {

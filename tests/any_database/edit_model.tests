@@ -1,7 +1,9 @@
 // What any database has to do when the records of a generated hierarchy are edited.
 import subtypes { Record, Schema, Value }
-import ./database { Ending, change, delete, ids_in, refusal_to_store, remove, run, search, store }
-import ./trees { Tree, has_bit }
+import /tests/database {
+  Ending, change, delete, ids_in, refusal_to_store, remove, run, search, store,
+}
+import /tests/trees { Tree, has_bit }
 
 pub type EditAction = change | change_values | delete | remove | lose_row
 

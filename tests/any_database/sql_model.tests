@@ -1,9 +1,9 @@
-// What any database has to do with a generated hierarchy. sqlite.tests runs these.
+// What any database has to do with a generated hierarchy.
 import subtypes { BadRecord, Record, Row, Schema, Value }
-import ./database {
+import /tests/database {
   Database, Refusal, change, placeholder, refusal, refusal_to_store, run, search, set_up,
 }
-import ./trees { Node, Tree, as_default, has_bit }
+import /tests/trees { Node, Tree, as_default, has_bit }
 
 // Each kind is joined to the one before it, which generated hierarchies only do for a few.
 pub fn joined_chain(size: Size) -> Tree {

@@ -1,12 +1,12 @@
 // What any database has to do when one connection reaches two copies of a hierarchy. The later copy
 // is in an attached SQLite database, or in a Postgres schema that's later in the search path.
 import subtypes { Kind, Record, Schema, Statement, Value }
-import ./database {
+import /tests/database {
   Database, EditOutcome, attempt_edit, clear, create, create_sql, id_table_of, ids_in,
   refusal_to_store, remove, run, search, set_up, store, texts_from,
 }
-import ./fleet { fleet_schema, riva, vehicle }
-import ./trees { Tree }
+import /tests/fleet { fleet_schema, riva, vehicle }
+import /tests/trees { Tree }
 
 // Leaves the database with just the later copy.
 fn set_up_later(schema: Schema, has_id_table: Bool, records: [Record]) {

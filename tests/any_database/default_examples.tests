@@ -1,9 +1,9 @@
 // What any database has to do with defaults.
 import random
 import subtypes { Field, Kind, Record, Schema, Value }
-import ./database { Database, change, refusal, run, search, set_up, store }
-import ./fleet { daf, riva, small_fleet_kinds, vehicle }
-import ./trees { as_default }
+import /tests/database { Database, change, refusal, run, search, set_up, store }
+import /tests/fleet { daf, riva, small_fleet_kinds, vehicle }
+import /tests/trees { as_default }
 
 pub fn small_fleet_with_defaults() -> List<Kind> {
   small_fleet_kinds(make: :text("unknown"), tons: :float(3.5))

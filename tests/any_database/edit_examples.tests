@@ -1,7 +1,8 @@
 // What any database has to do when the fleet's records are edited.
-import subtypes { BadRecord, Schema }
-import ./database { change, delete, ids_in, refusal_to_store, remove, run, search, store }
-import ./fleet { daf, fiat, riva, vehicle }
+import subtypes { BadRecord, Record, Schema }
+import /tests/awkward_fleet { awkward_records, stored_awkward_fleet }
+import /tests/database { change, delete, ids_in, refusal_to_store, remove, run, search, store }
+import /tests/fleet { daf, fiat, riva, vehicle }
 
 // These run after `stored_fleet`, so that SQLite's keys can be turned off in between.
 pub fn check_deletes(schema: Schema) {
@@ -141,4 +142,31 @@ pub fn check_id_used_twice(schema: Schema) {
   remove(schema, 2)
   expect search(schema, "vehicle") == [fiat, riva]
   expect ids_in("truck").is_empty() and ids_in("yacht").is_empty()
+}
+
+// Each record becomes the next, so every extreme value and id is both compared and written.
+pub fn check_edited_extremes() {
+  schema = stored_awkward_fleet()
+  var changed = List<Record>()
+  for at, record in awkward_records {
+    changed.push(Record { ..awkward_records[(at + 1) % awkward_records.size], id: record.id })
+    expect change(schema, record, changed[at]) == :saved
+  }
+
+  expect search(schema, "vehicle") == changed
+  for record in changed {
+    expect delete(schema, record) == :saved and delete(schema, record) == :stale
+    remove(schema, record.id)
+  }
+
+  expect search(schema, "vehicle").is_empty()
+}
+
+// SQLite returns -0.0 as 0.0, so a copy may have either.
+pub fn check_edited_zero() {
+  schema = stored_awkward_fleet()
+  negative = Record(8, "truck", [("tons", :float(-0.0))])
+  store(schema, negative)
+  expect change(schema, Record(8, "truck", [("tons", :float(0.0))]), negative) == :saved
+  expect delete(schema, negative) == :saved
 }

@@ -1,18 +1,12 @@
 // What any database has to do with the ids of the fleet, whose records begin in three tables.
 import subtypes { Kind, Record, Schema, Statement }
-import ./database {
+import /tests/database {
   Database, EditOutcome, by_hand, create, refusal, refusal_to_store, run, search, set_up_older,
   store, store_sql,
 }
-import ./fleet { daf, fiat, fleet_schema, riva, stored_fleet, vehicle }
+import /tests/fleet { daf, fiat, fleet_schema, riva, stored_fleet, vehicle }
 
 // These run after `stored_fleet`, so that SQLite's keys can be turned off in between.
-pub fn check_search_by_id_and_kind(schema: Schema) {
-  expect search(schema, "vehicle", having: ("id", :int(2))) == [daf]
-  expect search(schema, "vehicle", having: ("kind", :text("boat"))) == [riva]
-  expect schema.select_sql("vehicle").all(select => select.column("tons") is none)
-}
-
 pub fn check_taken_ids(schema: Schema) {
   for rival in [
     vehicle("boat", 1),
@@ -90,28 +84,3 @@ pub fn check_several_rows() {
   expect refusal_to_store(schema, vehicle("plane", 3)) == :unique
   store(schema, vehicle("plane", 13))
 }
-
-// Puts a hierarchy for each name in one database. They all have the same kinds, and the name is
-// that of the table which the id table is named after.
-pub fn check_names(names: [Text]) {
-  _ = stored_fleet()
-  for at, name in names {
-    schema = Schema.new([
-      Kind { name: "item", is_abstract: true },
-      Kind { name: "a", parent: :separate("item"), table: name },
-      Kind { name: "b", parent: :separate("item"), table: "🦀{at}" },
-    ])
-
-    create(schema, [Record(1, "a", [])])
-    expect refusal_to_store(schema, Record(1, "b", [])) == :unique
-    _ = run("update \"{name}\" set id = 2")
-    store(schema, Record(1, "b", []))
-    _ = run("delete from \"{name}\"")
-    store(schema, Record(2, "b", []))
-  }
-}
-
-// These are like an id table's name, or differ only where Postgres would cut one short.
-pub const close_names: List<Text> = ["ids", "boat_ids", "boatids", "first_table"]
-  + List.filled_by(7, extra => "b".repeat(57 + extra))
-  + ["b".repeat(62) + "c", "b" + "é".repeat(31), "b" + "é".repeat(30) + "è"]

@@ -1,7 +1,7 @@
 // The policies and triggers by which a user can keep a row from being deleted, with no error.
 import subtypes { Record, Schema }
-import ./database { Database, attempt_edit, id_table_of, ids_in, run, search, store }
-import ./trees { Tree }
+import /tests/database { Database, attempt_edit, id_table_of, ids_in, run, search, store }
+import /tests/trees { Tree }
 
 // The policy binds the tests' own role, though that owns the table. Only Postgres has these.
 pub fn add_policy(table: Str, rule: Str) {
