@@ -129,3 +129,12 @@ pub fn shuffled<T: Owned>(take items: List<T>) -> List<T> {
   for at in 1..items.size { items.swap(at, Sim.below(at + 1)) }
   items
 }
+
+// Postgres can't store text that has a NUL in it.
+pub fn without_nul(take tree: Tree) -> Tree {
+  for edit node in tree.nodes {
+    if node.value is :text(text) { node.value = :text(text.replace("\0", "0")) }
+  }
+
+  tree
+}
