@@ -69,6 +69,11 @@ pub fn ids_in(table: Str) -> List<Int> {
     .map(cells => if cells[0] is some(:int(id)) { id } else { panic("not an id") })
 }
 
+// The rows of each of the schema's tables.
+pub fn contents(schema: Schema) -> List<List<List<Value?>>> {
+  schema.tables.map((name, _) => run("select * from {name} order by id"))
+}
+
 // The name is that of README.md, for a hierarchy whose tables have short names.
 pub fn id_table_of(schema: Schema) -> Text? {
   first_tables = schema.tables.keys().filter(table => schema.tables[table].parent is none).sorted()
