@@ -192,6 +192,28 @@ pub fn attempt_edit(statements: [Statement]) -> EditOutcome {
   outcome
 }
 
+// Whether the edit fails with an error that has this message. The Postgres driver only passes on an
+// error's code, so there the server compares the message, and reports a match by a code of our own.
+pub fn fails_with(statements: [Statement], message: Str) -> Bool {
+  if Database.dialect() is :sqlite {
+    return attempt_edit(statements) is :failed(why) and why.contains(message)
+  }
+
+  var watched = copy statements
+  for edit statement in watched {
+    :run(text) = statement.if_empty else continue
+    statement.if_empty = :run("""
+      do $watch$ begin
+        execute $text${text}$text$;
+      exception when raise_exception then
+        if sqlerrm = '{message}' then raise sqlstate 'MATCH'; else raise; end if;
+      end $watch$ language plpgsql
+      """)
+  }
+
+  attempt_edit(watched) is :failed(why) and why.starts_with("MATCH")
+}
+
 // This is for an edit in which no statement may fail.
 pub fn EditOutcome.ending(self) -> Ending {
   match self {

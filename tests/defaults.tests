@@ -136,3 +136,9 @@ test "a default of each type, as SQL" {
     `  "f4" blob default x'00ff',`,
   ]
 }
+
+test "no driver finds a placeholder in a default for Postgres" {
+  schema = note_schema([:text("? %s $1")])
+  expect schema.create_sql(:postgres)[0].lines()[3] == `  "f0" text default E'\x3f \x25s \x241',`
+  expect schema.create_sql(:sqlite)[0].lines()[3] == `  "f0" text default '? %s $1',`
+}

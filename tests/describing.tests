@@ -98,6 +98,17 @@ test "a joined table can't be named old, in any case" {
     and reason.contains(table)
 }
 
+test "a clash of columns in a joined table named old is reported before the name" {
+  stock = Kind { name: "stock" }
+  wear = Field { name: "wear", holds: :int }
+  joined = Kind { name: "old", parent: :joined("stock"), fields: [wear] }
+  clashing = Kind { ..joined, fields: [wear, Field { ..wear, name: "Wear" }] }
+  expect reason_to_refuse([stock, clashing])
+    == "fields that differ in type or case both need old.Wear"
+  expect reason_to_refuse([stock, joined])
+    == "SQLite can empty a joined table named old by mistake, so give its kind another `table`"
+}
+
 test "old is only refused as the name of a joined table that's made" {
   joined = Kind { name: "old", parent: :joined("root") }
   unused = Kind { ..joined, is_abstract: true }

@@ -79,6 +79,15 @@ test "a change with a NUL in either record is refused just for Postgres" {
   expect refusal_to_change(original, changed, :sqlite) is none
 }
 
+test "a change is refused for its ids, then its copy, then the new record, and last for a NUL" {
+  no_tons = vehicle("truck", 2, "D\0AF")
+  with_tons = vehicle("truck", 2, "D\0AF", tons: 7.5)
+  abstract = vehicle("vehicle", 2, "DAF")
+  expect refusal_to_change(no_tons, Record { ..abstract, id: 5 }, :postgres) == :changed_id(2, 5)
+  expect refusal_to_change(no_tons, abstract, :postgres) == :missing_value("tons")
+  expect refusal_to_change(with_tons, abstract, :postgres) == :abstract_kind("vehicle")
+}
+
 fn refusal_to_change(original: Record, changed: Record, dialect: Dialect) -> Problem? {
   _ = fleet_schema().change_sql(original, changed, dialect) catch Problem(problem) {
     return problem

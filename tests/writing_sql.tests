@@ -1,5 +1,5 @@
-import subtypes { Dialect, Insert, Kind, Record, Schema }
-import ./fleet { bus, daf, fleet_schema, sailboat }
+import subtypes { Dialect, Insert, Kind, Record, Schema, Statement, Value }
+import ./fleet { bus, daf, fleet_schema, sailboat, small_fleet_schema, tanker, vehicle }
 
 test "a joined table for Postgres" {
   expect fleet_schema().create_sql(:postgres)[1] == """
@@ -61,6 +61,17 @@ test "an insert sends its values as parameters" {
       + " values ($1, $2, $3, null, null)",
     `insert into "truck" ("id", "kind", "tons", "liters") values ($1, $2, $3, null)`,
   ]
+}
+
+test "an insert has the values in the order that the record gives them, even in a change" {
+  schema = small_fleet_schema()
+  car = Record(1, "car", [("doors", :int(3)), ("make", :text("Fiat"))])
+  text: Text = `insert into "vehicle" ("id", "kind", "doors", "make") values (?, ?, ?, ?)`
+  values: List<Value> = [:int(1), :text("car"), :int(3), :text("Fiat")]
+  expect schema.insert_sql(car, :sqlite) == [Insert { text, values }]
+
+  change = schema.change_sql(vehicle("boat", 1, "Fiat"), car, :sqlite)
+  expect change.filter(step => step.text.starts_with("insert")) == [Statement { text, values }]
 }
 
 test "a record can't put a name of its own in a statement" {

@@ -29,6 +29,10 @@ test "SQLite changes a record's values" {
   edit_examples.check_changed_values(fleet_with_either_keys())
 }
 
+test "on SQLite, a change that alters nothing runs the user's update trigger once for each row" {
+  edit_examples.check_change_to_itself(fleet_with_either_keys())
+}
+
 test "SQLite changes a record's kind, however the two are stored" {
   edit_examples.check_changed_kinds(fleet_with_either_keys())
 }

@@ -23,6 +23,10 @@ test "SQLite edits records whose tables and fields have awkward names" {
   for name in name_examples.awkward_names { name_examples.check_edited_name(name) }
 }
 
+test "on SQLite, an id table's name has a hash only if it would be too long" {
+  name_examples.check_long_id_table_names()
+}
+
 test "no two id tables have the same name on SQLite" {
   name_examples.check_id_table_names(name_examples.awkward_names + name_examples.close_names)
 }

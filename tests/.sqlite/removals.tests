@@ -46,6 +46,10 @@ test "a removal fails if it would reach an attached database's table" {
   copies.check_missing_table()
 }
 
+test "on SQLite, a removal says that a missing table is why it failed" {
+  copies.check_missing_joined_table()
+}
+
 test "on SQLite, a removal keeps the id of a record in a table that it doesn't know" {
   copies.check_older_description()
 }

@@ -3,15 +3,32 @@ import subtypes { BadRecord, Insert, Record, Schema, Value }
 import /tests/awkward_fleet { stored_awkward_fleet }
 import /tests/database {
   Database, Edits, Refusal, contents, drop_sqlite_triggers, refusal, refusal_to_store, run, search,
-  set_up, store,
+  set_up, store, texts_from,
 }
-import /tests/fleet { daf, fiat, riva, vehicle }
+import /tests/fleet { daf, fiat, riva, small_fleet_schema, vehicle }
 import /tests/trees { SmallTree, Tree }
 import ./driver { Sqlite }
 import ./keys { damage_unguarded, fleet_with_keys, set_keys }
 
 with Database = process("run_sqlite.py")
 with Edits = Sqlite {}
+
+test "the triggers for ids are created first, and then those of joined tables and their parents" {
+  set_up(small_fleet_schema())
+  expect texts_from("select name from sqlite_schema where type = 'trigger' order by rowid") == [
+    "boat.id_insert",
+    "boat.id_update",
+    "boat.id_delete",
+    "vehicle.id_insert",
+    "vehicle.id_update",
+    "vehicle.id_delete",
+    "truck.child_insert",
+    "truck.child_update",
+    "vehicle.parent_insert",
+    "vehicle.parent_update",
+    "vehicle.parent_delete",
+  ]
+}
 
 test "with its keys off, SQLite still refuses a second kind, and a row with no parent" {
   _ = stored_awkward_fleet()

@@ -2,10 +2,10 @@
 // is in an attached SQLite database, or in a Postgres schema that's later in the search path.
 import subtypes { Kind, Record, Schema, Statement, Value }
 import /tests/database {
-  Database, EditOutcome, attempt_edit, clear, create, create_sql, id_table_of, ids_in,
+  Database, attempt_edit, clear, create, create_sql, fails_with, id_table_of, ids_in,
   refusal_to_store, remove, run, search, set_up, store, texts_from,
 }
-import /tests/fleet { fleet_schema, riva, vehicle }
+import /tests/fleet { daf, fleet_schema, riva, small_fleet_schema, vehicle }
 import /tests/trees { Tree }
 
 // Leaves the database with just the later copy.
@@ -48,10 +48,10 @@ fn drop_earlier() {
   for name in texts_from(last_first) { _ = run("drop table main.\"{name}\"") }
 }
 
-fn remove_with_both(schema: Schema, id: Int) -> EditOutcome {
+fn removal_with_both(schema: Schema, id: Int) -> List<Statement> {
   dialect = Database.dialect()
   setting = if dialect is :sqlite { "select 1" } else { "set local search_path = public, later" }
-  attempt_edit([Statement { text: setting }] + schema.remove_sql(id, dialect))
+  [Statement { text: setting }] + schema.remove_sql(id, dialect)
 }
 
 pub fn check_older_copy(has_keys: Bool = true) {
@@ -59,7 +59,7 @@ pub fn check_older_copy(has_keys: Bool = true) {
   set_up_later(schema, true, [riva])
   add_earlier(schema, false, [vehicle("car", 3, "Fiat")])
   if not has_keys { _ = run("pragma foreign_keys = off") }
-  expect remove_with_both(schema, 3) == :ended(:saved)
+  expect attempt_edit(removal_with_both(schema, 3)) == :ended(:saved)
   expect search(schema, "vehicle").is_empty()
 
   drop_earlier()
@@ -72,7 +72,10 @@ pub fn check_only_later_copy() {
   schema = fleet_schema()
   set_up_later(schema, true, [riva])
   _ = run(`insert into later."boat.ids" values (7, 'plane')`)
-  for id in [3, 7] { expect remove_with_both(schema, id) == :ended(:saved) }
+  for id in [3, 7] {
+    expect attempt_edit(removal_with_both(schema, id)) == :ended(:saved)
+  }
+
   expect later_contents(schema, true).all(rows => rows.is_empty())
 }
 
@@ -82,8 +85,17 @@ pub fn check_missing_table() {
   add_earlier(schema, false, [riva])
   _ = run("drop table plane")
   before = later_contents(schema, true)
-  expect remove_with_both(schema, 3) is :failed(_)
+  expect attempt_edit(removal_with_both(schema, 3)) is :failed(_)
   expect later_contents(schema, true) == before and ids_in("boat") == [3]
+}
+
+pub fn check_missing_joined_table() {
+  schema = small_fleet_schema()
+  set_up_later(schema, true, [daf])
+  add_earlier(schema, true, [])
+  _ = run("drop table truck")
+  message = "id 2 was not removed, since this copy lacks a table that another copy has"
+  expect fails_with(removal_with_both(schema, 2), message)
 }
 
 // The description has no planes, though the database does until their table is dropped.
@@ -138,7 +150,7 @@ pub fn check_copies(tree: Tree, copies: Copies) {
   add_earlier(earlier_schema, copies.earlier_has_id_table, [record])
 
   before = later_contents(later_schema, copies.later_has_id_table)
-  outcome = remove_with_both(schema, 0)
+  outcome = attempt_edit(removal_with_both(schema, 0))
   expect later_contents(later_schema, copies.later_has_id_table) == before
 
   has_every_table = schema.tables.keys().all(table => earlier_schema.tables.has(table))

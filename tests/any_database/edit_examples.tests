@@ -1,7 +1,9 @@
 // What any database has to do when the fleet's records are edited.
 import subtypes { BadRecord, Record, Schema }
 import /tests/awkward_fleet { awkward_records, stored_awkward_fleet }
-import /tests/database { change, delete, ids_in, refusal_to_store, remove, run, search, store }
+import /tests/database {
+  Database, change, delete, ids_in, refusal_to_store, remove, run, search, store, texts_from,
+}
 import /tests/fleet { daf, fiat, riva, vehicle }
 
 // These run after `stored_fleet`, so that SQLite's keys can be turned off in between.
@@ -42,6 +44,26 @@ pub fn check_changed_values(schema: Schema) {
   five_doors = vehicle("car", 1, "Fiat", doors: 5)
   expect change(schema, no_doors, five_doors) == :saved
   expect search(schema, "vehicle") == [five_doors, man, riva]
+}
+
+// Adds a trigger of the user's, which puts the table's name in `log` for each row that's updated.
+fn log_updates(table: Str) {
+  trigger = "create trigger log_{table} after update on {table} for each row"
+  write = "insert into log values ('{table}');"
+  if Database.dialect() is :sqlite {
+    _ = run("{trigger} begin {write} end")
+  } else {
+    body = "$$ begin {write} return null; end $$"
+    _ = run("create function log_{table}() returns trigger as {body} language plpgsql")
+    _ = run("{trigger} execute function log_{table}()")
+  }
+}
+
+pub fn check_change_to_itself(schema: Schema) {
+  _ = run("create table log (name text)")
+  for table in ["vehicle", "truck"] { log_updates(table) }
+  expect change(schema, daf, daf) == :saved
+  expect texts_from("select name from log order by name") == ["truck", "vehicle"]
 }
 
 pub fn check_changed_kinds(schema: Schema) {

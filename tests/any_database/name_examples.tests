@@ -2,7 +2,8 @@
 import subtypes { Field, Kind, Record, Schema }
 import /tests/awkward_fleet { awkward_fleet_schema, awkward_records }
 import /tests/database {
-  Database, change, create, delete, refusal_to_store, remove, run, search, set_up, store,
+  Database, change, create, create_sql, delete, ids_in, refusal_to_store, remove, run, search,
+  set_up, store,
 }
 import /tests/fleet { stored_fleet }
 
@@ -132,6 +133,19 @@ pub fn check_other_records(name: Text, is_joined: Bool) {
   store(schema, first)
   expect delete(schema, first) == :saved
   expect search(schema, "k0") == others
+}
+
+// A database keeps its id table from one version of the package to the next, so the hash is fixed.
+pub fn check_long_id_table_names() {
+  for (root, id_table) in [
+    ("b".repeat(60), "b".repeat(42) + ".6f785f2ab65f6f25.ids"),
+    ("b".repeat(59), "b".repeat(59) + ".ids"),
+  ] {
+    schema = Schema.new([Kind { name: root }, Kind { name: "c", parent: :separate(root) }])
+    expect create_sql(schema).any(text => text.starts_with("create table \"{id_table}\" ("))
+    set_up(schema, [Record(1, "c", [])])
+    expect ids_in(id_table) == [1]
+  }
 }
 
 // These are like an id table's name, or differ only where Postgres would cut one short.

@@ -26,6 +26,10 @@ test "Postgres deletes nothing from a stale copy" {
 
 test "Postgres changes a record's values" { edit_examples.check_changed_values(stored_fleet()) }
 
+test "on Postgres, a change that alters nothing runs the user's update trigger once for each row" {
+  edit_examples.check_change_to_itself(stored_fleet())
+}
+
 test "Postgres changes a record's kind, however the two are stored" {
   edit_examples.check_changed_kinds(stored_fleet())
 }

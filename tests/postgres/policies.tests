@@ -5,7 +5,7 @@ import server/test_db
 import /tests/any_database/obstacles { Obstacle, add_policy, forbid_deletes, see_every_row }
 import /tests/any_database/sql_model
 import /tests/database {
-  Database, Edits, apply, attempt_edit, refusal_to_store, remove, run, search, set_up,
+  Database, Edits, apply, attempt_edit, fails_with, refusal_to_store, remove, run, search, set_up,
 }
 import /tests/fleet { daf, fiat, stored_fleet, vehicle }
 import /tests/trees { SmallTree, without_nul }
@@ -68,6 +68,13 @@ test "a removal fails if any table has a policy that binds the writer, and only 
   _ = run("alter table {table} no force row level security")
   remove(schema, 2)
   expect search(schema, "vehicle") == records_with(none)
+}
+
+test "a removal says that a policy is why it failed" {
+  schema = stored_fleet()
+  add_policy("boat", "true")
+  message = "id 2 was not removed, since a security policy may hide its rows"
+  expect fails_with(schema.remove_sql(2, :postgres), message)
 }
 
 test "an edit fails if deleting a joined row makes a policy hide the first" {

@@ -39,6 +39,10 @@ test "a removal leaves a later schema's id table alone" { copies.check_older_cop
 test "a removal works on tables that are only in a later schema" { copies.check_only_later_copy() }
 test "a removal fails if it would reach a later schema's table" { copies.check_missing_table() }
 
+test "on Postgres, a removal says that a missing table is why it failed" {
+  copies.check_missing_joined_table()
+}
+
 test "on Postgres, a removal keeps the id of a record in a table that it doesn't know" {
   copies.check_older_description()
 }
