@@ -2,15 +2,6 @@
 
 part of subtypes
 
-// Run each statement in order, in one transaction, and do as `if_empty` says if it returns no row.
-// If one fails, roll back.
-pub data Statement { text: Text, values: List<Value> = [], if_empty: IfEmpty = :go_on }
-
-pub type IfEmpty =
-  | go_on      // It isn't a query, so it never returns one.
-  | stale      // The copy is stale. Run no more statements, and roll back.
-  | run(Text)  // Run this statement, which has no parameters, and then go on.
-
 // Returns the statements that make a stored record into `changed`, given a copy of it as it was
 // read.
 pub fn Schema.change_sql(
@@ -83,35 +74,6 @@ fn Schema.edit_sql(self, plan: Edit, dialect: Dialect) -> List<Statement> {
   statements
 }
 
-// Gathers a statement's values as its text is written.
-type Parameters { dialect: Dialect, values: List<Value> = [] }
-
-// Returns the value's placeholder.
-fn Parameters.add(edit self, value: Value) -> Text {
-  @values.push(value)
-  placeholder(@values.size, @dialect)
-}
-
-fn Parameters.has_id(edit self, id: Int) -> Text { "{quoted(id_column)} = {@add(:int(id))}" }
-
-// Returns each of the table's columns after the id, and the SQL for what the row has there.
-fn Parameters.cells(edit self, table: Table, row: Row) -> List<(Text, Text)> {
-  var cells: List<(Text, Text)> = [(quoted(kind_column), @add(:text(row.kind)))]
-  for name, _ in table.columns {
-    cells.push(
-      (quoted(name), if row.values.get(name) is some(value) { @add(value) } else { "null" })
-    )
-  }
-
-  cells
-}
-
-// Returns the same as two SQL lists.
-fn Parameters.lists(edit self, table: Table, row: Row) -> (Text, Text) {
-  cells = @cells(table, row)
-  (cells.map(((column, _)) => column).join(", "), cells.map(((_, cell)) => cell).join(", "))
-}
-
 // The query finds the row only if it's exactly this one. It compares two lists, since SQLite can't
 // nest an `and` for each column of a wide table.
 fn Table.compare_sql(self, row: Row, lock: Str, dialect: Dialect) -> Statement {
@@ -125,38 +87,4 @@ fn Table.compare_sql(self, row: Row, lock: Str, dialect: Dialect) -> Statement {
 
   text = "select 1 from {quoted(@name)} where {has_id} and {is_same}"
   Statement { text, values: parameters.values, if_empty: :stale }
-}
-
-fn delete_row_sql(table: Str, id: Int, dialect: Dialect) -> Statement {
-  var parameters = Parameters { dialect }
-  text = "delete from {quoted(table)} where {parameters.has_id(id)}"
-  Statement { text, values: parameters.values }
-}
-
-// It sets every column, so that nothing of the old record is left behind.
-fn Table.update_sql(self, row: Row, dialect: Dialect) -> Statement {
-  var parameters = Parameters { dialect }
-  settings = parameters.cells(self, row).map(((column, cell)) => "{column} = {cell}").join(", ")
-  text = "update {quoted(@name)} set {settings} where {parameters.has_id(row.id)}"
-  Statement { text, values: parameters.values }
-}
-
-fn Table.insert_row_sql(self, row: Row, dialect: Dialect) -> Statement {
-  Insert { text, values } = @insert_sql(row, dialect)
-  Statement { text, values }
-}
-
-// Replaces a record's first row with one in this table, on Postgres. It's one statement so that the
-// id table's triggers run after both writes. Between two, another transaction could insert the id
-// here and wait for the id table, and this one would deadlock with it. The insert reads the
-// delete's result, which makes the delete come first.
-fn Table.move_sql(self, row: Row, from: Str) -> Statement {
-  var parameters = Parameters { dialect: :postgres }
-  id = quoted(id_column)
-  delete = "delete from {quoted(from)} where {parameters.has_id(row.id)} returning {id}"
-  (columns, cells) = parameters.lists(self, row)
-  text = "with gone as ({delete}) insert into {quoted(@name)} ({id}, {columns})"
-    + " values ((select {id} from gone), {cells})"
-
-  Statement { text, values: parameters.values }
 }

@@ -1,5 +1,5 @@
-// Writes the SQL that creates a hierarchy's tables and inserts its records. Running it is left to
-// the caller.
+// What a statement is, and the pieces of SQL that the other parts build theirs from. Running them
+// is left to the caller.
 
 part of subtypes
 
@@ -8,105 +8,42 @@ pub type Dialect = postgres | sqlite
 // The values are sent as parameters, one for each placeholder in the text.
 pub data Insert { text: Text, values: List<Value> }
 
-// Returns the statements that create the tables, any id table, and the triggers, in the order to
-// run them.
-pub fn Schema.create_sql(self, dialect: Dialect) -> List<Text> {
-  var statements = @tables.map((_, table) => table.create_sql(dialect))
-  if @id_table() is some(ids) { statements.append(ids.create_sql(dialect)) }
-  if dialect is :sqlite { statements.append(@triggers_sql()) }
-  statements
+// Run each statement in order, in one transaction, and do as `if_empty` says if it returns no row.
+// If one fails, roll back.
+pub data Statement { text: Text, values: List<Value> = [], if_empty: IfEmpty = :go_on }
+
+pub type IfEmpty =
+  | go_on      // It isn't a query, so it never returns one.
+  | stale      // The copy is stale. Run no more statements, and roll back.
+  | run(Text)  // Run this statement, which has no parameters, and then go on.
+
+// Gathers a statement's values as its text is written.
+type Parameters { dialect: Dialect, values: List<Value> = [] }
+
+// Returns the value's placeholder.
+fn Parameters.add(edit self, value: Value) -> Text {
+  @values.push(value)
+  placeholder(@values.size, @dialect)
 }
 
-// Returns the statements that store a record. Run them in order, in one transaction.
-pub fn Schema.insert_sql(self, record: Record, dialect: Dialect) -> List<Insert> fails Problem {
-  rows = @to_rows(record)
-  if dialect is :postgres { check_no_nul(record.values) }
-  rows.map(row => @tables[row.table].insert_sql(row, dialect))
-}
+fn Parameters.has_id(edit self, id: Int) -> Text { "{quoted(id_column)} = {@add(:int(id))}" }
 
-// Postgres has no text with a NUL in it, and a driver that passes C strings would cut it short.
-fn check_no_nul(values: Map<Text, Value>) fails Problem {
-  for name, value in values {
-    if value is :text(text) and text.has(0) { fail :nul_in_text(name) }
-  }
-}
-
-fn Table.create_sql(self, dialect: Dialect) -> Text {
-  var lines: List<Text> = [
-    "{column_sql(id_column, :int, dialect)} not null",
-    "{column_sql(kind_column, :text, dialect)} not null",
-  ]
-
-  for name, column in @columns {
-    var line = column_sql(name, column.holds, dialect)
-    if column.default is some(value) { line.add(" default {literal_sql(value, dialect)}") }
-    lines.push(line)
+// Returns each of the table's columns after the id, and the SQL for what the row has there.
+fn Parameters.cells(edit self, table: Table, row: Row) -> List<(Text, Text)> {
+  var cells: List<(Text, Text)> = [(quoted(kind_column), @add(:text(row.kind)))]
+  for name, _ in table.columns {
+    cells.push(
+      (quoted(name), if row.values.get(name) is some(value) { @add(value) } else { "null" })
+    )
   }
 
-  for check in @checks() { lines.push(check.sql()) }
-
-  // Unless a table is strict, SQLite lets any column hold any type.
-  options = if dialect is :sqlite { " strict" } else { "" }
-  "create table {quoted(@name)} (\n  {lines.join(",\n  ")}\n){options}"
+  cells
 }
 
-// Where the database's type has more values than the field's, a check rules the others out.
-fn column_sql(name: Str, holds: ValueType, dialect: Dialect) -> Text {
-  column = "{quoted(name)} {type_sql(holds, dialect)}"
-  match (holds, dialect) {
-    (:bool, :sqlite) => "{column} check ({quoted(name)} in (0, 1))"
-    (:float, :postgres) => "{column} check ({quoted(name)} <> 'NaN')"
-    else => column
-  }
-}
-
-// A SQLite primary key that's spelled `integer` would replace a null with an id of its own
-// choosing.
-table type_sql(holds: ValueType, dialect: Dialect) -> Str {
-  :bool         | :postgres => "boolean"
-  :int          | :postgres => "bigint"
-  :float        | :postgres => "double precision"
-  :bytes        | :postgres => "bytea"
-  :bool or :int | :sqlite   => "int"
-  :float        | :sqlite   => "real"
-  :bytes        | :sqlite   => "blob"
-  :text         | _         => "text"
-}
-
-fn Check.sql(self) -> Text {
-  key = "{quoted(kind_column)}, {quoted(id_column)}"
-  match self {
-    :unique_id => "primary key ({quoted(id_column)})"
-    :unique_kind_and_id => "unique ({key})"
-    :parent_row(table) => "foreign key ({key}) references {quoted(table)} ({key}) on delete cascade"
-    :kind_in(kinds) => "check ({kind_in_sql(kinds)})"
-    :not_null(column) => "check ({quoted(column)} is not null)"
-    :required_for(column, kinds) =>
-      "check ({quoted(column)} is not null or not ({kind_in_sql(kinds)}))"
-    :only_for(column, kinds) => "check ({quoted(column)} is null or {kind_in_sql(kinds)})"
-  }
-}
-
-fn Table.insert_sql(self, row: Row, dialect: Dialect) -> Insert {
-  var columns: List<Text> = [quoted(id_column), quoted(kind_column)]
-  var values: List<Value> = [:int(row.id), :text(row.kind)]
-  for name, value in row.values {
-    columns.push(quoted(name))
-    values.push(value)
-  }
-
-  var cells = List.filled_by(values.size, at => placeholder(at + 1, dialect))
-
-  // Left out, a column would get its table's default, even one that the description doesn't have.
-  for name, _ in @columns {
-    if not row.values.has(name) {
-      columns.push(quoted(name))
-      cells.push("null")
-    }
-  }
-
-  text = "insert into {quoted(@name)} ({columns.join(", ")}) values ({cells.join(", ")})"
-  Insert { text, values }
+// Returns the same as two SQL lists.
+fn Parameters.lists(edit self, table: Table, row: Row) -> (Text, Text) {
+  cells = @cells(table, row)
+  (cells.map(((column, _)) => column).join(", "), cells.map(((_, cell)) => cell).join(", "))
 }
 
 fn placeholder(number: Int, dialect: Dialect) -> Text {

@@ -3,8 +3,8 @@
 
 pub module
 
-part checks, edit_statements, edits, ids, kinds, layouts, leftovers, literals, locks, places
-part records, rows, search, selects, statements, tables, triggers
+part checks, creates, edit_statements, edits, ids, kinds, layouts, leftovers, literals, locks
+part places, records, rows, search, selects, statements, tables, triggers, writes
 part proofs/lineages
 
 import codec
