@@ -48,7 +48,8 @@ fn Schema.edit_sql(self, plan: Edit, dialect: Dialect) -> List<Statement> {
   compares = plan.expected.map(row => @tables[row.table].compare_sql(row, plan.row_lock(), dialect))
   var deletes = plan.deleted.map(table => delete_row_sql(table, plan.id, dialect))
   var updates = plan.updated.map(row => @tables[row.table].update_sql(row, dialect))
-  var inserts = plan.inserted.map(row => @tables[row.table].insert_row_sql(row, dialect))
+  var inserts =
+    plan.inserted.map(row => @tables[row.table].insert_sql(row, dialect).into_statement())
 
   // Deleting the joined rows may make a policy hide the first, so its write has to show that it
   // found the row. A move does that already, by inserting the id that it deleted.
@@ -79,10 +80,10 @@ fn Schema.edit_sql(self, plan: Edit, dialect: Dialect) -> List<Statement> {
 fn Table.compare_sql(self, row: Row, lock: Str, dialect: Dialect) -> Statement {
   var parameters = Parameters { dialect }
   has_id = parameters.has_id(row.id)
-  (columns, wanted) = parameters.lists(self, row)
+  Lists { columns, cells } = parameters.lists(self, row)
   is_same = match dialect {
-    :postgres => "({columns}) is not distinct from ({wanted}) {lock}"
-    :sqlite => "({columns}) is ({wanted})"
+    :postgres => "({columns}) is not distinct from ({cells}) {lock}"
+    :sqlite => "({columns}) is ({cells})"
   }
 
   text = "select 1 from {quoted(@name)} where {has_id} and {is_same}"

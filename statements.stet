@@ -17,40 +17,39 @@ pub type IfEmpty =
   | stale      // The copy is stale. Run no more statements, and roll back.
   | run(Text)  // Run this statement, which has no parameters, and then go on.
 
+fn Insert.into_statement(take self) -> Statement { Statement { text: @text, values: @values } }
+
 // Gathers a statement's values as its text is written.
 type Parameters { dialect: Dialect, values: List<Value> = [] }
 
-// Returns the value's placeholder.
-fn Parameters.add(edit self, value: Value) -> Text {
-  @values.push(value)
-  placeholder(@values.size, @dialect)
+// Returns the value's placeholder, or a null if there's no value.
+fn Parameters.add(edit self, take value: Value?) -> Text {
+  @values.push(value else return "null")
+  match @dialect {
+    :postgres => "${@values.size}"
+    :sqlite => "?"
+  }
 }
 
 fn Parameters.has_id(edit self, id: Int) -> Text { "{quoted(id_column)} = {@add(:int(id))}" }
 
-// Returns each of the table's columns after the id, and the SQL for what the row has there.
-fn Parameters.cells(edit self, table: Table, row: Row) -> List<(Text, Text)> {
-  var cells: List<(Text, Text)> = [(quoted(kind_column), @add(:text(row.kind)))]
-  for name, _ in table.columns {
-    cells.push(
-      (quoted(name), if row.values.get(name) is some(value) { @add(value) } else { "null" })
-    )
-  }
+// Two SQL lists, of a row's columns after the id, and of what it has in each.
+type Lists { columns: Text, cells: Text }
 
-  cells
+fn Lists.new(take kind_cell: Text) -> Lists {
+  Lists { columns: quoted(kind_column), cells: kind_cell }
 }
 
-// Returns the same as two SQL lists.
-fn Parameters.lists(edit self, table: Table, row: Row) -> (Text, Text) {
-  cells = @cells(table, row)
-  (cells.map(((column, _)) => column).join(", "), cells.map(((_, cell)) => cell).join(", "))
+fn Lists.add(edit self, column: Str, cell: Str) {
+  @columns.add(", {quoted(column)}")
+  @cells.add(", {cell}")
 }
 
-fn placeholder(number: Int, dialect: Dialect) -> Text {
-  match dialect {
-    :postgres => "${number}"
-    :sqlite => "?"
-  }
+// Returns the row's lists, in its table's order.
+fn Parameters.lists(edit self, table: Table, row: Row) -> Lists {
+  var lists = Lists(@add(:text(row.kind)))
+  for name, _ in table.columns { lists.add(name, @add(row.values.get(name))) }
+  lists
 }
 
 // Every name in a Schema has passed check_name, so these have nothing to escape.

@@ -16,37 +16,30 @@ fn check_no_nul(values: Map<Text, Value>) fails Problem {
   }
 }
 
+// The row's values come first, in its own order. The other columns are named too, since one that
+// was left out would get its table's default, even if the description doesn't have that.
 fn Table.insert_sql(self, row: Row, dialect: Dialect) -> Insert {
-  var columns: List<Text> = [quoted(id_column), quoted(kind_column)]
-  var values: List<Value> = [:int(row.id), :text(row.kind)]
-  for name, value in row.values {
-    columns.push(quoted(name))
-    values.push(value)
-  }
-
-  var cells = List.filled_by(values.size, at => placeholder(at + 1, dialect))
-
-  // Left out, a column would get its table's default, even one that the description doesn't have.
+  var parameters = Parameters { dialect }
+  id = parameters.add(:int(row.id))
+  var lists = Lists(parameters.add(:text(row.kind)))
+  for name, value in row.values { lists.add(name, parameters.add(value)) }
   for name, _ in @columns {
-    if not row.values.has(name) {
-      columns.push(quoted(name))
-      cells.push("null")
-    }
+    if not row.values.has(name) { lists.add(name, parameters.add(none)) }
   }
 
-  text = "insert into {quoted(@name)} ({columns.join(", ")}) values ({cells.join(", ")})"
-  Insert { text, values }
-}
-
-fn Table.insert_row_sql(self, row: Row, dialect: Dialect) -> Statement {
-  Insert { text, values } = @insert_sql(row, dialect)
-  Statement { text, values }
+  Lists { columns, cells } = lists
+  text = "insert into {quoted(@name)} ({quoted(id_column)}, {columns}) values ({id}, {cells})"
+  Insert { text, values: parameters.values }
 }
 
 // It sets every column, so that nothing of the old record is left behind.
 fn Table.update_sql(self, row: Row, dialect: Dialect) -> Statement {
   var parameters = Parameters { dialect }
-  settings = parameters.cells(self, row).map(((column, cell)) => "{column} = {cell}").join(", ")
+  var settings = "{quoted(kind_column)} = {parameters.add(:text(row.kind))}"
+  for name, _ in @columns {
+    settings.add(", {quoted(name)} = {parameters.add(row.values.get(name))}")
+  }
+
   text = "update {quoted(@name)} set {settings} where {parameters.has_id(row.id)}"
   Statement { text, values: parameters.values }
 }
@@ -65,7 +58,7 @@ fn Table.move_sql(self, row: Row, from: Str) -> Statement {
   var parameters = Parameters { dialect: :postgres }
   id = quoted(id_column)
   delete = "delete from {quoted(from)} where {parameters.has_id(row.id)} returning {id}"
-  (columns, cells) = parameters.lists(self, row)
+  Lists { columns, cells } = parameters.lists(self, row)
   text = "with gone as ({delete}) insert into {quoted(@name)} ({id}, {columns})"
     + " values ((select {id} from gone), {cells})"
 
