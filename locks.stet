@@ -6,24 +6,22 @@
 
 part of subtypes
 
-// This is the lock that the edit's writes will need, since two transactions can deadlock over one
-// that's strengthened later. The weaker one lets others go on referring to the row. The kind is
-// part of a key, so a new one needs the stronger.
-fn Edit.row_lock(self) -> Text {
-  keeps_kind = @updated.first() is some(row) and row.kind == @expected[0].kind
-  if keeps_kind { "for no key update" } else { "for update" }
-}
+// An edit starts with the lock that its writes will need, since two transactions can deadlock over
+// one that's strengthened later. The weak one lets others go on referring to the row, but is only
+// enough if the row keeps its keys, and the kind is part of one.
+const weak_lock = "for no key update"
+const strong_lock = "for update"
 
-fn Schema.lock_sql(self, plan: Edit, dialect: Dialect) -> Statement {
-  // A removal has no copy to go by, so it starts with any table that a record can begin in.
-  own = quoted(plan.expected.first()?.table else @first_tables()[0])
+// Locks the id's first row, which is looked for in `table` before any other.
+fn Schema.lock_sql(self, table: Str, id: Int, lock: Str, dialect: Dialect) -> Statement {
+  own = quoted(table)
   match dialect {
     // The search is only run if it's needed, since it reads the other tables, and some pools close
     // a connection after a `do`.
     :postgres => Statement {
-      text: "select 1 from {own} where {quoted(id_column)} = $1 {plan.row_lock()}",
-      values: [:int(plan.id)],
-      if_empty: :run(@find_and_lock_sql(plan.id, plan.row_lock())),
+      text: "select 1 from {own} where {quoted(id_column)} = $1 {lock}",
+      values: [:int(id)],
+      if_empty: :run(@find_and_lock_sql(id, lock)),
     }
     // This writes no row, but takes the write lock. SQLite only waits for that in a transaction
     // that hasn't read yet, and some drivers only begin one at the first write.
