@@ -1,4 +1,4 @@
-// Writes the SQL for an Edit.
+// Writes the SQL that changes or deletes a record.
 
 part of subtypes
 
@@ -25,25 +25,6 @@ pub fn Schema.delete_sql(self, original: Record, dialect: Dialect) -> List<State
   plan = @plan_delete(original)
   if dialect is :postgres { check_no_nul(original.values) }
   @edit_sql(plan, dialect)
-}
-
-// Returns the statements that remove every row that has an id, and free it. None of them is stale.
-// On Postgres, one fails if a security policy on any of the tables binds the writer.
-pub fn Schema.remove_sql(self, id: Int, dialect: Dialect) -> List<Statement> {
-  if @tables.is_empty() { return [] }
-  plan = @plan_remove(id)
-
-  // There's no copy to go by, so the lock starts with any table that a record can begin in.
-  var statements: List<Statement> = [@lock_sql(@first_tables()[0], id, strong_lock, dialect)]
-  if @tables.size > 1 {
-    statements.push(check_one_copy_sql(plan.deleted, id, dialect))
-  }
-
-  for table in plan.deleted { statements.push(@remove_row_sql(table, id, dialect)) }
-  if dialect is :postgres { statements.push(check_no_policy_sql(plan.deleted, id)) }
-  statements.push(@check_removed_sql(id, dialect))
-  if @id_table() is some(ids) { statements.push(ids.free_sql(id, dialect)) }
-  statements
 }
 
 // What a change or a delete does to the record's rows.
@@ -115,10 +96,6 @@ fn postgres_delete_sql(plan: Edit) -> List<Statement> {
 
 // This is for a move or a delete, whose last delete is that of the first row.
 fn Edit.old_joined_tables(self) -> [Text] { @deleted[..@deleted.size - 1] }
-
-fn deletes_sql(tables: [Text], id: Int, dialect: Dialect) -> List<Statement> {
-  tables.map(table => delete_row_sql(table, id, dialect))
-}
 
 fn Schema.inserts_sql(self, rows: [Row], dialect: Dialect) -> List<Statement> {
   rows.map(row => @tables[row.table].insert_sql(row, dialect).into_statement())

@@ -109,27 +109,3 @@ fn IdTable.postgres_sql(self, table: Str) -> List<Text> {
     "create trigger \"ids.truncate\" after truncate {on} {call}",
   ]
 }
-
-// Frees an id that was left taken, which no trigger will do. This copy may have no id table, and a
-// Postgres writer may have no rights to it, so the query returns a row if it has to be left alone.
-fn IdTable.free_sql(self, id: Int, dialect: Dialect) -> Statement {
-  var may_free: List<Text> = [are_together_sql(@name, @first_tables[0], dialect)]
-
-  // A newer description may have added a table, whose record this one can't see.
-  is_known = "{table_column} in ({texts_sql(@first_tables)})"
-  var is_unused: List<Text> = ["({is_known} or not {names_a_table_sql(table_column, dialect)})"]
-
-  if dialect is :postgres {
-    for right in ["select", "delete"] {
-      may_free.push("has_table_privilege(to_regclass('{quoted(@name)}'), '{right}')")
-    }
-
-    // Another transaction may have stored a record since the rows were deleted.
-    for table in @first_tables { is_unused.push("not {exists_sql(table, id)}") }
-  }
-
-  Statement {
-    text: "select 1 where ({may_free.join(" and ")}) is not true",
-    if_empty: :run("delete {row_sql(@name, id)} and {is_unused.join(" and ")}"),
-  }
-}

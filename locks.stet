@@ -31,17 +31,6 @@ fn Schema.lock_sql(self, table: Str, id: Int, lock: Str, dialect: Dialect) -> St
   }
 }
 
-// A removal that found nothing to lock may meet a record that was stored since. So its delete of a
-// joined row locks the first row that it sees, if any, as it works out which id to look for.
-fn Schema.remove_row_sql(self, table: Str, id: Int, dialect: Dialect) -> Statement {
-  first = @tables_of(@tables[table].kinds[0])[0]
-  if dialect is :sqlite or table == first { return delete_row_sql(table, id, dialect) }
-  column = quoted(id_column)
-  locked = "select {column} from {quoted(first)} where {column} = $1 for update"
-  text = "delete from {quoted(table)} where {column} = coalesce(({locked}), $2)"
-  Statement { text, values: [:int(id), :int(id)] }
-}
-
 // A query that waits for a row finds nothing if that's deleted, though the transaction which it
 // waited for may have stored the record again, in any table. So this looks until it has locked a
 // row, or nothing has changed between two looks. A row's xmin is the transaction that wrote it.

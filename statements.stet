@@ -58,3 +58,8 @@ fn quoted(name: Str) -> Text { "\"{name}\"" }
 fn texts_sql(names: [Text]) -> Text { names.map(name => "'{name}'").join(", ") }
 
 fn kind_in_sql(kinds: [Text]) -> Text { "{quoted(kind_column)} in ({texts_sql(kinds)})" }
+
+// A statement that `if_empty` runs has no parameters, so the id is in the text.
+fn row_sql(table: Str, id: Int) -> Text { "from {quoted(table)} where {quoted(id_column)} = {id}" }
+
+fn exists_sql(table: Str, id: Int) -> Text { "exists (select 1 {row_sql(table, id)})" }

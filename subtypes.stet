@@ -3,8 +3,8 @@
 
 pub module
 
-part checks, creates, edit_statements, edits, ids, kinds, layouts, leftovers, literals, locks
-part places, records, rows, search, selects, statements, tables, triggers, writes
+part checks, creates, edit_statements, edits, failures, ids, kinds, layouts, leftovers, literals
+part locks, records, removals, rows, search, selects, statements, tables, triggers, writes
 part proofs/lineages
 
 import codec

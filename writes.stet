@@ -50,6 +50,10 @@ fn delete_row_sql(table: Str, id: Int, dialect: Dialect) -> Statement {
   Statement { text, values: parameters.values }
 }
 
+fn deletes_sql(tables: [Text], id: Int, dialect: Dialect) -> List<Statement> {
+  tables.map(table => delete_row_sql(table, id, dialect))
+}
+
 // Replaces a record's first row with one in this table, on Postgres. It's one statement so that the
 // id table's triggers run after both writes. Between two, another transaction could insert the id
 // here and wait for the id table, and this one would deadlock with it. The insert reads the
