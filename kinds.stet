@@ -95,20 +95,18 @@ SchemaError is Shown {
   }
 }
 
-// Postgres silently cuts a longer name, which could make two names the same.
-const max_name_size = 63
+// Checks what can be told without the other kinds.
+fn Kind.check(self) fails SchemaError {
+  claim if succeeds {
+    every field in @fields { has_valid_default(field) }
+  }
 
-// Other punctuation is refused because drivers take characters such as % and ? for placeholders.
-fn is_plain(c: u8) -> Bool {
-  c.is_letter() or c.is_digit() or c is '_' | '-' | ' ' or c >= 128
+  check_name(@name)
+  for field in @fields {
+    check_field_name(@name, field.name)
+    field.check_default(@name)
+  }
 }
-
-fn check_name(name: Str) fails SchemaError {
-  if not (name.bytes.all(is_plain) and 1 <= name.size <= max_name_size) { fail :bad_name(name) }
-}
-
-// Postgres adds these to every table. It tells cases apart in a quoted name, so `xMin` is free.
-const system_columns: List<Text> = ["cmax", "cmin", "ctid", "tableoid", "xmax", "xmin"]
 
 // A description serves both databases, so a default has to be a value that both can store.
 fn Field.check_default(self, kind: Str) fails SchemaError {
@@ -125,7 +123,7 @@ spec fn has_valid_default(field: Field) -> Bool {
   suits(value, field.holds) and not (value is :text(text) and text.bytes.has(0))
 }
 
-// Checks the names, the defaults and the root, and returns the kinds by name.
+// Returns the kinds by name. Each is checked as it's added, so the first that's wrong is reported.
 fn index_kinds(kinds: [Kind]) -> Map<Text, Kind> fails SchemaError {
   claim if succeeds {
     every kind in kinds { identical(result.get(kind.name), some(kind)) }
@@ -145,24 +143,18 @@ fn index_kinds(kinds: [Kind]) -> Map<Text, Kind> fails SchemaError {
 
   var by_name = Map<Text, Kind>()
   for kind in kinds {
-    check_name(kind.name)
-    for field in kind.fields {
-      check_name(field.name)
-      if [id_column, kind_column].any(name => field.name.equals_no_case_ascii(name)) {
-        fail :reserved_field(kind.name, field.name)
-      }
-
-      if system_columns.has(field.name) { fail :system_column(kind.name, field.name) }
-      field.check_default(kind.name)
-    }
-
+    kind.check()
     if by_name.has(kind.name) { fail :repeated_kind(kind.name) }
     by_name[kind.name] = kind
   }
 
+  by_name
+}
+
+fn check_root(kinds: [Kind]) fails SchemaError {
   match kinds.filter(kind => kind.parent is none) {
     [] => fail :no_root
-    [_] => by_name
+    [_] => {}
     [first, second, ..] => fail :two_roots(first.name, second.name)
   }
 }

@@ -4,7 +4,7 @@
 pub module
 
 part checks, creates, edit_statements, edits, failures, ids, kinds, layouts, leftovers, literals
-part locks, records, removals, rows, search, selects, statements, tables, triggers, writes
+part locks, names, records, removals, rows, search, selects, statements, tables, triggers, writes
 part proofs/lineages
 
 import codec
@@ -79,9 +79,11 @@ pub fn Schema.new(kinds: [Kind]) -> Schema fails SchemaError {
   }
 
   by_name = index_kinds(kinds)
+  check_root(kinds)
   check_table_names(kinds)
   layouts = lay_out_kinds(by_name)
   tables = derive_tables(layouts)
+  check_derived_names(tables)
   prove every kind in kinds {
     every ancestor in kinds {
       if not kind.is_abstract and layouts[kind.name].lineage.has(ancestor.name) {

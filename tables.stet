@@ -45,15 +45,6 @@ fn derive_tables(layouts: Map<Text, Layout>) -> Map<Text, Table> fails SchemaErr
     if not layout.is_abstract { add_kind(edit tables, kind, layout) }
   }
 
-  for _, table in tables {
-    if repeated_name(table.columns.keys()) is some(name) { fail :column_clash(table.name, name) }
-
-    // SQLite's cascade calls the deleted row `old`, so it would match every row of such a table.
-    if table.parent is not none and table.name.equals_no_case_ascii("old") {
-      fail :reserved_joined_table(table.name)
-    }
-  }
-
   tables
 }
 
@@ -103,77 +94,6 @@ fn Table.add_field(edit self, kind: Str, name: Str, field: StoredField) fails Sc
   if column.default != field.default { fail :default_clash(field.table, name) }
   column.used_by.push(kind)
   if not field.is_optional { column.required_by.push(kind) }
-}
-
-fn check_table_names(kinds: [Kind]) fails SchemaError {
-  claim if succeeds {
-    every a in kinds {
-      every b in kinds { are_apart(a, b) }
-    }
-  }
-
-  var names = List<Text>()
-  for at, kind in kinds {
-    invariant every i in 0..at {
-      kinds[i].parent is some(:shared(_)) or names.has(own_table(kinds[i]))
-    }
-
-    invariant if all_differ(names) {
-      every i in 0..at {
-        every j in 0..at { are_apart(kinds[i], kinds[j]) }
-      }
-    }
-
-    if kind.parent is some(:shared(_)) {
-      if kind.table is not none { fail :shared_kind_names_table(kind.name) }
-    } else {
-      table = kind.table_name()
-      check_name(table)
-      if is_reserved_table(table) { fail :reserved_table(kind.name, table) }
-      names.push(table)
-    }
-  }
-
-  if repeated_name(names) is some(name) { fail :repeated_table(name) }
-}
-
-// SQLite refuses to create a table in its own prefix. Postgres would create a pg_class, and then
-// send every statement to its own. It also puts indexes among the tables, and names those of a
-// table `a` as a_pkey and a_kind_id_key, followed by a number if that's taken.
-fn is_reserved_table(name: Str) -> Bool {
-  unnumbered = name.trim_end_chars(digits)
-  name.lower_ascii().starts_with("sqlite_")
-    or name.starts_with("pg_")
-    or unnumbered.ends_with("_pkey")
-    or unnumbered.ends_with("_{kind_column}_{id_column}_key")
-}
-
-const digits = ascii_set("0123456789")
-
-// This ignores ASCII case, as SQLite does even in a quoted name.
-fn repeated_name(names: [Text]) -> Text? {
-  claim if result is none { all_differ(names) }
-
-  var seen = Set<Text>()
-  for name in names {
-    if not seen.add(name.lower_ascii()) { return name }
-  }
-
-  none
-}
-
-spec fn all_differ(names: [Text]) -> Bool {
-  every i in 0..names.size {
-    every j in 0..i { names[i] != names[j] }
-  }
-}
-
-// Two kinds don't name the same table.
-spec fn are_apart(a: Kind, b: Kind) -> Bool {
-  a.name == b.name
-    or a.parent is some(:shared(_))
-    or b.parent is some(:shared(_))
-    or own_table(a) != own_table(b)
 }
 
 // Each table has just the concrete kinds that have a row in it, and just the fields that they keep
